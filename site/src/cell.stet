@@ -1,0 +1,76 @@
+// One cell of the lattice, and what happens to the particles that meet in it.
+
+// The six ways that a particle can head, counted clockwise from east.
+pub type Heading = Int where 0 <= it < 6
+
+// A cell has a slot for each heading. It holds 0 if it's empty, and otherwise its particle's ink.
+pub type Slot = u32 where it < 16
+
+// A cell is its six slots, of four bits each.
+pub type Cell = u32 where it < 0x1000000
+
+// The ground under a cell decides what a collision there does.
+pub type Ground = smooth | clockwise | counterclockwise | wall
+
+// The arrow of time.
+pub type Arrow = forward | backward
+
+pub table opposite(arrow: Arrow) -> Arrow {
+  :forward  => :backward
+  :backward => :forward
+}
+
+pub inline fn slot(cell: Cell, heading: Heading) -> Slot { (cell >> (4 * heading)) & 15 }
+
+pub inline fn from_slots(a: Slot, b: Slot, c: Slot, d: Slot, e: Slot, f: Slot) -> Cell {
+  claim slot(result, 0) == a and slot(result, 1) == b and slot(result, 2) == c
+  claim slot(result, 3) == d and slot(result, 4) == e and slot(result, 5) == f
+
+  a | (b << 4) | (c << 8) | (d << 12) | (e << 16) | (f << 20)
+}
+
+// This is 1 if the cell has a particle with that heading, and 0 if it hasn't.
+pub inline fn occupancy(cell: Cell, heading: Heading) -> Int {
+  if slot(cell, heading) == 0 { 0 } else { 1 }
+}
+
+pub fn count(cell: Cell) -> Int {
+  occupancy(cell, 0)
+    + occupancy(cell, 1)
+    + occupancy(cell, 2)
+    + occupancy(cell, 3)
+    + occupancy(cell, 4)
+    + occupancy(cell, 5)
+}
+
+// Momentum is measured in half cells to the east and in rows to the south, so it's always whole.
+pub inline fn momentum_east(cell: Cell) -> Int {
+  2 * (occupancy(cell, 0) - occupancy(cell, 3))
+    + (occupancy(cell, 1) + occupancy(cell, 5))
+    - (occupancy(cell, 2) + occupancy(cell, 4))
+}
+
+pub inline fn momentum_south(cell: Cell) -> Int {
+  (occupancy(cell, 1) + occupancy(cell, 2)) - (occupancy(cell, 4) + occupancy(cell, 5))
+}
+
+// Turns every particle clockwise by so many sixths of a circle.
+inline fn turned(cell: Cell, sixths: Heading) -> Cell {
+  ((cell <<% (4 * sixths)) | (cell >> (24 - 4 * sixths))) & 0xffffff
+}
+
+// A wall sends every particle back the way that it came. Anywhere else, particles whose momenta
+// cancel all swerve together as the ground says, and any others pass through each other.
+pub fn collide(cell: Cell, ground: Ground, arrow: Arrow) -> Cell {
+  claim count(result) == count(cell)
+  claim if ground != :wall { momentum_east(result) == momentum_east(cell) }
+  claim if ground != :wall { momentum_south(result) == momentum_south(cell) }
+
+  if ground == :wall { return turned(cell, 3) }
+  if ground == :smooth or momentum_south(cell) != 0 or momentum_east(cell) != 0 { return cell }
+  if (ground == :clockwise) == (arrow == :forward) { turned(cell, 1) } else { turned(cell, 5) }
+}
+
+pub proof fn collision_reverses(cell: Cell, ground: Ground, arrow: Arrow) {
+  claim collide(collide(cell, ground, arrow), ground, opposite(arrow)) == cell
+}
