@@ -6,6 +6,9 @@ pub type Heading = Int where 0 <= it < 6
 // A cell has a slot for each heading. It holds 0 if it's empty, and otherwise its particle's ink.
 pub type Slot = u32 where it < 16
 
+// A particle of plain gas, which nobody has drawn on.
+pub const no_ink: Slot = 1
+
 // A cell is its six slots, of four bits each.
 pub type Cell = u32 where it < 0x1000000
 
@@ -27,6 +30,10 @@ pub inline fn from_slots(a: Slot, b: Slot, c: Slot, d: Slot, e: Slot, f: Slot) -
   claim slot(result, 3) == d and slot(result, 4) == e and slot(result, 5) == f
 
   a | (b << 4) | (c << 8) | (d << 12) | (e << 16) | (f << 20)
+}
+
+pub fn with_slot(cell: Cell, heading: Heading, content: Slot) -> Cell {
+  (cell & ~(u32(15) << (4 * heading))) | (content << (4 * heading))
 }
 
 // This is 1 if the cell has a particle with that heading, and 0 if it hasn't.

@@ -1,0 +1,71 @@
+// A box of gas, which can step either way in time.
+import random
+import ./cell { Arrow, Cell, Ground, Slot, collide, count, from_slots, opposite }
+import ./lattice { hop, size }
+
+pub type Gas { pub readonly cells: List<Cell>, pub readonly ground: List<Ground> }
+  where cells.size == size and ground.size == size
+
+// A walled box in which about one slot in four holds a particle with no ink.
+pub fn Gas.new(seed: u64) -> Gas {
+  var rng = random.new(seed)
+  var cells = List.filled(size, Cell(0)), ground = List.filled(size, Ground.wall)
+  for site in 0..size {
+    if lattice.is_on_rim(site) { continue }
+    ground[site] = [Ground.smooth, Ground.clockwise, Ground.counterclockwise][rng.below(3)]
+    for heading in 0..6 {
+      if rng.below(4) == 0 {
+        cells[site] = cell.with_slot(cells[site], heading, cell.no_ink)
+      }
+    }
+  }
+
+  Gas { cells, ground }
+}
+
+pub fn Gas.particles(self) -> Int { @cells.sum(count) }
+
+// Going forward, the particles hop and then collide. Going backward undoes the two in turn.
+pub fn Gas.stepped(self, arrow: Arrow) -> Gas {
+  claim result.cells.sum(count) == @cells.sum(count)
+  claim result.ground == @ground
+
+  cells = match arrow {
+    :forward => collide_all(hop(@cells, arrow), @ground, arrow)
+    :backward => hop(collide_all(@cells, @ground, arrow), arrow)
+  }
+
+  proof lattice.hop_keeps_count(@cells, arrow)
+  proof lattice.hop_keeps_count(collide_all(@cells, @ground, arrow), arrow)
+  Gas { cells, ground: @ground }
+}
+
+fn collide_all(cells: [Cell], ground: [Ground], arrow: Arrow) -> List<Cell> {
+  require cells.size == ground.size
+  claim result.size == cells.size
+  claim every site in 0..cells.size { result[site] == collide(cells[site], ground[site], arrow) }
+  claim result.sum(count) == cells.sum(count)
+
+  after = List.filled_by(cells.size, site => collide(cells[site], ground[site], arrow))
+  prove after.map(count) == cells.map(count)
+  after
+}
+
+pub proof fn step_reverses(gas: Gas, arrow: Arrow) {
+  claim gas.stepped(arrow).stepped(opposite(arrow)) == gas
+
+  collisions_reverse(gas.cells, gas.ground, arrow)
+  collisions_reverse(hop(gas.cells, arrow), gas.ground, arrow)
+  lattice.hop_reverses(gas.cells, arrow)
+  lattice.hop_reverses(collide_all(gas.cells, gas.ground, arrow), arrow)
+}
+
+proof fn collisions_reverse(cells: [Cell], ground: [Ground], arrow: Arrow) {
+  require cells.size == ground.size
+  claim collide_all(collide_all(cells, ground, arrow), ground, opposite(arrow)) == cells
+
+  back = collide_all(collide_all(cells, ground, arrow), ground, opposite(arrow))
+  prove every site in 0..cells.size { back[site] == cells[site] } by {
+    cell.collision_reverses(cells[site], ground[site], arrow)
+  }
+}
