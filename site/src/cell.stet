@@ -33,6 +33,10 @@ pub inline fn from_slots(a: Slot, b: Slot, c: Slot, d: Slot, e: Slot, f: Slot) -
 }
 
 pub fn with_slot(cell: Cell, heading: Heading, content: Slot) -> Cell {
+  claim every other in 0..6 {
+    slot(result, other) == (if other == heading { content } else { slot(cell, other) })
+  }
+
   (cell & ~(u32(15) << (4 * heading))) | (content << (4 * heading))
 }
 
@@ -76,6 +80,24 @@ pub fn collide(cell: Cell, ground: Ground, arrow: Arrow) -> Cell {
   if ground == :wall { return turned(cell, 3) }
   if ground == :smooth or momentum_south(cell) != 0 or momentum_east(cell) != 0 { return cell }
   if (ground == :clockwise) == (arrow == :forward) { turned(cell, 1) } else { turned(cell, 5) }
+}
+
+// Turns one particle clockwise into an empty slot. An empty or a full cell stays as it is.
+pub fn nudged(cell: Cell) -> Cell {
+  claim count(result) == count(cell)
+  claim (result != cell) == (0 < count(cell) < 6)
+  claim result == cell or any from in 0..6 {
+    result == with_slot(with_slot(cell, from, 0), (from + 1) % 6, slot(cell, from))
+  }
+
+  for from in 0..6 {
+    to = (from + 1) % 6
+    if slot(cell, from) != 0 and slot(cell, to) == 0 {
+      return with_slot(with_slot(cell, from, 0), to, slot(cell, from))
+    }
+  }
+
+  cell
 }
 
 pub proof fn collision_reverses(cell: Cell, ground: Ground, arrow: Arrow) {

@@ -1,7 +1,7 @@
 // A box of gas, which can step either way in time.
 import random
 import ./cell { Arrow, Cell, Ground, Slot, collide, count, from_slots, opposite }
-import ./lattice { hop, size }
+import ./lattice { Site, hop, size }
 
 pub type Gas { pub readonly cells: List<Cell>, pub readonly ground: List<Ground> }
   where cells.size == size and ground.size == size
@@ -26,7 +26,7 @@ pub fn Gas.new(seed: u64) -> Gas {
 pub fn Gas.particles(self) -> Int { @cells.sum(count) }
 
 // Going forward, the particles hop and then collide. Going backward undoes the two in turn.
-pub fn Gas.stepped(self, arrow: Arrow) -> Gas {
+pub fn Gas.stepped(take self, arrow: Arrow) -> Gas {
   claim result.cells.sum(count) == @cells.sum(count)
   claim result.ground == @ground
 
@@ -50,6 +50,21 @@ fn collide_all(cells: [Cell], ground: [Ground], arrow: Arrow) -> List<Cell> {
   prove after.map(count) == cells.map(count)
   after
 }
+
+// Turns one particle at this site. Returns false if none there can turn.
+pub fn Gas.nudge(edit self, site: Site) -> Bool {
+  claim result == (0 < count(old @cells[site]) < 6)
+  claim @cells[site] == cell.nudged(old @cells[site])
+  claim @cells.sum(count) == old @cells.sum(count)
+
+  turned = cell.nudged(@cells[site])
+  if turned == @cells[site] { return false }
+  @cells[site] = turned
+  true
+}
+
+// Any particles at the site stay, and bounce about inside the wall or out of it.
+pub fn Gas.build_wall(edit self, site: Site) { @ground[site] = :wall }
 
 pub proof fn step_reverses(gas: Gas, arrow: Arrow) {
   claim gas.stepped(arrow).stepped(opposite(arrow)) == gas

@@ -1,0 +1,68 @@
+const middle = size / 2 + lattice.columns / 2
+
+fn Experiment.run_to(edit self, time: Int) {
+  while @time != time {
+    @step(if @time < time { :forward } else { :backward })
+  }
+}
+
+fn stirred(steps: Int) -> Experiment {
+  var experiment = Experiment(Gas.new(1))
+  experiment.run_to(steps)
+  experiment
+}
+
+// Nudges the first particle that can turn, from the middle of the box on, and returns its site.
+fn Experiment.nudge_middle(edit self) -> Site {
+  var site = middle
+  while not @nudge(site) { site += 1 }
+  site
+}
+
+fn hops_between(a: Site, b: Site) -> Int {
+  rows = (lattice.row_of(a) - lattice.row_of(b)).abs()
+  rows + max((lattice.halves_of(a) - lattice.halves_of(b)).abs() - rows, 0) / 2
+}
+
+test "an untouched run comes back after wandering to both sides of its start" {
+  var experiment = stirred(20)
+  for time in [5, 12, -9, 0] { experiment.run_to(time) }
+  expect experiment.gas == Gas.new(1) and experiment.damaged_cells() == 0
+}
+
+test "a nudge damages one cell, and the damage spreads no faster than a particle" {
+  var experiment = stirred(50)
+  nudged = experiment.nudge_middle()
+  expect experiment.damaged_cells() == 1
+
+  experiment.run_to(0)
+  expect experiment.damaged_cells() > 500
+  start = Gas.new(1)
+  for site in 0..size {
+    expect experiment.is_damaged(site) == (experiment.gas.cells[site] != start.cells[site])
+    if experiment.is_damaged(site) { expect hops_between(site, nudged) <= 50 }
+  }
+}
+
+test "running forward again gathers the damage back into the cell that was nudged" {
+  var experiment = stirred(30)
+  nudged = experiment.nudge_middle()
+  for time in [0, 30] { experiment.run_to(time) }
+  expect experiment.damaged_cells() == 1 and experiment.is_damaged(nudged)
+}
+
+test "a wall does no damage until particles bounce off it" {
+  var experiment = stirred(10)
+  for site in middle..middle + 20 { experiment.build_wall(site) }
+  expect experiment.is_touched and experiment.damaged_cells() == 0
+
+  experiment.run_to(0)
+  expect experiment.damaged_cells() > 100 and experiment.undisturbed == Gas.new(1)
+}
+
+test "a nudge with nothing to turn, or a wall where there is one, isn't a touch" {
+  var experiment = stirred(0)
+  expect not experiment.nudge(0)
+  experiment.build_wall(0)
+  expect not experiment.is_touched
+}
