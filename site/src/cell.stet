@@ -100,6 +100,18 @@ pub fn nudged(cell: Cell) -> Cell {
   cell
 }
 
+// Gives every particle in the cell this ink.
+pub fn tinted(cell: Cell, ink: Slot) -> Cell {
+  require ink != 0
+
+  var inked = cell
+  for heading in 0..6 {
+    if slot(cell, heading) != 0 { inked = with_slot(inked, heading, ink) }
+  }
+
+  inked
+}
+
 pub proof fn collision_reverses(cell: Cell, ground: Ground, arrow: Arrow) {
   claim collide(collide(cell, ground, arrow), ground, opposite(arrow)) == cell
 }

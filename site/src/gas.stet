@@ -66,6 +66,12 @@ pub fn Gas.nudge(edit self, site: Site) -> Bool {
 // Any particles at the site stay, and bounce about inside the wall or out of it.
 pub fn Gas.build_wall(edit self, site: Site) { @ground[site] = :wall }
 
+pub fn Gas.tint(edit self, site: Site, ink: Slot) {
+  require ink != 0
+
+  @cells[site] = cell.tinted(@cells[site], ink)
+}
+
 pub proof fn step_reverses(gas: Gas, arrow: Arrow) {
   claim gas.stepped(arrow).stepped(opposite(arrow)) == gas
 
