@@ -3,7 +3,7 @@ import ./cell { Slot }
 
 // There's no red or orange, since those are kept for damage.
 pub table Ink | label: Str  | hex: u32 {
-  plain       | "Plain gas" | 0x2c3858
+  plain       | "Plain gas" | 0x1a2240
   white       | "White"     | 0xf2f4ff
   lemon       | "Lemon"     | 0xf4ec6a
   lime        | "Lime"      | 0x9be83c

@@ -1,0 +1,45 @@
+import test_tabs { BrowserTab, css, open_tab, wait }
+import ./looking { color_near, open_page, run_for }
+
+with test_tabs
+
+fn shows_butterfly(tab: BrowserTab) -> Bool {
+  color_near(tab, 160, 120).is_lemon()
+    and color_near(tab, 195, 80).is_cyan()
+    and color_near(tab, 80, 173).is_pink()
+    and color_near(tab, 160, 180).is_dark()
+}
+
+test "the butterfly dissolves into a haze, and comes back when the lever is reversed" {
+  set_time_limit(120s)
+  tab = open_page()
+  expect shows_butterfly(tab)
+  body = color_near(tab, 160, 120)
+
+  tab.type("Time lever", "3")
+  run_for(tab, 2s)
+  expect not color_near(tab, 160, 120).is_lemon() and not color_near(tab, 160, 180).is_dark()
+
+  tab.click("Backward")
+  run_for(tab, 6s)
+  expect shows_butterfly(tab) and color_near(tab, 160, 120) == body
+  expect tab.value("Time lever") == "0"
+}
+
+test "the gas still remembers after the browser takes its GPU away" {
+  set_time_limit(120s)
+  tab = open_page()
+  tab.click("Forward")
+  wait(2s)
+  tab.lose_gpu(missing_for: 1s)
+  wait(3s)
+  tab.type("Time lever", "-3")
+  run_for(tab, 2s)
+  expect shows_butterfly(tab)
+}
+
+test "a browser with no GPU is told why the box is empty" {
+  tab = open_tab("/")
+  wait(100ms)
+  expect tab.is_visible("This page needs WebGPU.")
+}

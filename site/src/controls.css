@@ -1,0 +1,19 @@
+.lever { display: grid; grid-template-columns: repeat(3, 1fr); gap: 0.25rem; width: 20rem; max-width: 100%; }
+
+.lever input {
+  grid-column: 1 / -1;
+  appearance: none;
+  width: 100%;
+  height: 2.25rem;
+  margin: 0;
+  cursor: grab;
+  background:
+    linear-gradient(90deg, var(--backward), var(--rule) 45% 55%, var(--forward)) center / 100% 6px no-repeat,
+    linear-gradient(90deg, #56628a 2px, transparent 0) calc(0.625rem - 1px) center / calc((100% - 1.25rem) / 6) 18px repeat-x;
+  --handle: linear-gradient(90deg, #8a6a2c, #f6dfa0 45%, #a8823a);
+}
+
+.lever input::-webkit-slider-runnable-track { background: none; }
+.lever input::-moz-range-track { background: none; }
+.lever input::-webkit-slider-thumb { appearance: none; width: 1.25rem; height: 2.25rem; border-radius: 6px; background: var(--handle); }
+.lever input::-moz-range-thumb { border: 0; width: 1.25rem; height: 2.25rem; border-radius: 6px; background: var(--handle); }

@@ -1,0 +1,46 @@
+// Helpers for tests that open the page and look into the box. Places are measured in cells.
+import test_tabs { BrowserTab, css, open_blank_tab, wait }
+
+pub data Color { r: Int, g: Int, b: Int }
+
+pub fn open_page() -> BrowserTab {
+  tab = open_blank_tab()
+  tab.add_gpu()
+  tab.resize(664, 1100)
+  tab.set_frame_rate(10)
+  tab.set_gpu_drawing(false)
+  tab.visit("/")
+  run_for(tab, 0s)
+  tab
+}
+
+// Drawing in software is slow, so only the two frames that follow the wait are drawn.
+pub fn run_for(tab: BrowserTab, time: Duration) {
+  wait(time)
+  tab.set_gpu_drawing(true)
+  wait(200ms)
+  tab.set_gpu_drawing(false)
+}
+
+fn pixels_per_cell(tab: BrowserTab) -> F64 { tab.bounding_box(css("canvas")).width / 320.0 }
+
+// The gas is grainy, so this is the average color of a patch that's four cells wide.
+pub fn color_near(tab: BrowserTab, x: F64, y: F64) -> Color {
+  scale = pixels_per_cell(tab)
+  var r = 0, g = 0, b = 0
+  for k in 0..16 {
+    (across, down) = (F64(k % 4) - 1.5, F64(k / 4) - 1.5)
+    pixel = tab.color_at(css("canvas"), (x + across) * scale, (y + down) * scale)
+    (r, g, b) = (r + pixel.r, g + pixel.g, b + pixel.b)
+  }
+
+  Color { r: r / 16, g: g / 16, b: b / 16 }
+}
+
+pub fn Color.is_dark(self) -> Bool { @r < 45 and @g < 50 and @b < 80 }
+
+pub fn Color.is_lemon(self) -> Bool { min(@r, @g) > @b + 50 and (@r - @g).abs() < 20 }
+
+pub fn Color.is_cyan(self) -> Bool { min(@g, @b) > @r + 80 and (@b - @g).abs() < 25 }
+
+pub fn Color.is_pink(self) -> Bool { @r > @b > @g + 40 }

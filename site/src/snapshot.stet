@@ -1,0 +1,53 @@
+// What the shaders know of the gas. One is sent to the GPU for each frame, and then thrown away.
+import gpu
+import math { tau }
+import shading { Rgb, Vec2, black, direction, mix, smoothstep, srgb }
+import ./cell { Cell }
+import ./ink { Ink }
+import ./lattice
+import ./plane { nearest_center, site_of }
+import ./world { World }
+
+// A cell only fills the low 24 bits of its word, so these share the word with it.
+const wall_bit: u32 = 1 << 24
+
+// The color for each value that a slot can hold.
+const colors: List<Rgb> = [black] + Ink.all.map(ink => srgb(ink.hex))
+
+const headings: List<Vec2> = List.filled_by(6, heading => direction(F32(heading) * tau / 6))
+
+// Particles keep to the right of their paths, so that those in one cell don't hide each other.
+const lane_offset: F32 = 0.24
+
+pub type Snapshot { words: gpu.Buffer<u32>, phase: F32 } where words.size == lattice.size
+
+pub fn Snapshot.new(world: World) -> Snapshot {
+  gas = world.experiment.gas
+  words = List.filled_by(lattice.size, site => {
+    wall = if gas.ground[site] == :wall { wall_bit } else { 0 }
+    gas.cells[site] | wall
+  })
+
+  Snapshot { words: gpu.Buffer.of(words), phase: world.phase() }
+}
+
+fn Snapshot.cell_at(self, center: Vec2) -> Cell { @words.items()[site_of(center)] & 0xffffff }
+
+pub fn Snapshot.is_wall(self, center: Vec2) -> Bool {
+  @words.items()[site_of(center)] & wall_bit != 0
+}
+
+// The light at a place, from the nearest particle of each heading. `shape` says how bright a
+// particle is at some distance from its middle.
+pub fn Snapshot.light(self, place: Vec2, shape: pure fn(F32) -> F32) -> Rgb {
+  var sum = black
+  for heading in 0..6 {
+    along = headings[heading]
+    origin = place - along * @phase - along.perpendicular() * lane_offset
+    center = nearest_center(origin)
+    color = colors.get(cell.slot(@cell_at(center), heading)) else black
+    sum += color * shape((origin - center).length())
+  }
+
+  sum
+}
