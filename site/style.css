@@ -9,7 +9,7 @@
   --rule: #222a40;
 }
 
-body, main { background: #070911; }
+html, body, main { background: #070911; }
 
 main {
   display: grid;
@@ -20,6 +20,7 @@ main {
 }
 
 main > header { grid-area: header; }
+main > aside { grid-area: aside; display: flex; flex-direction: column; gap: 1rem; min-height: 0; overflow-y: auto; padding: 0 2px; }
 main > footer { grid-area: footer; display: flex; flex-wrap: wrap; gap: 0.75rem 2rem; align-items: center; justify-content: center; }
 h1 { margin: 0; font-size: 1.4rem; font-weight: 400; }
 

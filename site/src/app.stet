@@ -2,8 +2,10 @@
 import browser
 import gpu
 import graphics
+import shading { Vec2, vec2 }
 import ./bench
-import ./controls { TimeLever }
+import ./controls { MarkSwitch, TimeLever }
+import ./plane
 import ./scene
 
 var screen: HTMLCanvasElement? = none
@@ -33,8 +35,12 @@ task play {
     bench.advance(min(now - last_frame, 100.0) / 1000.0)
     last_frame = now
     graphics.resize_to_display(canvas, most_pixels: 3_000_000)
-    scene.draw(bench.apparatus, canvas)
+    scene.draw(bench.apparatus, bench.marks_damage, canvas)
   }
+}
+
+fn place_of(event: PointerEvent) -> Vec2 {
+  vec2(F32(event.x / max(event.width, 1)), F32(event.y / max(event.height, 1))) * plane.extent
 }
 
 view Page() {
@@ -45,9 +51,11 @@ view Page() {
         role="img"
         aria-label="A box of gas whose colored particles make a picture"
         on.mount={@screen = element}
+        on.pointerdown={if event.button == 0 { bench.press(place_of(event)) }}
       ></canvas>
       if @has_gpu == false { <p class="alert" role="alert">"This page needs WebGPU."</p> }
     </div>
     <footer><TimeLever/></footer>
+    <aside><MarkSwitch/></aside>
   </main>
 }

@@ -1,5 +1,5 @@
 import test_tabs { BrowserTab, css, open_tab, wait }
-import ./looking { color_near, open_page, run_for }
+import ./looking { click_at, color_near, colors_across, open_page, run_for }
 
 with test_tabs
 
@@ -24,6 +24,28 @@ test "the butterfly dissolves into a haze, and comes back when the lever is reve
   run_for(tab, 6s)
   expect shows_butterfly(tab) and color_near(tab, 160, 120) == body
   expect tab.value("Time lever") == "0"
+}
+
+test "a nudge is ringed, and the butterfly comes back with a bite that has a burning edge" {
+  set_time_limit(120s)
+  tab = open_page()
+  tab.type("Time lever", "3")
+  wait(2s)
+  click_at(tab, 250, 60)
+  run_for(tab, 2s)
+  expect colors_across(tab, 245, 247, 60).any(color => color.is_white())
+
+  tab.type("Time lever", "-3")
+  run_for(tab, 5s)
+  expect color_near(tab, 160, 120).is_lemon() and color_near(tab, 80, 173).is_pink()
+  expect color_near(tab, 250, 60).is_charred()
+  expect colors_across(tab, 188, 203, 30).count(color => color.is_fire()) >= 3
+
+  // The bite is really there. The right wing's yellow spot has gone, and the left's hasn't.
+  tab.click("Mark the damage")
+  run_for(tab, 0s)
+  expect not colors_across(tab, 188, 203, 30).any(color => color.is_fire())
+  expect color_near(tab, 62, 45).is_lemon() and not color_near(tab, 258, 45).is_lemon()
 }
 
 test "the gas still remembers after the browser takes its GPU away" {

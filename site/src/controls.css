@@ -7,6 +7,7 @@
   height: 2.25rem;
   margin: 0;
   cursor: grab;
+  overflow: visible;
   background:
     linear-gradient(90deg, var(--backward), var(--rule) 45% 55%, var(--forward)) center / 100% 6px no-repeat,
     linear-gradient(90deg, #56628a 2px, transparent 0) calc(0.625rem - 1px) center / calc((100% - 1.25rem) / 6) 18px repeat-x;
@@ -15,5 +16,5 @@
 
 .lever input::-webkit-slider-runnable-track { background: none; }
 .lever input::-moz-range-track { background: none; }
-.lever input::-webkit-slider-thumb { appearance: none; width: 1.25rem; height: 2.25rem; border-radius: 6px; background: var(--handle); }
+.lever input::-webkit-slider-thumb { appearance: none; border: 0; box-shadow: none; width: 1.25rem; height: 2.25rem; border-radius: 6px; background: var(--handle); }
 .lever input::-moz-range-thumb { border: 0; width: 1.25rem; height: 2.25rem; border-radius: 6px; background: var(--handle); }

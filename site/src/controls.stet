@@ -25,3 +25,15 @@ pub view TimeLever() {
     </button>
   </div>
 }
+
+pub view MarkSwitch() {
+  <label>
+    <input
+      type="checkbox"
+      role="switch"
+      checked={bench.marks_damage}
+      on.change={bench.toggle_marks()}
+    />
+    "Mark the damage"
+  </label>
+}

@@ -24,6 +24,26 @@ pub fn run_for(tab: BrowserTab, time: Duration) {
 
 fn pixels_per_cell(tab: BrowserTab) -> F64 { tab.bounding_box(css("canvas")).width / 320.0 }
 
+pub fn point_at(tab: BrowserTab, x: F64, y: F64) {
+  scale = pixels_per_cell(tab)
+  tab.point_at(css("canvas"), x * scale, y * scale)
+}
+
+pub fn click_at(tab: BrowserTab, x: F64, y: F64) {
+  point_at(tab, x, y)
+  tab.pointer_down()
+  tab.pointer_up()
+}
+
+// Every pixel's color along a level line.
+pub fn colors_across(tab: BrowserTab, left: F64, right: F64, y: F64) -> List<Color> {
+  scale = pixels_per_cell(tab)
+  List.filled_by(((right - left) * scale).to_int_clamped(0, 2000), k => {
+    pixel = tab.color_at(css("canvas"), left * scale + F64(k), y * scale)
+    Color { r: pixel.r, g: pixel.g, b: pixel.b }
+  })
+}
+
 // The gas is grainy, so this is the average color of a patch that's four cells wide.
 pub fn color_near(tab: BrowserTab, x: F64, y: F64) -> Color {
   scale = pixels_per_cell(tab)
@@ -44,3 +64,9 @@ pub fn Color.is_lemon(self) -> Bool { min(@r, @g) > @b + 50 and (@r - @g).abs() 
 pub fn Color.is_cyan(self) -> Bool { min(@g, @b) > @r + 80 and (@b - @g).abs() < 25 }
 
 pub fn Color.is_pink(self) -> Bool { @r > @b > @g + 40 }
+
+pub fn Color.is_white(self) -> Bool { min(@r, min(@g, @b)) > 240 }
+
+pub fn Color.is_fire(self) -> Bool { @r > 220 and @r > @g + 50 and @g > @b }
+
+pub fn Color.is_charred(self) -> Bool { @r > @g and max(@r, @b) < 90 }

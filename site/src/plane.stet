@@ -1,6 +1,7 @@
 // Where the lattice's sites lie in the plane. Neighbors are 1.0 apart, and y runs down.
 import shading { Vec2, round, vec2 }
 import ./lattice { Site, columns, halves_per_row, rows }
+import ./shapes { distance_to_line }
 
 pub const row_height: F32 = 0.8660254
 pub const extent: Vec2 = vec2(F32(columns), F32(rows - 1) * row_height)
@@ -26,3 +27,15 @@ pub fn site_of(center: Vec2) -> Site {
 }
 
 pub fn site_at(place: Vec2) -> Site { site_of(nearest_center(place)) }
+
+// The sites within `radius` of the line between two places.
+pub fn sites_along(from: Vec2, to: Vec2, radius: F32) -> List<Site> {
+  first = site_of(vec2(0, min(from.y, to.y) - radius))
+  last = site_of(vec2(extent.x, max(from.y, to.y) + radius))
+  var sites = List<Site>()
+  for site in first..=last {
+    if distance_to_line(place_of(site), from, to) <= radius { sites.push(site) }
+  }
+
+  sites
+}

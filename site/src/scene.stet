@@ -1,8 +1,10 @@
-// Draws the box: its particles, the haze of light around them, and its walls.
+// Draws the box: its particles, the haze of light around them, its walls and its damage.
 import browser
 import graphics { Fragment, Frame, Texture }
 import shading { Camera2d, Rgb, Rgba, Vec2, black, exp, mix, rgb, smoothstep, transparent, vec2 }
+import ./damage
 import ./plane { extent, nearest_center }
+import ./rings
 import ./snapshot { Snapshot }
 import ./world { World }
 
@@ -10,22 +12,32 @@ const backdrop = rgb(0.002, 0.003, 0.008)
 const rim_color = rgb(0.05, 0.065, 0.13)
 const wall_color = rgb(0.42, 0.47, 0.6)
 
-pub fn draw(world: World, canvas: HTMLCanvasElement) {
+pub fn draw(world: World, marks_damage: Bool, canvas: HTMLCanvasElement) {
   var frame = Frame.new(canvas)
-  gas = Snapshot(world)
+  gas = Snapshot(world, marks_damage)
   haze = draw_haze(edit frame, gas)
+  pixels_per_cell = F32(frame.width) / extent.x
+  frame.render_to_screen(black, (edit pass) => {
+    pass.camera = Camera2d { top_left: Vec2.zero(), size: extent }
+    pass.fill(pixel => color_at(pixel.position_2d(), gas, haze.sample(pixel.uv), pixels_per_cell))
+    rings.draw(edit pass, world.rings)
+  })
+}
+
+fn color_at(place: Vec2, gas: Snapshot, haze: Rgba, pixels_per_cell: F32) -> Rgb {
+  center = nearest_center(place)
+  if is_on_rim(place) { return rim_color }
+  if gas.is_wall(center) { return wall_color }
 
   // Dots that are smaller than a pixel would make moiré, so in a small window they're spread out.
-  sharpness = smoothstep(1.5, 4.5, F32(frame.width) / extent.x)
-  frame.render_to_screen(black, (edit pass) => pass.fill(pixel => {
-    place = pixel.uv * extent
-    if is_on_rim(place) { return rim_color }
-    if gas.is_wall(nearest_center(place)) { return wall_color }
+  sharpness = smoothstep(1.5, 4.5, pixels_per_cell)
+  dots = gas.light(place, distance => mix(0.45, smoothstep(0.52, 0.12, distance) * 1.15, sharpness))
+  var light = backdrop + dots + haze.rgb() * 0.13
+  if gas.is_marked(center) {
+    light = damage.marked(light, haze.a, (place - center).length())
+  }
 
-    dots =
-      gas.light(place, distance => mix(0.45, smoothstep(0.52, 0.12, distance) * 1.15, sharpness))
-    expose(backdrop + dots + haze.sample(pixel.uv).rgb() * 0.13)
-  }))
+  expose(light + damage.glow(haze.a))
 }
 
 // The rim's cells have a ragged edge, so a straight frame covers them.
@@ -33,10 +45,13 @@ fn is_on_rim(place: Vec2) -> Bool {
   min(min(place.x, place.y), min(extent.x - place.x, extent.y - place.y)) < 1.05
 }
 
-// The gas's light, blurred over a few cells.
+// The gas's light, blurred over a few cells. Its alpha is the share of those that are marked.
 fn draw_haze(edit frame: Frame, gas: Snapshot) -> Texture {
   flat = frame.render_to_texture(320, 232, transparent, (edit pass) => {
-    pass.fill(pixel => gas.light(pixel.uv * extent, _ => 1))
+    pass.fill_with_alpha(:replace, pixel => {
+      place = pixel.uv * extent
+      gas.light(place, _ => 1).with_alpha(if gas.is_marked(nearest_center(place)) { 1 } else { 0 })
+    })
   })
 
   across = blur(edit frame, flat, vec2(1, 0))

@@ -10,6 +10,7 @@ import ./world { World }
 
 // A cell only fills the low 24 bits of its word, so these share the word with it.
 const wall_bit: u32 = 1 << 24
+const damage_bit: u32 = 1 << 25
 
 // The color for each value that a slot can hold.
 const colors: List<Rgb> = [black] + Ink.all.map(ink => srgb(ink.hex))
@@ -21,11 +22,12 @@ const lane_offset: F32 = 0.24
 
 pub type Snapshot { words: gpu.Buffer<u32>, phase: F32 } where words.size == lattice.size
 
-pub fn Snapshot.new(world: World) -> Snapshot {
+pub fn Snapshot.new(world: World, marks_damage: Bool) -> Snapshot {
   gas = world.experiment.gas
   words = List.filled_by(lattice.size, site => {
     wall = if gas.ground[site] == :wall { wall_bit } else { 0 }
-    gas.cells[site] | wall
+    damage = if marks_damage and world.experiment.is_damaged(site) { damage_bit } else { 0 }
+    gas.cells[site] | wall | damage
   })
 
   Snapshot { words: gpu.Buffer.of(words), phase: world.phase() }
@@ -35,6 +37,10 @@ fn Snapshot.cell_at(self, center: Vec2) -> Cell { @words.items()[site_of(center)
 
 pub fn Snapshot.is_wall(self, center: Vec2) -> Bool {
   @words.items()[site_of(center)] & wall_bit != 0
+}
+
+pub fn Snapshot.is_marked(self, center: Vec2) -> Bool {
+  @words.items()[site_of(center)] & damage_bit != 0
 }
 
 // The light at a place, from the nearest particle of each heading. `shape` says how bright a

@@ -1,6 +1,9 @@
 // The apparatus: an experiment, and the lever that drives it through time.
+import shading { Vec2 }
 import ./experiment { Experiment }
 import ./pictures { Picture }
+import ./plane { place_of, sites_along }
+import ./rings { Ring }
 
 // The lever's notches. Those below 0 run time backward.
 pub type Lever = Int where -3 <= it <= 3
@@ -10,11 +13,14 @@ const steps_per_second: [F64; 4] = [0, 3, 14, 60]
 // By this step a picture is haze, yet a nudge won't have time to spoil all of it on the way back.
 pub const usual_turning_point = 80
 
+const nudge_reach = 3
+
 // `clock` counts steps too, but smoothly, so that particles can be drawn partway through a hop.
 pub type World {
   pub readonly picture: Picture,
   pub readonly experiment: Experiment,
   pub readonly clock: F64 = 0,
+  pub readonly rings: List<Ring> = [],
   pub turning_point: Int = usual_turning_point,
   pub lever: Lever = 0,
 }
@@ -34,6 +40,9 @@ pub fn World.advance(edit self, seconds: F64) {
   @clock = next
   while F64(@experiment.time) < next.floor() { @experiment.step(:forward) }
   while F64(@experiment.time) > next.floor() { @experiment.step(:backward) }
+
+  for edit ring in @rings { ring.age += F32(seconds) }
+  @rings.retain(ring => not ring.has_faded())
 }
 
 // The lever springs back at the start, and at the turning point when that's reached on the way out.
@@ -44,3 +53,15 @@ fn World.stop_before(self, next: F64) -> F64? {
 }
 
 fn reaches(from: F64, to: F64, mark: F64) -> Bool { from < mark <= to or to <= mark < from }
+
+// Turns the particle that's nearest to a place. This moment becomes the turning point, so that a
+// replay stops just as all the damage has gathered back into one cell.
+pub fn World.nudge(edit self, place: Vec2) {
+  nearby = sites_along(place, place, nudge_reach)
+  for site in nearby.sorted_by(site => (place_of(site) - place).length()) {
+    if not @experiment.nudge(site) { continue }
+    @rings.push(Ring { center: place_of(site) })
+    @turning_point = @experiment.time
+    return
+  }
+}

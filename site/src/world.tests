@@ -1,3 +1,5 @@
+import shading { vec2 }
+
 // Sets the lever, and lets time pass in frames that don't line up with the steps.
 fn World.run(edit self, lever: Lever, seconds: Int) {
   @lever = lever
@@ -29,4 +31,24 @@ test "the lever stops at the start when it comes from the past" {
   world.run(-2, 1)
   world.run(3, 1)
   expect world.clock == 0 and world.lever == 0
+}
+
+test "a nudge turns one particle near the pointer, and a replay stops at that moment" {
+  var world = World(:butterfly)
+  world.run(2, 1)
+  world.nudge(vec2(100, 60))
+  expect world.experiment.damaged_cells() == 1
+  expect world.experiment.is_damaged(plane.site_at(world.rings[0].center))
+  expect (world.rings[0].center - vec2(100, 60)).length() < 1.2
+
+  world.run(-3, 1)
+  world.run(3, 6)
+  expect world.experiment.time == 14 and world.experiment.damaged_cells() == 1
+  expect world.rings.is_empty()
+}
+
+test "a nudge outside the box does nothing" {
+  var world = World(:butterfly)
+  world.nudge(each(vec2(-50, 60), vec2(100, 900)))
+  expect not world.experiment.is_touched and world.rings.is_empty()
 }
