@@ -3,8 +3,9 @@ import browser
 import gpu
 import graphics
 import shading { Vec2, vec2 }
+import widgets/tooltips { Tooltips }
 import ./bench
-import ./controls { MarkSwitch, TimeLever }
+import ./controls { MarkSwitch, TimeLever, Tools }
 import ./plane
 import ./scene
 
@@ -52,10 +53,14 @@ view Page() {
         aria-label="A box of gas whose colored particles make a picture"
         on.mount={@screen = element}
         on.pointerdown={if event.button == 0 { bench.press(place_of(event)) }}
+        on.pointermove={bench.move_to(place_of(event))}
+        on.pointerup={bench.release()}
+        on.pointercancel={bench.release()}
       ></canvas>
       if @has_gpu == false { <p class="alert" role="alert">"This page needs WebGPU."</p> }
     </div>
-    <footer><TimeLever/></footer>
+    <footer><TimeLever/><Tools/></footer>
     <aside><MarkSwitch/></aside>
+    <Tooltips/>
   </main>
 }

@@ -1,5 +1,5 @@
 import test_tabs { BrowserTab, css, open_tab, wait }
-import ./looking { click_at, color_near, colors_across, open_page, run_for }
+import ./looking { click_at, color_near, colors_across, drag_across, open_page, point_at, run_for }
 
 with test_tabs
 
@@ -46,6 +46,36 @@ test "a nudge is ringed, and the butterfly comes back with a bite that has a bur
   run_for(tab, 0s)
   expect not colors_across(tab, 188, 203, 30).any(color => color.is_fire())
   expect color_near(tab, 62, 45).is_lemon() and not color_near(tab, 258, 45).is_lemon()
+}
+
+test "a wall is drawn where it's dragged, and damages the gas beside it" {
+  set_time_limit(120s)
+  tab = open_page()
+  tab.click("Forward")
+  wait(2s)
+  tab.click("Hold")
+  tab.click("Wall")
+  drag_across(tab, 60, 100, 60)
+  point_at(tab, 140, 60)
+  tab.click("Backward")
+  run_for(tab, 3s)
+  expect colors_across(tab, 70, 80, 60).all(color => color.is_wall())
+  expect not colors_across(tab, 110, 115, 60).any(color => color.is_wall())
+  expect color_near(tab, 70, 55).is_charred() and shows_butterfly(tab)
+}
+
+test "a line that's drawn with the pen dissolves and comes back too" {
+  set_time_limit(120s)
+  tab = open_page()
+  tab.click("Cyan")
+  drag_across(tab, 10, 40, 150)
+  tab.type("Time lever", "3")
+  run_for(tab, 1s)
+  expect not color_near(tab, 25, 150).is_cyan()
+
+  tab.type("Time lever", "-3")
+  run_for(tab, 2s)
+  expect color_near(tab, 25, 150).is_cyan() and color_near(tab, 25, 170).is_dark()
 }
 
 test "the gas still remembers after the browser takes its GPU away" {

@@ -18,3 +18,8 @@
 .lever input::-moz-range-track { background: none; }
 .lever input::-webkit-slider-thumb { appearance: none; border: 0; box-shadow: none; width: 1.25rem; height: 2.25rem; border-radius: 6px; background: var(--handle); }
 .lever input::-moz-range-thumb { border: 0; width: 1.25rem; height: 2.25rem; border-radius: 6px; background: var(--handle); }
+
+.tools { display: grid; gap: 0.6rem; justify-items: center; }
+.inks { display: flex; gap: 0.4rem; }
+.inks button { width: 1.5rem; height: 1.5rem; min-height: 0; border: 1px solid #fff3; border-radius: 50%; }
+.inks button[aria-pressed="true"] { box-shadow: 0 0 0 2px #070911, 0 0 0 4px white; }

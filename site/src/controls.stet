@@ -1,6 +1,7 @@
 // The controls under the box.
 import icons { Icon }
-import ./bench
+import ./bench { Tool }
+import ./ink { Ink }
 
 pub view TimeLever() {
   live lever = bench.apparatus.lever
@@ -23,6 +24,38 @@ pub view TimeLever() {
     <button class="ghost small" aria-pressed={@lever > 0} on.click={bench.set_lever(2)}>
       "Forward"<Icon name={icons.fast_forward}/>
     </button>
+  </div>
+}
+
+pub view Tools() {
+  <div class="tools">
+    <div class="segmented" role="group" aria-label="Tool">
+      for tool in Tool.all {
+        <button
+          aria-pressed={bench.tool == tool}
+          data-tip={tool.tip}
+          on.click={bench.choose_tool(tool)}
+        >
+          match tool {
+            :nudge => <Icon name={icons.pointer}/>
+            :wall => <Icon name={icons.brick_wall}/>
+            :pen => <Icon name={icons.pencil}/>
+          }
+          "{tool.label}"
+        </button>
+      }
+    </div>
+    <div class="inks" role="group" aria-label="Ink">
+      for ink in Ink.all {
+        <button
+          class="plain"
+          aria-label={ink.label}
+          aria-pressed={bench.tool == :pen and bench.pen_ink == ink}
+          style.background-color="rgb({ink.hex >> 16} {(ink.hex >> 8) & 255} {ink.hex & 255})"
+          on.click={bench.choose_ink(ink)}
+        ></button>
+      }
+    </div>
   </div>
 }
 

@@ -35,6 +35,13 @@ pub fn click_at(tab: BrowserTab, x: F64, y: F64) {
   tab.pointer_up()
 }
 
+pub fn drag_across(tab: BrowserTab, left: F64, right: F64, y: F64) {
+  point_at(tab, left, y)
+  tab.pointer_down()
+  point_at(tab, right, y)
+  tab.pointer_up()
+}
+
 // Every pixel's color along a level line.
 pub fn colors_across(tab: BrowserTab, left: F64, right: F64, y: F64) -> List<Color> {
   scale = pixels_per_cell(tab)
@@ -70,3 +77,5 @@ pub fn Color.is_white(self) -> Bool { min(@r, min(@g, @b)) > 240 }
 pub fn Color.is_fire(self) -> Bool { @r > 220 and @r > @g + 50 and @g > @b }
 
 pub fn Color.is_charred(self) -> Bool { @r > @g and max(@r, @b) < 90 }
+
+pub fn Color.is_wall(self) -> Bool { 168 < @r < 178 and 177 < @g < 187 and 198 < @b < 208 }

@@ -1,6 +1,7 @@
 // The apparatus: an experiment, and the lever that drives it through time.
 import shading { Vec2 }
 import ./experiment { Experiment }
+import ./ink { Ink }
 import ./pictures { Picture }
 import ./plane { place_of, sites_along }
 import ./rings { Ring }
@@ -14,6 +15,10 @@ const steps_per_second: [F64; 4] = [0, 3, 14, 60]
 pub const usual_turning_point = 80
 
 const nudge_reach = 3
+const pen_radius = 5
+
+// A wall this thick has no gap that a particle could hop through, whatever its slope.
+const wall_radius = 1.3
 
 // `clock` counts steps too, but smoothly, so that particles can be drawn partway through a hop.
 pub type World {
@@ -54,14 +59,30 @@ fn World.stop_before(self, next: F64) -> F64? {
 
 fn reaches(from: F64, to: F64, mark: F64) -> Bool { from < mark <= to or to <= mark < from }
 
-// Turns the particle that's nearest to a place. This moment becomes the turning point, so that a
-// replay stops just as all the damage has gathered back into one cell.
+// Turns the particle that's nearest to a place.
 pub fn World.nudge(edit self, place: Vec2) {
   nearby = sites_along(place, place, nudge_reach)
   for site in nearby.sorted_by(site => (place_of(site) - place).length()) {
     if not @experiment.nudge(site) { continue }
     @rings.push(Ring { center: place_of(site) })
-    @turning_point = @experiment.time
+    @mark_turning_point()
     return
   }
+}
+
+pub fn World.build_wall(edit self, from: Vec2, to: Vec2) {
+  for site in sites_along(from, to, wall_radius) { @experiment.build_wall(site) }
+  @mark_turning_point()
+}
+
+// A replay then stops just as the damage has gathered back into the place where it began.
+fn World.mark_turning_point(edit self) {
+  if @experiment.time != 0 { @turning_point = @experiment.time }
+}
+
+// A new drawing is a new experiment, which starts from the gas as it is now.
+pub fn World.draw_line(edit self, from: Vec2, to: Vec2, ink: Ink) {
+  var gas = @experiment.gas
+  for site in sites_along(from, to, pen_radius) { gas.tint(site, ink.slot()) }
+  self = World { picture: @picture, experiment: Experiment(gas) }
 }

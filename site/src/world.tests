@@ -1,4 +1,6 @@
 import shading { vec2 }
+import ./cell
+import ./gas { Gas }
 
 // Sets the lever, and lets time pass in frames that don't line up with the steps.
 fn World.run(edit self, lever: Lever, seconds: Int) {
@@ -51,4 +53,34 @@ test "a nudge outside the box does nothing" {
   var world = World(:butterfly)
   world.nudge(each(vec2(-50, 60), vec2(100, 900)))
   expect not world.experiment.is_touched and world.rings.is_empty()
+}
+
+test "no ink gets past a wall, at any slope" {
+  (top, bottom) = (vec2(each(60, 100, 163.7), 0), vec2(100, 200))
+  var world = World { picture: :butterfly, experiment: Experiment(Gas.new(1)) }
+  world.build_wall(top, bottom)
+  world.draw_line(top - vec2(9, 0), bottom - vec2(9, 0), :pink)
+  world.run(3, 1)
+
+  var inked_cells = 0
+  for site, particles in world.experiment.gas.cells {
+    if particles == cell.tinted(particles, cell.no_ink) { continue }
+    expect (bottom - top).cross(place_of(site) - top) > 0
+    inked_cells += 1
+  }
+
+  expect inked_cells > 2000
+}
+
+test "drawing on the haze starts afresh, and the old picture is then in the past" {
+  var world = World(:butterfly)
+  world.run(3, 1)
+  world.draw_line(vec2(20, 100), vec2(40, 100), :lime)
+  expect world.experiment.time == 0 and not world.experiment.is_touched
+
+  world.run(-3, 1)
+  start = Picture.butterfly.stamped()
+  for site in sites_along(vec2(160, 0), vec2(160, 200), 30) {
+    expect world.experiment.gas.cells[site] == start.cells[site]
+  }
 }
