@@ -5,7 +5,7 @@ import graphics
 import shading { Vec2, vec2 }
 import widgets/tooltips { Tooltips }
 import ./bench
-import ./controls { MarkSwitch, TimeLever, Tools }
+import ./controls { MarkSwitch, Stamps, TimeLever, Tools }
 import ./plane
 import ./scene
 
@@ -59,7 +59,7 @@ view Page() {
       ></canvas>
       if @has_gpu == false { <p class="alert" role="alert">"This page needs WebGPU."</p> }
     </div>
-    <footer><TimeLever/><Tools/></footer>
+    <footer><Stamps/><TimeLever/><Tools/></footer>
     <aside><MarkSwitch/></aside>
     <Tooltips/>
   </main>

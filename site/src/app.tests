@@ -78,6 +78,20 @@ test "a line that's drawn with the pen dissolves and comes back too" {
   expect color_near(tab, 25, 150).is_cyan() and color_near(tab, 25, 170).is_dark()
 }
 
+test "each stamp puts its own picture in the box" {
+  set_time_limit(120s)
+  tab = open_page()
+  for (name, x, y) in [("Apple", 38.0, 72.0), ("Planet", 168.0, 130.0), ("Cat", 226.0, 38.0)] {
+    tab.click(name)
+    run_for(tab, 0s)
+    expect color_near(tab, x, y).is_pink()
+  }
+
+  tab.click("Blank")
+  run_for(tab, 0s)
+  expect color_near(tab, 160, 100).is_dark()
+}
+
 test "the gas still remembers after the browser takes its GPU away" {
   set_time_limit(120s)
   tab = open_page()

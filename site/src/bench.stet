@@ -1,6 +1,7 @@
 // The page's state, and all that a person can do to it.
 import shading { Vec2 }
 import ./ink { Ink }
+import ./pictures { Picture }
 import ./world { Lever, World }
 
 pub table Tool | label: Str | tip: Str {
@@ -20,6 +21,8 @@ var stroke_end: Vec2? = none
 pub fn advance(seconds: F64) { @apparatus.advance(seconds) }
 
 pub fn set_lever(lever: Lever) { @apparatus.lever = lever }
+
+pub fn stamp(picture: Picture) { @apparatus = World(picture) }
 
 pub fn toggle_marks() { @marks_damage = not @marks_damage }
 

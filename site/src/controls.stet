@@ -2,6 +2,7 @@
 import icons { Icon }
 import ./bench { Tool }
 import ./ink { Ink }
+import ./pictures { Picture }
 
 pub view TimeLever() {
   live lever = bench.apparatus.lever
@@ -56,6 +57,19 @@ pub view Tools() {
         ></button>
       }
     </div>
+  </div>
+}
+
+pub view Stamps() {
+  <div class="tools">
+    <div class="segmented" role="group" aria-labelledby="stamps">
+      for picture in Picture.all {
+        <button aria-pressed={bench.apparatus.picture == picture} on.click={bench.stamp(picture)}>
+          "{picture.label}"
+        </button>
+      }
+    </div>
+    <small id="stamps" class="muted">"Stamp a picture into fresh gas"</small>
   </div>
 }
 

@@ -1,3 +1,4 @@
+import shading { vec2 }
 import ./cell
 
 test "a stamp inks the particles under it, and moves none" {
