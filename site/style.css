@@ -27,7 +27,7 @@ h1 { margin: 0; font-size: 1.4rem; font-weight: 400; }
 /* The canvas is as large as fits, and always has the box's shape. */
 .stage { grid-area: stage; container-type: size; display: grid; place-items: center; }
 .stage > * { grid-area: 1 / 1; }
-canvas { width: min(100cqw, 160cqh); height: min(62.5cqw, 100cqh); touch-action: none; box-shadow: 0 0 4rem #3a5cff1c; }
+canvas { width: min(100cqw, 160cqh); height: min(62.5cqw, 100cqh); touch-action: none; cursor: crosshair; box-shadow: 0 0 4rem #3a5cff1c; }
 
 @media (max-width: 56rem), (max-height: 30rem) {
   main { grid-template: "header" "stage" "footer" "aside" / minmax(0, 1fr); height: auto; padding: 0.75rem; }

@@ -36,7 +36,7 @@ task play {
     bench.advance(min(now - last_frame, 100.0) / 1000.0)
     last_frame = now
     graphics.resize_to_display(canvas, most_pixels: 3_000_000)
-    scene.draw(bench.apparatus, bench.marks_damage, canvas)
+    scene.draw(bench.apparatus, bench.marks_damage, bench.lens_place, canvas)
   }
 }
 
@@ -56,6 +56,7 @@ view Page() {
         on.pointermove={bench.move_to(place_of(event))}
         on.pointerup={bench.release()}
         on.pointercancel={bench.release()}
+        on.pointerleave={bench.leave()}
       ></canvas>
       if @has_gpu == false { <p class="alert" role="alert">"This page needs WebGPU."</p> }
     </div>

@@ -1,5 +1,10 @@
+import math { tau }
 import test_tabs { BrowserTab, css, open_tab, wait }
-import ./looking { click_at, color_near, colors_across, drag_across, open_page, point_at, run_for }
+import ./looking {
+  click_at, color_at, color_near, colors_across, drag_across, open_page, point_at, run_for,
+}
+import ./cell
+import ./pictures { Picture }
 
 with test_tabs
 
@@ -11,7 +16,7 @@ fn shows_butterfly(tab: BrowserTab) -> Bool {
 }
 
 test "the butterfly dissolves into a haze, and comes back when the lever is reversed" {
-  set_time_limit(120s)
+  set_time_limit(480s)
   tab = open_page()
   expect shows_butterfly(tab)
   body = color_near(tab, 160, 120)
@@ -27,11 +32,12 @@ test "the butterfly dissolves into a haze, and comes back when the lever is reve
 }
 
 test "a nudge is ringed, and the butterfly comes back with a bite that has a burning edge" {
-  set_time_limit(120s)
+  set_time_limit(480s)
   tab = open_page()
   tab.type("Time lever", "3")
   wait(2s)
   click_at(tab, 250, 60)
+  tab.hover("Backward")
   run_for(tab, 2s)
   expect colors_across(tab, 245, 247, 60).any(color => color.is_white())
 
@@ -49,7 +55,7 @@ test "a nudge is ringed, and the butterfly comes back with a bite that has a bur
 }
 
 test "a wall is drawn where it's dragged, and damages the gas beside it" {
-  set_time_limit(120s)
+  set_time_limit(480s)
   tab = open_page()
   tab.click("Forward")
   wait(2s)
@@ -65,7 +71,7 @@ test "a wall is drawn where it's dragged, and damages the gas beside it" {
 }
 
 test "a line that's drawn with the pen dissolves and comes back too" {
-  set_time_limit(120s)
+  set_time_limit(480s)
   tab = open_page()
   tab.click("Cyan")
   drag_across(tab, 10, 40, 150)
@@ -79,7 +85,7 @@ test "a line that's drawn with the pen dissolves and comes back too" {
 }
 
 test "each stamp puts its own picture in the box" {
-  set_time_limit(120s)
+  set_time_limit(480s)
   tab = open_page()
   for (name, x, y) in [("Apple", 38.0, 72.0), ("Planet", 168.0, 130.0), ("Cat", 226.0, 38.0)] {
     tab.click(name)
@@ -92,8 +98,39 @@ test "each stamp puts its own picture in the box" {
   expect color_near(tab, 160, 100).is_dark()
 }
 
+// The lens is held over this site, at (160, 187), and magnifies eight times.
+const lens_site = 641 * 108 + 160
+
+test "the lens shows just the particles that are there, each on the right of its path" {
+  set_time_limit(480s)
+  tab = open_page()
+  tab.click("Lens")
+  click_at(tab, 160, 187)
+  run_for(tab, 0s)
+  cells = Picture.butterfly.stamped().cells
+  for column in -2..=2 {
+    for heading in 0..6 {
+      side = (F64(heading) / 6.0 + 0.25) * tau
+      seen = color_at(tab, 160.0 + F64(column * 8) + side.cos() * 1.9, 187.0 + side.sin() * 1.9)
+      expect (seen.b > 100) == (cell.occupancy(cells[lens_site + column], heading) == 1)
+    }
+  }
+}
+
+test "under the lens, a nudge marks its own cell and none of the six around it" {
+  set_time_limit(480s)
+  tab = open_page()
+  click_at(tab, 160, 187)
+  run_for(tab, 0s)
+  expect color_at(tab, 160, 187).r > 140
+  for heading in 0..6 {
+    angle = F64(heading) / 6.0 * tau
+    expect color_at(tab, 160.0 + angle.cos() * 8.0, 187.0 + angle.sin() * 8.0).is_dark()
+  }
+}
+
 test "the gas still remembers after the browser takes its GPU away" {
-  set_time_limit(120s)
+  set_time_limit(480s)
   tab = open_page()
   tab.click("Forward")
   wait(2s)

@@ -8,6 +8,7 @@ pub table Tool | label: Str | tip: Str {
   nudge        | "Nudge"    | "Click to turn one particle"
   wall         | "Wall"     | "Drag to build a wall"
   pen          | "Pen"      | "Drag to ink the gas, which starts a new run"
+  lens         | "Lens"     | "Point to watch single particles"
 }
 
 pub var apparatus = World(:butterfly)
@@ -15,8 +16,15 @@ pub var marks_damage = true
 pub var tool = Tool.nudge
 pub var pen_ink = Ink.lime
 
-// Where the pointer last was, while it's being dragged.
-var stroke_end: Vec2? = none
+var pointer: Vec2? = none
+var is_pressed = false
+
+// The lens also helps to aim a nudge, but would hide the damage once the gas is moving.
+pub live lens_place: Vec2? = if @tool == :lens or (@tool == :nudge and @apparatus.lever == 0) {
+  @pointer
+} else {
+  none
+}
 
 pub fn advance(seconds: F64) { @apparatus.advance(seconds) }
 
@@ -32,19 +40,17 @@ pub fn choose_ink(ink: Ink) { (@tool, @pen_ink) = (:pen, ink) }
 
 pub fn press(place: Vec2) {
   if @tool == :nudge { @apparatus.nudge(place) }
-  @stroke_end = place
+  (@pointer, @is_pressed) = (place, true)
   move_to(place)
 }
 
 pub fn move_to(place: Vec2) {
-  from = @stroke_end else return
-  match @tool {
-    :nudge => {}
-    :wall => @apparatus.build_wall(from, place)
-    :pen => @apparatus.draw_line(from, place, @pen_ink)
-  }
-
-  @stroke_end = place
+  from = @pointer else place
+  if @is_pressed and @tool == :wall { @apparatus.build_wall(from, place) }
+  if @is_pressed and @tool == :pen { @apparatus.draw_line(from, place, @pen_ink) }
+  @pointer = place
 }
 
-pub fn release() { @stroke_end = none }
+pub fn release() { @is_pressed = false }
+
+pub fn leave() { @pointer = none }

@@ -41,6 +41,7 @@ pub view Tools() {
             :nudge => <Icon name={icons.pointer}/>
             :wall => <Icon name={icons.brick_wall}/>
             :pen => <Icon name={icons.pencil}/>
+            :lens => <Icon name={icons.search}/>
           }
           "{tool.label}"
         </button>

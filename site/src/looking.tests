@@ -1,6 +1,9 @@
 // Helpers for tests that open the page and look into the box. Places are measured in cells.
 import test_tabs { BrowserTab, css, open_blank_tab, wait }
 
+// The window's width makes the box 640 pixels wide.
+const pixels_per_cell = 2.0
+
 pub data Color { r: Int, g: Int, b: Int }
 
 pub fn open_page() -> BrowserTab {
@@ -22,11 +25,8 @@ pub fn run_for(tab: BrowserTab, time: Duration) {
   tab.set_gpu_drawing(false)
 }
 
-fn pixels_per_cell(tab: BrowserTab) -> F64 { tab.bounding_box(css("canvas")).width / 320.0 }
-
 pub fn point_at(tab: BrowserTab, x: F64, y: F64) {
-  scale = pixels_per_cell(tab)
-  tab.point_at(css("canvas"), x * scale, y * scale)
+  tab.point_at(css("canvas"), x * pixels_per_cell, y * pixels_per_cell)
 }
 
 pub fn click_at(tab: BrowserTab, x: F64, y: F64) {
@@ -42,22 +42,25 @@ pub fn drag_across(tab: BrowserTab, left: F64, right: F64, y: F64) {
   tab.pointer_up()
 }
 
+pub fn color_at(tab: BrowserTab, x: F64, y: F64) -> Color {
+  pixel = tab.color_at(css("canvas"), x * pixels_per_cell, y * pixels_per_cell)
+  Color { r: pixel.r, g: pixel.g, b: pixel.b }
+}
+
 // Every pixel's color along a level line.
 pub fn colors_across(tab: BrowserTab, left: F64, right: F64, y: F64) -> List<Color> {
-  scale = pixels_per_cell(tab)
-  List.filled_by(((right - left) * scale).to_int_clamped(0, 2000), k => {
-    pixel = tab.color_at(css("canvas"), left * scale + F64(k), y * scale)
-    Color { r: pixel.r, g: pixel.g, b: pixel.b }
-  })
+  List.filled_by(
+    ((right - left) * pixels_per_cell).to_int_clamped(0, 2000),
+    k => color_at(tab, left + F64(k) / pixels_per_cell, y),
+  )
 }
 
 // The gas is grainy, so this is the average color of a patch that's four cells wide.
 pub fn color_near(tab: BrowserTab, x: F64, y: F64) -> Color {
-  scale = pixels_per_cell(tab)
   var r = 0, g = 0, b = 0
   for k in 0..16 {
     (across, down) = (F64(k % 4) - 1.5, F64(k / 4) - 1.5)
-    pixel = tab.color_at(css("canvas"), (x + across) * scale, (y + down) * scale)
+    pixel = color_at(tab, x + across, y + down)
     (r, g, b) = (r + pixel.r, g + pixel.g, b + pixel.b)
   }
 

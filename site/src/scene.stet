@@ -3,16 +3,16 @@ import browser
 import graphics { Fragment, Frame, Texture }
 import shading { Camera2d, Rgb, Rgba, Vec2, black, exp, mix, rgb, smoothstep, transparent, vec2 }
 import ./damage
+import ./lens
 import ./plane { extent, nearest_center }
 import ./rings
-import ./snapshot { Snapshot }
+import ./snapshot { Snapshot, wall_color }
 import ./world { World }
 
 const backdrop = rgb(0.002, 0.003, 0.008)
 const rim_color = rgb(0.05, 0.065, 0.13)
-const wall_color = rgb(0.42, 0.47, 0.6)
 
-pub fn draw(world: World, marks_damage: Bool, canvas: HTMLCanvasElement) {
+pub fn draw(world: World, marks_damage: Bool, lens_place: Vec2?, canvas: HTMLCanvasElement) {
   var frame = Frame.new(canvas)
   gas = Snapshot(world, marks_damage)
   haze = draw_haze(edit frame, gas)
@@ -21,6 +21,7 @@ pub fn draw(world: World, marks_damage: Bool, canvas: HTMLCanvasElement) {
     pass.camera = Camera2d { top_left: Vec2.zero(), size: extent }
     pass.fill(pixel => color_at(pixel.position_2d(), gas, haze.sample(pixel.uv), pixels_per_cell))
     rings.draw(edit pass, world.rings)
+    if lens_place is some(place) { lens.draw(edit pass, gas, place) }
   })
 }
 
@@ -29,15 +30,18 @@ fn color_at(place: Vec2, gas: Snapshot, haze: Rgba, pixels_per_cell: F32) -> Rgb
   if is_on_rim(place) { return rim_color }
   if gas.is_wall(center) { return wall_color }
 
-  // Dots that are smaller than a pixel would make moiré, so in a small window they're spread out.
-  sharpness = smoothstep(1.5, 4.5, pixels_per_cell)
-  dots = gas.light(place, distance => mix(0.45, smoothstep(0.52, 0.12, distance) * 1.15, sharpness))
+  dots = gas.light(place, (color, offset) => color * dot(offset, pixels_per_cell))
   var light = backdrop + dots + haze.rgb() * 0.13
   if gas.is_marked(center) {
     light = damage.marked(light, haze.a, (place - center).length())
   }
 
   expose(light + damage.glow(haze.a))
+}
+
+// Dots that are smaller than a pixel would make moiré, so in a small window they're spread out.
+fn dot(offset: Vec2, pixels_per_cell: F32) -> F32 {
+  mix(0.45, smoothstep(0.52, 0.12, offset.length()) * 1.15, smoothstep(1.5, 4.5, pixels_per_cell))
 }
 
 // The rim's cells have a ragged edge, so a straight frame covers them.
@@ -50,7 +54,9 @@ fn draw_haze(edit frame: Frame, gas: Snapshot) -> Texture {
   flat = frame.render_to_texture(320, 232, transparent, (edit pass) => {
     pass.fill_with_alpha(:replace, pixel => {
       place = pixel.uv * extent
-      gas.light(place, _ => 1).with_alpha(if gas.is_marked(nearest_center(place)) { 1 } else { 0 })
+      gas
+        .light(place, (color, _) => color)
+        .with_alpha(if gas.is_marked(nearest_center(place)) { 1 } else { 0 })
     })
   })
 

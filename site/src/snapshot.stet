@@ -1,7 +1,7 @@
 // What the shaders know of the gas. One is sent to the GPU for each frame, and then thrown away.
 import gpu
 import math { tau }
-import shading { Rgb, Vec2, black, direction, mix, smoothstep, srgb }
+import shading { Rgb, Vec2, black, direction, rgb, srgb, vec2 }
 import ./cell { Cell }
 import ./ink { Ink }
 import ./lattice
@@ -12,8 +12,8 @@ import ./world { World }
 const wall_bit: u32 = 1 << 24
 const damage_bit: u32 = 1 << 25
 
-// The color for each value that a slot can hold.
-const colors: List<Rgb> = [black] + Ink.all.map(ink => srgb(ink.hex))
+pub const wall_color: Rgb = rgb(0.42, 0.47, 0.6)
+const ink_colors: List<Rgb> = Ink.all.map(ink => srgb(ink.hex))
 
 const headings: List<Vec2> = List.filled_by(6, heading => direction(F32(heading) * tau / 6))
 
@@ -43,16 +43,17 @@ pub fn Snapshot.is_marked(self, center: Vec2) -> Bool {
   @words.items()[site_of(center)] & damage_bit != 0
 }
 
-// The light at a place, from the nearest particle of each heading. `shape` says how bright a
-// particle is at some distance from its middle.
-pub fn Snapshot.light(self, place: Vec2, shape: pure fn(F32) -> F32) -> Rgb {
+// The light at a place, from the nearest particle of each heading. `paint` is given a particle's
+// color, and how far the place is ahead of that particle and to its side.
+pub fn Snapshot.light(self, place: Vec2, paint: pure fn(Rgb, Vec2) -> Rgb) -> Rgb {
   var sum = black
   for heading in 0..6 {
-    along = headings[heading]
-    origin = place - along * @phase - along.perpendicular() * lane_offset
+    (ahead, aside) = (headings[heading], headings[heading].perpendicular())
+    origin = place - ahead * @phase - aside * lane_offset
     center = nearest_center(origin)
-    color = colors.get(cell.slot(@cell_at(center), heading)) else black
-    sum += color * shape((origin - center).length())
+    ink = cell.slot(@cell_at(center), heading)
+    color = ink_colors.get(Int(ink) - cell.no_ink) else continue
+    sum += paint(color, vec2((origin - center).dot(ahead), (origin - center).dot(aside)))
   }
 
   sum
