@@ -22,11 +22,11 @@ test "the butterfly dissolves into a haze, and comes back when the lever is reve
   body = color_near(tab, 160, 120)
 
   tab.type("Time lever", "3")
-  run_for(tab, 2s)
+  run_for(tab, 4s)
   expect not color_near(tab, 160, 120).is_lemon() and not color_near(tab, 160, 180).is_dark()
 
   tab.click("Backward")
-  run_for(tab, 6s)
+  run_for(tab, 7s)
   expect shows_butterfly(tab) and color_near(tab, 160, 120) == body
   expect tab.value("Time lever") == "0"
 }
@@ -35,7 +35,7 @@ test "a nudge is ringed, and the butterfly comes back with a bite that has a bur
   set_time_limit(480s)
   tab = open_page()
   tab.type("Time lever", "3")
-  wait(2s)
+  wait(4s)
   click_at(tab, 250, 60)
   tab.hover("Backward")
   run_for(tab, 2s)
@@ -58,13 +58,13 @@ test "a wall is drawn where it's dragged, and damages the gas beside it" {
   set_time_limit(480s)
   tab = open_page()
   tab.click("Forward")
-  wait(2s)
+  wait(3s)
   tab.click("Hold")
   tab.click("Wall")
   drag_across(tab, 60, 100, 60)
   point_at(tab, 140, 60)
   tab.click("Backward")
-  run_for(tab, 3s)
+  run_for(tab, 4s)
   expect colors_across(tab, 70, 80, 60).all(color => color.is_wall())
   expect not colors_across(tab, 110, 115, 60).any(color => color.is_wall())
   expect color_near(tab, 70, 55).is_charred() and shows_butterfly(tab)
@@ -76,11 +76,11 @@ test "a line that's drawn with the pen dissolves and comes back too" {
   tab.click("Cyan")
   drag_across(tab, 10, 40, 150)
   tab.type("Time lever", "3")
-  run_for(tab, 1s)
+  run_for(tab, 3s)
   expect not color_near(tab, 25, 150).is_cyan()
 
   tab.type("Time lever", "-3")
-  run_for(tab, 2s)
+  run_for(tab, 4s)
   expect color_near(tab, 25, 150).is_cyan() and color_near(tab, 25, 170).is_dark()
 }
 
@@ -137,7 +137,7 @@ test "the gas still remembers after the browser takes its GPU away" {
   tab.lose_gpu(missing_for: 1s)
   wait(3s)
   tab.type("Time lever", "-3")
-  run_for(tab, 2s)
+  run_for(tab, 4s)
   expect shows_butterfly(tab)
 }
 

@@ -38,8 +38,7 @@ pub fn World.new(picture: Picture) -> World {
 pub fn World.phase(self) -> F32 { F32(@clock - @clock.floor()) }
 
 pub fn World.advance(edit self, seconds: F64) {
-  speed = steps_per_second[@lever.abs()]
-  var next = @clock + (if @lever < 0 { -speed } else { speed }) * seconds
+  var next = @clock + @velocity() * seconds
   if @stop_before(next) is some(stop) { (next, @lever) = (stop, 0) }
 
   @clock = next
@@ -48,6 +47,12 @@ pub fn World.advance(edit self, seconds: F64) {
 
   for edit ring in @rings { ring.age += F32(seconds) }
   @rings.retain(ring => not ring.has_faded())
+}
+
+// Time slows down near the start, since a picture comes into focus in just its last few steps.
+fn World.velocity(self) -> F64 {
+  speed = min(steps_per_second[@lever.abs()], steps_per_second[1] + @clock.abs())
+  if @lever < 0 { -speed } else { speed }
 }
 
 // The lever springs back at the start, and at the turning point when that's reached on the way out.

@@ -8,22 +8,35 @@ fn World.run(edit self, lever: Lever, seconds: Int) {
   for _ in 0..seconds * 16 { @advance(1.0 / 16.0) }
 }
 
+// Runs fast to the start, or away from it to some other time.
+fn World.run_to(edit self, time: Int) {
+  if time != 0 { @turning_point = time }
+  @run(if time > @experiment.time { 3 } else { -3 }, 5)
+}
+
 test "each notch of the lever has its own speed and direction" {
   (lever, steps) = each((0, 0), (1, 3), (2, 14), (3, 60), (-1, -3), (-3, -60))
   var world = World(:butterfly)
+  world.run_to(120)
   world.run(lever, 1)
-  expect world.experiment.time == steps
+  expect world.experiment.time == 120 + steps
+}
+
+test "even the fastest notch sets off slowly" {
+  var world = World(:butterfly)
+  world.run(3, 1)
+  expect world.experiment.time == 4
 }
 
 test "the lever stops at the turning point, and then at the very start" {
   var world = World(:butterfly)
-  world.run(3, 2)
+  world.run(3, 4)
   expect (world.experiment.time, world.lever) == (80, 0)
 
   world.run(2, 1)
   expect world.experiment.time == 94
 
-  world.run(-3, 3)
+  world.run(-3, 5)
   expect world.clock == 0 and world.lever == 0
   expect world.experiment.gas == Picture.butterfly.stamped()
 }
@@ -31,21 +44,22 @@ test "the lever stops at the turning point, and then at the very start" {
 test "the lever stops at the start when it comes from the past" {
   var world = World(:butterfly)
   world.run(-2, 1)
-  world.run(3, 1)
+  world.run(3, 2)
   expect world.clock == 0 and world.lever == 0
 }
 
 test "a nudge turns one particle near the pointer, and a replay stops at that moment" {
   var world = World(:butterfly)
-  world.run(2, 1)
+  world.run(2, 2)
+  nudged_at = world.experiment.time
   world.nudge(vec2(100, 60))
   expect world.experiment.damaged_cells() == 1
   expect world.experiment.is_damaged(plane.site_at(world.rings[0].center))
   expect (world.rings[0].center - vec2(100, 60)).length() < 1.2
 
-  world.run(-3, 1)
+  world.run_to(0)
   world.run(3, 6)
-  expect world.experiment.time == 14 and world.experiment.damaged_cells() == 1
+  expect world.experiment.time == nudged_at and world.experiment.damaged_cells() == 1
   expect world.rings.is_empty()
 }
 
@@ -60,7 +74,7 @@ test "no ink gets past a wall, at any slope" {
   var world = World { picture: :butterfly, experiment: Experiment(Gas.new(1)) }
   world.build_wall(top, bottom)
   world.draw_line(top - vec2(9, 0), bottom - vec2(9, 0), :pink)
-  world.run(3, 1)
+  world.run_to(60)
 
   var inked_cells = 0
   for site, particles in world.experiment.gas.cells {
@@ -74,11 +88,11 @@ test "no ink gets past a wall, at any slope" {
 
 test "drawing on the haze starts afresh, and the old picture is then in the past" {
   var world = World(:butterfly)
-  world.run(3, 1)
+  world.run_to(60)
   world.draw_line(vec2(20, 100), vec2(40, 100), :lime)
   expect world.experiment.time == 0 and not world.experiment.is_touched
 
-  world.run(-3, 1)
+  world.run_to(-60)
   start = Picture.butterfly.stamped()
   for site in sites_along(vec2(160, 0), vec2(160, 200), 30) {
     expect world.experiment.gas.cells[site] == start.cells[site]
