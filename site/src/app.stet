@@ -7,6 +7,7 @@ import widgets/tooltips { Tooltips }
 import ./bench
 import ./controls { MarkSwitch, Stamps, TimeLever, Tools }
 import ./plane
+import ./readouts { Chart, Figures }
 import ./scene
 
 var screen: HTMLCanvasElement? = none
@@ -61,7 +62,7 @@ view Page() {
       if @has_gpu == false { <p class="alert" role="alert">"This page needs WebGPU."</p> }
     </div>
     <footer><Stamps/><TimeLever/><Tools/></footer>
-    <aside><MarkSwitch/></aside>
+    <aside><Chart/><Figures/><MarkSwitch/></aside>
     <Tooltips/>
   </main>
 }

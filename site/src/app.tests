@@ -15,6 +15,12 @@ fn shows_butterfly(tab: BrowserTab) -> Bool {
     and color_near(tab, 160, 180).is_dark()
 }
 
+// At its fastest, the lever reaches the next stop within this time.
+fn pull_lever(tab: BrowserTab, notch: Str) {
+  tab.type("Time lever", notch)
+  wait(4s)
+}
+
 test "the butterfly dissolves into a haze, and comes back when the lever is reversed" {
   set_time_limit(480s)
   tab = open_page()
@@ -34,8 +40,7 @@ test "the butterfly dissolves into a haze, and comes back when the lever is reve
 test "a nudge is ringed, and the butterfly comes back with a bite that has a burning edge" {
   set_time_limit(480s)
   tab = open_page()
-  tab.type("Time lever", "3")
-  wait(4s)
+  pull_lever(tab, "3")
   click_at(tab, 250, 60)
   tab.hover("Backward")
   run_for(tab, 2s)
@@ -127,6 +132,37 @@ test "under the lens, a nudge marks its own cell and none of the six around it" 
     angle = F64(heading) / 6.0 * tau
     expect color_at(tab, 160.0 + angle.cos() * 8.0, 187.0 + angle.sin() * 8.0).is_dark()
   }
+}
+
+fn curve(tab: BrowserTab, name: Str) -> List<Text> {
+  points = tab.attribute(css("g.{name} polyline"), "points") else ""
+  points.split(' ').list().map(point => "{point}")
+}
+
+test "the figures and the chart follow a clean round trip, and then a nudged one" {
+  set_time_limit(480s)
+  tab = open_page()
+  at_start = tab.texts(css("dd"))
+  particles = Picture.butterfly.stamped().particles().with_commas()
+  expect at_start[..3] == ["0", particles, "0"] and at_start[3] == at_start[4]
+  expect tab.texts(css("figcaption span")) == ["Entropy 26%", "Damage 0%"]
+
+  pull_lever(tab, "3")
+  figures = tab.texts(css("dd"))
+  expect figures[..4] == ["80", particles, "0", at_start[3]] and figures[4] != at_start[4]
+
+  pull_lever(tab, "-3")
+  expect tab.texts(css("dd")) == at_start
+  hill = curve(tab, "entropy")
+  expect hill[0] == "0,295" and hill.has("500,48") and hill.last() == "1000,295"
+
+  pull_lever(tab, "3")
+  click_at(tab, 250, 60)
+  expect tab.texts(css("dd"))[..3] == ["80", particles, "1"]
+
+  pull_lever(tab, "-3")
+  expect tab.texts(css("dd"))[4] != at_start[4]
+  expect tab.is_visible("Damage 18%") and curve(tab, "damage").last() == "1000,330"
 }
 
 test "the gas still remembers after the browser takes its GPU away" {

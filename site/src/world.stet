@@ -1,7 +1,9 @@
 // The apparatus: an experiment, and the lever that drives it through time.
 import shading { Vec2 }
 import ./experiment { Experiment }
+import ./gas { Gas }
 import ./ink { Ink }
+import ./instruments { Logbook }
 import ./pictures { Picture }
 import ./plane { place_of, sites_along }
 import ./rings { Ring }
@@ -24,14 +26,19 @@ const wall_radius = 1.3
 pub type World {
   pub readonly picture: Picture,
   pub readonly experiment: Experiment,
+  pub readonly log: Logbook,
   pub readonly clock: F64 = 0,
   pub readonly rings: List<Ring> = [],
   pub turning_point: Int = usual_turning_point,
   pub lever: Lever = 0,
 }
 
-pub fn World.new(picture: Picture) -> World {
-  World { picture, experiment: Experiment(picture.stamped()) }
+pub fn World.new(picture: Picture) -> World { starting_from(picture.stamped(), picture) }
+
+fn starting_from(gas: Gas, picture: Picture) -> World {
+  experiment = Experiment(gas)
+  log = Logbook(experiment)
+  World { picture, experiment, log }
 }
 
 // How far the particles are through their next hop, from 0.0 to 1.0.
@@ -42,11 +49,20 @@ pub fn World.advance(edit self, seconds: F64) {
   if @stop_before(next) is some(stop) { (next, @lever) = (stop, 0) }
 
   @clock = next
-  while F64(@experiment.time) < next.floor() { @experiment.step(:forward) }
-  while F64(@experiment.time) > next.floor() { @experiment.step(:backward) }
+  @catch_up()
 
   for edit ring in @rings { ring.age += F32(seconds) }
   @rings.retain(ring => not ring.has_faded())
+}
+
+// Steps the experiment until it agrees with the clock.
+fn World.catch_up(edit self) {
+  behind = @clock.floor().to_int_clamped() - @experiment.time
+  for _ in 0..behind.abs() {
+    @experiment.step(if behind > 0 { :forward } else { :backward })
+  }
+
+  if behind != 0 { @log.record(@experiment, behind.abs()) }
 }
 
 // Time slows down near the start, since a picture comes into focus in just its last few steps.
@@ -70,18 +86,20 @@ pub fn World.nudge(edit self, place: Vec2) {
   for site in nearby.sorted_by(site => (place_of(site) - place).length()) {
     if not @experiment.nudge(site) { continue }
     @rings.push(Ring { center: place_of(site) })
-    @mark_turning_point()
+    @note_disturbance()
     return
   }
 }
 
 pub fn World.build_wall(edit self, from: Vec2, to: Vec2) {
   for site in sites_along(from, to, wall_radius) { @experiment.build_wall(site) }
-  @mark_turning_point()
+  @note_disturbance()
 }
 
-// A replay then stops just as the damage has gathered back into the place where it began.
-fn World.mark_turning_point(edit self) {
+fn World.note_disturbance(edit self) {
+  @log.record(@experiment, 0)
+
+  // A replay will stop just as the damage has gathered back into the place where it began.
   if @experiment.time != 0 { @turning_point = @experiment.time }
 }
 
@@ -89,5 +107,5 @@ fn World.mark_turning_point(edit self) {
 pub fn World.draw_line(edit self, from: Vec2, to: Vec2, ink: Ink) {
   var gas = @experiment.gas
   for site in sites_along(from, to, pen_radius) { gas.tint(site, ink.slot()) }
-  self = World { picture: @picture, experiment: Experiment(gas) }
+  self = starting_from(gas, @picture)
 }

@@ -1,6 +1,5 @@
 import shading { vec2 }
 import ./cell
-import ./gas { Gas }
 
 // Sets the lever, and lets time pass in frames that don't line up with the steps.
 fn World.run(edit self, lever: Lever, seconds: Int) {
@@ -71,7 +70,7 @@ test "a nudge outside the box does nothing" {
 
 test "no ink gets past a wall, at any slope" {
   (top, bottom) = (vec2(each(60, 100, 163.7), 0), vec2(100, 200))
-  var world = World { picture: :butterfly, experiment: Experiment(Gas.new(1)) }
+  var world = World(:blank)
   world.build_wall(top, bottom)
   world.draw_line(top - vec2(9, 0), bottom - vec2(9, 0), :pink)
   world.run_to(60)

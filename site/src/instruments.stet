@@ -1,0 +1,94 @@
+// Measurements of the gas, for the readouts and the chart. Nothing here affects how it moves.
+import ./cell { Cell, slot }
+import ./experiment { Experiment }
+import ./lattice
+
+// Mixing is judged in patches of this many columns and rows.
+const patch_size = 12
+const patches_across = lattice.columns / patch_size + 1
+const patches = patches_across * (lattice.rows / patch_size + 1)
+const slot_values = 16
+
+// The logbook forgets what's more than this many steps old.
+const logged_steps = 640
+
+// `traveled` counts all the steps that have been taken, forward and backward alike.
+pub data Reading {
+  traveled: Int,
+  particles: Int,
+  damaged_cells: Int,
+  mixing: F64,
+  fingerprint: u32,
+}
+
+fn Reading.new(experiment: Experiment, traveled: Int) -> Reading {
+  Reading {
+    traveled,
+    particles: experiment.gas.particles(),
+    damaged_cells: experiment.damaged_cells(),
+    mixing: mixing(experiment.gas.cells),
+    fingerprint: fingerprint(experiment.gas.cells),
+  }
+}
+
+pub fn Reading.damaged_share(self) -> F64 { F64(@damaged_cells) / F64(lattice.size) }
+
+pub type Logbook { pub readonly first: Reading, pub readonly recent: List<Reading> }
+
+pub fn Logbook.new(experiment: Experiment) -> Logbook {
+  first = Reading(experiment, 0)
+  Logbook { first, recent: [first] }
+}
+
+pub fn Logbook.latest(self) -> Reading { @recent.last() else @first }
+
+// Takes a reading, so many steps after the last one.
+pub fn Logbook.record(edit self, experiment: Experiment, steps: Int) {
+  traveled = @latest().traveled + steps
+  @recent.retain(reading => traveled - logged_steps <= reading.traveled < traveled)
+  @recent.push(Reading(experiment, traveled))
+}
+
+// A checksum that any change to a single cell is sure to alter.
+fn fingerprint(cells: [Cell]) -> u32 {
+  var hash: u32 = 0
+  for particles in cells { hash = (hash ^ (hash >> 15) ^ particles) *% 0x2c1b3c6d }
+  hash
+}
+
+// The entropy of the inks within each patch, over their entropy in the whole box. It's 0.0 if every
+// patch has just one ink, and 1.0 if they all have the same blend.
+fn mixing(cells: [Cell]) -> F64 {
+  var whole_box = [0; slot_values], within_patches = 0.0
+  for patch in tally_patches(cells).chunks(slot_values) {
+    within_patches += entropy(patch[cell.no_ink..])
+    for ink, tally in patch { whole_box[ink] += tally }
+  }
+
+  overall = entropy(whole_box[cell.no_ink..])
+  if overall == 0 { 1 } else { within_patches / overall }
+}
+
+// For each patch in turn, how many of its slots hold each value.
+fn tally_patches(cells: [Cell]) -> List<Int> {
+  var tallies = List.filled(patches * slot_values, 0)
+  for site in 0..lattice.size {
+    (row, column) = (lattice.row_of(site), lattice.halves_of(site) / 2)
+    patch = row / patch_size * patches_across + column / patch_size
+    for heading in 0..6 {
+      tallies[patch * slot_values + slot(cells[site], heading)] += 1
+    }
+  }
+
+  tallies
+}
+
+fn entropy(tallies: [Int]) -> F64 {
+  total = F64(tallies.sum())
+  var sum = 0.0
+  for tally in tallies {
+    if tally > 0 { sum += F64(tally) * (total / F64(tally)).ln() }
+  }
+
+  sum
+}
