@@ -13,16 +13,18 @@ html, body, main { background: #070911; }
 
 main {
   display: grid;
-  grid-template: "stage header" auto "stage aside" 1fr "footer aside" auto / minmax(0, 1fr) 18rem;
+  grid-template: "stage header" auto "stage caption" auto "stage aside" 1fr "footer aside" auto / minmax(0, 1fr) 18rem;
   gap: 0.75rem 1.5rem;
   height: 100dvh;
   padding: 1rem 1.25rem;
 }
 
-main > header { grid-area: header; }
 main > aside { grid-area: aside; display: flex; flex-direction: column; gap: 1rem; min-height: 0; overflow-y: auto; padding: 0 2px; }
 main > footer { grid-area: footer; display: flex; flex-wrap: wrap; gap: 0.75rem 2rem; align-items: center; justify-content: center; }
-h1 { margin: 0; font-size: 1.4rem; font-weight: 400; }
+h1 { grid-area: header; margin: 0; font-size: 1.55rem; font-weight: 400; }
+
+/* The caption has room for its longest text, so that what's below it stays still. */
+.caption { grid-area: caption; min-height: 5lh; margin: 0; font: 1.2rem/1.35 var(--font-heading); color: #f0dcaa; }
 
 /* The canvas is as large as fits, and always has the box's shape. */
 .stage { grid-area: stage; container-type: size; display: grid; place-items: center; }
@@ -30,6 +32,7 @@ h1 { margin: 0; font-size: 1.4rem; font-weight: 400; }
 canvas { width: min(100cqw, 160cqh); height: min(62.5cqw, 100cqh); touch-action: none; cursor: crosshair; box-shadow: 0 0 4rem #3a5cff1c; }
 
 @media (max-width: 56rem), (max-height: 30rem) {
-  main { grid-template: "header" "stage" "footer" "aside" / minmax(0, 1fr); height: auto; padding: 0.75rem; }
+  main { grid-template: "header" "stage" "caption" "footer" "aside" / minmax(0, 1fr); height: auto; padding: 0.75rem; }
+  .caption { min-height: 3lh; font-size: 1.05rem; text-align: center; }
   .stage { width: 100%; aspect-ratio: 1.6; max-height: 80dvh; }
 }

@@ -47,7 +47,8 @@ fn place_of(event: PointerEvent) -> Vec2 {
 
 view Page() {
   <main class="dark">
-    <header><h1>"The Gas That Remembers"</h1></header>
+    <h1>"The Gas That Remembers"</h1>
+    <p class="caption" role="status">"{bench.caption}"</p>
     <div class="stage">
       <canvas
         role="img"

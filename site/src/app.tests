@@ -153,6 +153,7 @@ test "the figures and the chart follow a clean round trip, and then a nudged one
 
   pull_lever(tab, "-3")
   expect tab.texts(css("dd")) == at_start
+  expect tab.is_visible("All {particles} particles are back where they began, bit for bit.")
   hill = curve(tab, "entropy")
   expect hill[0] == "0,295" and hill.has("500,48") and hill.last() == "1000,295"
 

@@ -1,5 +1,6 @@
 // The page's state, and all that a person can do to it.
 import shading { Vec2 }
+import ./hints { hint }
 import ./ink { Ink }
 import ./pictures { Picture }
 import ./world { Lever, World }
@@ -19,6 +20,8 @@ pub var pen_ink = Ink.lime
 var pointer: Vec2? = none
 var is_pressed = false
 
+pub live caption: Text = hint(@apparatus)
+
 // The lens also helps to aim a nudge, but would hide the damage once the gas is moving.
 pub live lens_place: Vec2? = if @tool == :lens or (@tool == :nudge and @apparatus.lever == 0) {
   @pointer
@@ -30,7 +33,10 @@ pub fn advance(seconds: F64) { @apparatus.advance(seconds) }
 
 pub fn set_lever(lever: Lever) { @apparatus.lever = lever }
 
-pub fn stamp(picture: Picture) { @apparatus = World(picture) }
+pub fn stamp(picture: Picture) {
+  @apparatus = World(picture)
+  if picture == :blank { @tool = :pen }
+}
 
 pub fn toggle_marks() { @marks_damage = not @marks_damage }
 

@@ -71,14 +71,14 @@ fn World.velocity(self) -> F64 {
   if @lever < 0 { -speed } else { speed }
 }
 
-// The lever springs back at the start, and at the turning point when that's reached on the way out.
+// The lever springs back at the start, and at the turning point on the way out to either side.
 fn World.stop_before(self, next: F64) -> F64? {
-  turn = F64(@turning_point)
-  if reaches(@clock, next, 0) { return 0.0 }
-  if reaches(@clock, next, turn) and next.abs() > @clock.abs() { turn } else { none }
-}
+  if @clock < 0 <= next or next <= 0 < @clock { return 0.0 }
 
-fn reaches(from: F64, to: F64, mark: F64) -> Bool { from < mark <= to or to <= mark < from }
+  turn = F64(@turning_point.abs())
+  if not (@clock.abs() < turn <= next.abs()) { return none }
+  if next > 0 { turn } else { -turn }
+}
 
 // Turns the particle that's nearest to a place.
 pub fn World.nudge(edit self, place: Vec2) {

@@ -1,0 +1,42 @@
+// What to tell someone who's working the apparatus for themselves.
+import ./world { World }
+
+pub fn hint(world: World) -> Text {
+  if world.lever != 0 { return while_running(world) }
+  if world.experiment.time == 0 { at_start(world) } else { at_turning_point(world) }
+}
+
+fn while_running(world: World) -> Text {
+  if world.log.latest().damaged_cells > 0 {
+    "A cell is damaged wherever it differs from a twin box that nobody has touched."
+  } else if world.clock * F64(world.lever) < 0 {
+    "Each collision is being undone in turn. Nothing was recorded."
+  } else {
+    "The particles hop and collide, and carry the ink away with them."
+  }
+}
+
+fn at_turning_point(world: World) -> Text {
+  way = if world.clock > 0 { "backward" } else { "forward" }
+  if world.experiment.is_touched {
+    "You've disturbed the gas. Run time {way}, and see how much of the picture returns."
+  } else {
+    "This is your turning point. Nudge a particle, build a wall, or leave it be. Then run time {way}."
+  }
+}
+
+fn at_start(world: World) -> Text {
+  now = world.log.latest()
+  particles = now.particles.with_commas()
+  if now.traveled == 0 and world.picture == :blank {
+    "Draw something with the pen, and then run time forward."
+  } else if now.traveled == 0 {
+    "The picture is only ink on {particles} particles. Run time forward to let them go."
+  } else if now.damaged_cells == 0 {
+    "All {particles} particles are back where they began, bit for bit."
+  } else if now.damaged_share() > 0.85 {
+    "The damage had time to reach nearly everything. Stamp a picture, and turn around sooner."
+  } else {
+    "{now.damaged_cells.with_noun("cell", "cells")} came back wrong. Return to the turning point to watch the damage shrink."
+  }
+}

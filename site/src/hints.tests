@@ -1,0 +1,36 @@
+import shading { vec2 }
+import ./world { Lever }
+
+fn run_to_stop(edit world: World, lever: Lever) {
+  world.lever = lever
+  while world.lever != 0 { world.advance(0.5) }
+}
+
+test "the hints follow a clean round trip, and then a nudged one" {
+  var world = World(:apple)
+  expect hint(world).starts_with("The picture is only ink")
+  world.lever = 1
+  expect hint(world).starts_with("The particles hop")
+  run_to_stop(edit world, 3)
+  expect hint(world).ends_with("Then run time backward.")
+  world.lever = -1
+  expect hint(world).starts_with("Each collision is being undone")
+  run_to_stop(edit world, -3)
+  expect hint(world).ends_with("bit for bit.")
+
+  run_to_stop(edit world, -3)
+  world.nudge(vec2(100, 100))
+  expect hint(world).starts_with("You've disturbed the gas. Run time forward")
+  run_to_stop(edit world, 3)
+  expect hint(world)
+    .starts_with("{world.experiment.damaged_cells().with_commas()} cells came back wrong")
+}
+
+test "a late nudge loses the whole picture, and the hint says why" {
+  var world = World(:cat)
+  world.turning_point = 260
+  run_to_stop(edit world, 3)
+  world.nudge(vec2(160, 100))
+  run_to_stop(edit world, -3)
+  expect hint(world).ends_with("turn around sooner.")
+}
