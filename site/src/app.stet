@@ -5,7 +5,7 @@ import graphics
 import shading { Vec2, vec2 }
 import widgets/tooltips { Tooltips }
 import ./bench
-import ./controls { MarkSwitch, Stamps, TimeLever, Tools }
+import ./controls { LectureButton, MarkSwitch, Stamps, TimeLever, Tools }
 import ./plane
 import ./readouts { Chart, Figures }
 import ./scene
@@ -24,6 +24,10 @@ task find_gpu {
 
     await sleep(2s)
   }
+}
+
+task welcome {
+  if not Window.matches_media("(prefers-reduced-motion: reduce)") { bench.begin_lecture() }
 }
 
 task play {
@@ -63,7 +67,7 @@ view Page() {
       if @has_gpu == false { <p class="alert" role="alert">"This page needs WebGPU."</p> }
     </div>
     <footer><Stamps/><TimeLever/><Tools/></footer>
-    <aside><Chart/><Figures/><MarkSwitch/></aside>
+    <aside><LectureButton/><Chart/><Figures/><MarkSwitch/></aside>
     <Tooltips/>
   </main>
 }

@@ -166,6 +166,22 @@ test "the figures and the chart follow a clean round trip, and then a nudged one
   expect tab.is_visible("Damage 18%") and curve(tab, "damage").last() == "1000,330"
 }
 
+test "the lecture plays by itself until someone takes over, and can be played again" {
+  set_time_limit(480s)
+  tab = open_page(has_lecture: true)
+  expect shows_butterfly(tab) and tab.has_text(css(".caption"), "Here is a butterfly")
+  run_for(tab, 15s)
+  expect not shows_butterfly(tab) and tab.has_text(css(".caption"), "an even haze")
+
+  click_at(tab, 100, 100)
+  wait(5s)
+  expect tab.texts(css("dd"))[0] == "360" and tab.has_text(css(".caption"), "You've disturbed")
+
+  tab.click("Play the lecture")
+  run_for(tab, 0s)
+  expect shows_butterfly(tab) and tab.is_visible("Let me try")
+}
+
 test "the gas still remembers after the browser takes its GPU away" {
   set_time_limit(480s)
   tab = open_page()

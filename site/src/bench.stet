@@ -2,8 +2,9 @@
 import shading { Vec2 }
 import ./hints { hint }
 import ./ink { Ink }
+import ./lecture { Lecture }
 import ./pictures { Picture }
-import ./world { Lever, World }
+import ./world { Lever, World, usual_turning_point }
 
 pub table Tool | label: Str | tip: Str {
   nudge        | "Nudge"    | "Click to turn one particle"
@@ -13,6 +14,7 @@ pub table Tool | label: Str | tip: Str {
 }
 
 pub var apparatus = World(:butterfly)
+pub var lecture: Lecture? = none
 pub var marks_damage = true
 pub var tool = Tool.nudge
 pub var pen_ink = Ink.lime
@@ -20,20 +22,33 @@ pub var pen_ink = Ink.lime
 var pointer: Vec2? = none
 var is_pressed = false
 
-pub live caption: Text = hint(@apparatus)
+pub live caption: Text = @lecture?.words else hint(@apparatus)
 
 // The lens also helps to aim a nudge, but would hide the damage once the gas is moving.
-pub live lens_place: Vec2? = if @tool == :lens or (@tool == :nudge and @apparatus.lever == 0) {
-  @pointer
-} else {
-  none
+live is_aiming = @tool == :nudge and @apparatus.lever == 0 and @lecture is none
+pub live lens_place: Vec2? = if @tool == :lens or @is_aiming { @pointer } else { none }
+
+pub fn advance(seconds: F64) {
+  @apparatus.advance(seconds)
+  if edit @lecture is some(talk) { talk.advance(edit @apparatus, seconds) }
 }
 
-pub fn advance(seconds: F64) { @apparatus.advance(seconds) }
+pub fn begin_lecture() { @lecture = Lecture.begin(edit @apparatus) }
 
-pub fn set_lever(lever: Lever) { @apparatus.lever = lever }
+// The lecturer steps aside as soon as someone else reaches for the apparatus.
+pub fn take_over() {
+  if @lecture.take() is none { return }
+  @apparatus.lever = 0
+  if not @apparatus.experiment.is_touched { @apparatus.turning_point = usual_turning_point }
+}
+
+pub fn set_lever(lever: Lever) {
+  take_over()
+  @apparatus.lever = lever
+}
 
 pub fn stamp(picture: Picture) {
+  take_over()
   @apparatus = World(picture)
   if picture == :blank { @tool = :pen }
 }
@@ -45,6 +60,7 @@ pub fn choose_tool(chosen: Tool) { @tool = chosen }
 pub fn choose_ink(ink: Ink) { (@tool, @pen_ink) = (:pen, ink) }
 
 pub fn press(place: Vec2) {
+  if @tool != :lens { take_over() }
   if @tool == :nudge { @apparatus.nudge(place) }
   (@pointer, @is_pressed) = (place, true)
   move_to(place)

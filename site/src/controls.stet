@@ -85,3 +85,12 @@ pub view MarkSwitch() {
     "Mark the damage"
   </label>
 }
+
+pub view LectureButton() {
+  <button
+    class="primary"
+    on.click={if bench.lecture is none { bench.begin_lecture() } else { bench.take_over() }}
+  >
+    if bench.lecture is none { "Play the lecture" } else { "Let me try" }
+  </button>
+}

@@ -6,9 +6,11 @@ const pixels_per_cell = 2.0
 
 pub data Color { r: Int, g: Int, b: Int }
 
-pub fn open_page() -> BrowserTab {
+// The lecture doesn't start by itself for someone who prefers less motion.
+pub fn open_page(has_lecture: Bool = false) -> BrowserTab {
   tab = open_blank_tab()
   tab.add_gpu()
+  tab.set_reduced_motion(not has_lecture)
   tab.resize(664, 1100)
   tab.set_frame_rate(10)
   tab.set_gpu_drawing(false)

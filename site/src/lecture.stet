@@ -1,0 +1,35 @@
+// The lecturer, who follows the script with the same lever and tools that anyone else has.
+import ./script { Cue, cues }
+import ./world { World }
+
+pub type Lecture { pub readonly words: Text = "", next_cue: Size = 0, pause_left: F64 = 0 }
+
+pub fn Lecture.begin(edit world: World) -> Lecture {
+  var lecture = Lecture {}
+  world.lever = 0
+  lecture.advance(edit world, 0)
+  lecture
+}
+
+// The lecturer goes on to the next cue once a pause is over and the lever has sprung back.
+pub fn Lecture.advance(edit self, edit world: World, seconds: F64) {
+  @pause_left -= seconds
+  while @pause_left <= 0 and world.lever == 0 {
+    @follow(cues[@next_cue], edit world)
+    @next_cue = (@next_cue + 1) % cues.size
+  }
+}
+
+fn Lecture.follow(edit self, cue: Cue, edit world: World) {
+  match cue {
+    :say(words) => @words = words
+    :pause(seconds) => @pause_left = seconds
+    :stamp(picture) => world = World(picture)
+    :nudge(place) => world.nudge(place)
+    :build_wall(from, to) => world.build_wall(from, to)
+    :run(lever, until) => {
+      world.lever = lever
+      if until != 0 { world.turning_point = until }
+    }
+  }
+}
