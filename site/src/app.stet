@@ -6,6 +6,7 @@ import shading { Vec2, vec2 }
 import widgets/tooltips { Tooltips }
 import ./bench
 import ./controls { LectureButton, MarkSwitch, Stamps, TimeLever, Tools }
+import ./keys { KeyList }
 import ./plane
 import ./readouts { Chart, Figures }
 import ./scene
@@ -50,7 +51,7 @@ fn place_of(event: PointerEvent) -> Vec2 {
 }
 
 view Page() {
-  <main class="dark">
+  <main class="dark" on.keydown={keys.press(event)}>
     <h1>"The Gas That Remembers"</h1>
     <p class="caption" role="status">"{bench.caption}"</p>
     <div class="stage">
@@ -67,7 +68,7 @@ view Page() {
       if @has_gpu == false { <p class="alert" role="alert">"This page needs WebGPU."</p> }
     </div>
     <footer><Stamps/><TimeLever/><Tools/></footer>
-    <aside><LectureButton/><Chart/><Figures/><MarkSwitch/></aside>
+    <aside><LectureButton/><Chart/><Figures/><MarkSwitch/><KeyList/></aside>
     <Tooltips/>
   </main>
 }

@@ -199,3 +199,27 @@ test "a browser with no GPU is told why the box is empty" {
   wait(100ms)
   expect tab.is_visible("This page needs WebGPU.")
 }
+
+test "the keys work the lever, and nudge a particle" {
+  tab = open_tab("/")
+  for (key, notch) in [("l", "1"), ("k", "0"), ("j", "-1"), ("j", "-2"), ("j", "-3"), ("j", "-3")] {
+    tab.press(key)
+    expect tab.value("Time lever") == notch
+  }
+
+  tab.press("n")
+  expect tab.texts(css("dd"))[2] == "1"
+  tab.press("m")
+  expect not tab.is_checked("Mark the damage")
+}
+
+test "the box keeps its shape, and the page fits the window" {
+  set_time_limit(480s)
+  tab = open_page()
+  for (width, height) in [(360, 740), (1024, 700), (1920, 800)] {
+    tab.resize(width, height)
+    box = tab.bounding_box(css("canvas"))
+    expect box.width > F64(width) / 2 and (box.width / box.height - 1.6).abs() < 0.01
+    expect not tab.overflows_horizontally(css("html"))
+  }
+}

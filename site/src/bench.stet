@@ -4,6 +4,7 @@ import ./hints { hint }
 import ./ink { Ink }
 import ./lecture { Lecture }
 import ./pictures { Picture }
+import ./plane
 import ./world { Lever, World, usual_turning_point }
 
 pub table Tool | label: Str | tip: Str {
@@ -71,6 +72,12 @@ pub fn move_to(place: Vec2) {
   if @is_pressed and @tool == :wall { @apparatus.build_wall(from, place) }
   if @is_pressed and @tool == :pen { @apparatus.draw_line(from, place, @pen_ink) }
   @pointer = place
+}
+
+// Someone with no pointer in the box nudges its middle.
+pub fn nudge_by_key() {
+  take_over()
+  @apparatus.nudge(@pointer else (plane.extent / 2))
 }
 
 pub fn release() { @is_pressed = false }
