@@ -42,7 +42,10 @@ pub fn with_slot(cell: Cell, heading: Heading, content: Slot) -> Cell {
 
 // This is 1 if the cell has a particle with that heading, and 0 if it hasn't.
 pub inline fn occupancy(cell: Cell, heading: Heading) -> Int {
-  if slot(cell, heading) == 0 { 0 } else { 1 }
+  claim result == (if slot(cell, heading) == 0 { 0 } else { 1 })
+
+  // A processor can't predict a branch on a random gas, so arithmetic is much quicker here.
+  (slot(cell, heading) + 15) >> 4
 }
 
 pub fn count(cell: Cell) -> Int {
@@ -78,7 +81,8 @@ pub fn collide(cell: Cell, ground: Ground, arrow: Arrow) -> Cell {
   claim if ground != :wall { momentum_south(result) == momentum_south(cell) }
 
   if ground == :wall { return turned(cell, 3) }
-  if ground == :smooth or momentum_south(cell) != 0 or momentum_east(cell) != 0 { return cell }
+  (east, south) = (momentum_east(cell), momentum_south(cell))
+  if east * east + south * south != 0 or ground == :smooth { return cell }
   if (ground == :clockwise) == (arrow == :forward) { turned(cell, 1) } else { turned(cell, 5) }
 }
 
