@@ -50,21 +50,40 @@ fn place_of(event: PointerEvent) -> Vec2 {
   vec2(F32(event.x / max(event.width, 1)), F32(event.y / max(event.height, 1))) * plane.extent
 }
 
+view GasBox() {
+  // Only the first finger counts, or a stroke would jump back and forth between two.
+  var finger: Int? = none
+
+  fn press(event: PointerEvent) {
+    if event.button != 0 or @finger is not none { return }
+    @finger = event.id
+    bench.press(place_of(event))
+  }
+
+  fn release(event: PointerEvent) {
+    if @finger != event.id { return }
+    @finger = none
+    bench.release()
+  }
+
+  <canvas
+    role="img"
+    aria-label="A box of gas whose colored particles make a picture"
+    on.mount={@screen = element}
+    on.pointerdown={press(event)}
+    on.pointermove={if @finger is none or @finger == event.id { bench.move_to(place_of(event)) }}
+    on.pointerup={release(event)}
+    on.pointercancel={release(event)}
+    on.pointerleave={if @finger is none { bench.leave() }}
+  ></canvas>
+}
+
 view Page() {
   <main class="dark" on.keydown={keys.press(event)}>
     <h1>"The Gas That Remembers"</h1>
     <p class="caption" role="status">"{bench.caption}"</p>
     <div class="stage">
-      <canvas
-        role="img"
-        aria-label="A box of gas whose colored particles make a picture"
-        on.mount={@screen = element}
-        on.pointerdown={if event.button == 0 { bench.press(place_of(event)) }}
-        on.pointermove={bench.move_to(place_of(event))}
-        on.pointerup={bench.release()}
-        on.pointercancel={bench.release()}
-        on.pointerleave={bench.leave()}
-      ></canvas>
+      <GasBox/>
       if @has_gpu == false { <p class="alert" role="alert">"This page needs WebGPU."</p> }
     </div>
     <footer><Stamps/><TimeLever/><Tools/></footer>

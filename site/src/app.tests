@@ -89,6 +89,17 @@ test "a line that's drawn with the pen dissolves and comes back too" {
   expect color_near(tab, 25, 150).is_cyan() and color_near(tab, 25, 170).is_dark()
 }
 
+test "a second finger doesn't drag the pen away from the first" {
+  set_time_limit(480s)
+  tab = open_page()
+  tab.click("Cyan")
+  tab.finger_down(css("canvas"), 30, 220)
+  tab.finger_down(css("canvas"), 30, 380, finger: 2)
+  tab.finger_move(css("canvas"), 30, 370, finger: 2)
+  run_for(tab, 0s)
+  expect color_near(tab, 15, 110).is_cyan() and color_near(tab, 15, 150).is_dark()
+}
+
 test "each stamp puts its own picture in the box" {
   set_time_limit(480s)
   tab = open_page()

@@ -28,7 +28,9 @@ fn at_turning_point(world: World) -> Text {
 fn at_start(world: World) -> Text {
   now = world.log.latest()
   particles = now.particles.with_commas()
-  if now.traveled == 0 and world.picture == :blank {
+  if world.disturbed_at == 0 {
+    "You've disturbed the start itself. Run time either way to watch the damage grow."
+  } else if now.traveled == 0 and world.picture == :blank {
     "Draw something with the pen, and then run time forward."
   } else if now.traveled == 0 {
     "The picture is only ink on {particles} particles. Run time forward to let them go."

@@ -34,3 +34,11 @@ test "a late nudge loses the whole picture, and the hint says why" {
   run_to_stop(edit world, -3)
   expect hint(world).ends_with("turn around sooner.")
 }
+
+test "damage that's done at the start isn't said to have come back" {
+  var world = World(:cat)
+  run_to_stop(edit world, 3)
+  run_to_stop(edit world, -3)
+  world.nudge(vec2(160, 100))
+  expect hint(world).starts_with("You've disturbed the start itself.")
+}

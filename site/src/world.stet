@@ -29,6 +29,7 @@ pub type World {
   pub readonly log: Logbook,
   pub readonly clock: F64 = 0,
   pub readonly rings: List<Ring> = [],
+  pub readonly disturbed_at: Int? = none,
   pub turning_point: Int = usual_turning_point,
   pub lever: Lever = 0,
 }
@@ -80,9 +81,10 @@ fn World.stop_before(self, next: F64) -> F64? {
   if next > 0 { turn } else { -turn }
 }
 
-// Turns the particle that's nearest to a place.
+// Turns the particle that's nearest to a place, apart from those that a wall hides.
 pub fn World.nudge(edit self, place: Vec2) {
-  nearby = sites_along(place, place, nudge_reach)
+  nearby =
+    sites_along(place, place, nudge_reach).filter(site => @experiment.gas.ground[site] != :wall)
   for site in nearby.sorted_by(site => (place_of(site) - place).length()) {
     if not @experiment.nudge(site) { continue }
     @rings.push(Ring { center: place_of(site) })
@@ -98,6 +100,7 @@ pub fn World.build_wall(edit self, from: Vec2, to: Vec2) {
 
 fn World.note_disturbance(edit self) {
   @log.record(@experiment, 0)
+  @disturbed_at = @experiment.time
 
   // A replay will stop just as the damage has gathered back into the place where it began.
   if @experiment.time != 0 { @turning_point = @experiment.time }

@@ -68,6 +68,13 @@ test "a nudge outside the box does nothing" {
   expect not world.experiment.is_touched and world.rings.is_empty()
 }
 
+test "a nudge on a wall turns a particle beside it" {
+  var world = World(:blank)
+  world.build_wall(vec2(50, 60), vec2(150, 60))
+  world.nudge(vec2(100, 60))
+  expect (world.rings[0].center.y - 60).abs() > wall_radius
+}
+
 test "no ink gets past a wall, at any slope" {
   (top, bottom) = (vec2(each(60, 100, 163.7), 0), vec2(100, 200))
   var world = World(:blank)
