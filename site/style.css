@@ -19,7 +19,7 @@ main {
   padding: 1rem 1.25rem;
 }
 
-main > aside { grid-area: aside; display: flex; flex-direction: column; gap: 1rem; min-height: 0; overflow-y: auto; padding: 0 2px; }
+main > aside { grid-area: aside; display: flex; flex-direction: column; gap: 1rem; min-height: 0; overflow-y: auto; padding: 0 4px; }
 main > footer { grid-area: footer; display: flex; flex-wrap: wrap; gap: 0.75rem 2rem; align-items: center; justify-content: center; }
 h1 { grid-area: header; margin: 0; font-size: 1.55rem; font-weight: 400; }
 

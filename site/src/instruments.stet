@@ -10,7 +10,7 @@ const patches = patches_across * (lattice.rows / patch_size + 1)
 const slot_values = 16
 
 // The logbook forgets what's more than this many steps old.
-const logged_steps = 640
+const logged_steps = 720
 
 // `traveled` counts all the steps that have been taken, forward and backward alike.
 pub data Reading {

@@ -46,11 +46,12 @@ pub view Chart() {
 }
 
 view Curve(points: [(Int, Int)], ...g) {
-  (right, _) = points.last() else return
+  (right, level) = points.last() else return
   line = points.map(((x, y)) => "{x},{y}").join(" ")
   <g ...>
     <polygon points="0,{chart_height} {line} {right},{chart_height}"/>
     <polyline points={line}/>
+    <circle cx={right} cy={level} r="11" fill="currentColor"/>
   </g>
 }
 

@@ -36,7 +36,7 @@ const nudged: List<Cue> = [
   :pause(2.5),
   :run(2, 72),
   :say("At the turning point, we nudge one particle out of a hundred thousand."),
-  :nudge(vec2(246, 92)),
+  :nudge(vec2(234, 100)),
   :pause(3.5),
   :say(
     "It misses a collision, so another goes astray, and then another. The fire marks the spread."
