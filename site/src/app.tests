@@ -117,6 +117,13 @@ test "each stamp puts its own picture in the box" {
 // The lens is held over this site, at (160, 187), and magnifies eight times.
 const lens_site = 641 * 108 + 160
 
+fn lens_shows_particle(tab: BrowserTab, column: Int, heading: Int, phase: F64) -> Bool {
+  angle = F64(heading) / 6.0 * tau
+  x = F64(column) + angle.cos() * phase - angle.sin() * 0.24
+  y = angle.sin() * phase + angle.cos() * 0.24
+  color_at(tab, 160.0 + x * 8.0, 187.0 + y * 8.0).b > 100
+}
+
 test "the lens shows just the particles that are there, each on the right of its path" {
   set_time_limit(480s)
   tab = open_page()
@@ -126,9 +133,25 @@ test "the lens shows just the particles that are there, each on the right of its
   cells = Picture.butterfly.stamped().cells
   for column in -2..=2 {
     for heading in 0..6 {
-      side = (F64(heading) / 6.0 + 0.25) * tau
-      seen = color_at(tab, 160.0 + F64(column * 8) + side.cos() * 1.9, 187.0 + side.sin() * 1.9)
-      expect (seen.b > 100) == (cell.occupancy(cells[lens_site + column], heading) == 1)
+      is_there = cell.occupancy(cells[lens_site + column], heading) == 1
+      expect lens_shows_particle(tab, column, heading, 0) == is_there
+    }
+  }
+}
+
+test "between steps, each particle is drawn partway along its heading" {
+  set_time_limit(480s)
+  tab = open_page()
+  tab.type("Time lever", "1")
+  wait(100ms)
+  tab.click("Hold")
+  point_at(tab, 160, 187)
+  run_for(tab, 0s)
+  cells = Picture.butterfly.stamped().cells
+  for column in -2..=2 {
+    for heading in 0..6 {
+      if cell.occupancy(cells[lens_site + column], heading) == 0 { continue }
+      expect lens_shows_particle(tab, column, heading, 0.3)
     }
   }
 }
