@@ -119,8 +119,3 @@ pub fn tinted(cell: Cell, ink: Slot) -> Cell {
 pub proof fn collision_reverses(cell: Cell, ground: Ground, arrow: Arrow) {
   claim collide(collide(cell, ground, arrow), ground, opposite(arrow)) == cell
 }
-
-pub proof fn slots_decide(a: Cell, b: Cell) {
-  require every heading in 0..6 { slot(a, heading) == slot(b, heading) }
-  claim a == b
-}

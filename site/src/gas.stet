@@ -36,7 +36,6 @@ pub fn Gas.stepped(take self, arrow: Arrow) -> Gas {
   }
 
   proof lattice.hop_keeps_count(@cells, arrow)
-  proof lattice.hop_keeps_count(collide_all(@cells, @ground, arrow), arrow)
   Gas { cells, ground: @ground }
 }
 
@@ -46,9 +45,7 @@ fn collide_all(cells: [Cell], ground: [Ground], arrow: Arrow) -> List<Cell> {
   claim every site in 0..cells.size { result[site] == collide(cells[site], ground[site], arrow) }
   claim result.sum(count) == cells.sum(count)
 
-  after = List.filled_by(cells.size, site => collide(cells[site], ground[site], arrow))
-  prove after.map(count) == cells.map(count)
-  after
+  List.filled_by(cells.size, site => collide(cells[site], ground[site], arrow))
 }
 
 // Turns one particle at this site. Returns false if none there can turn.
@@ -75,10 +72,13 @@ pub fn Gas.tint(edit self, site: Site, ink: Slot) {
 pub proof fn step_reverses(gas: Gas, arrow: Arrow) {
   claim gas.stepped(arrow).stepped(opposite(arrow)) == gas
 
-  collisions_reverse(gas.cells, gas.ground, arrow)
+  // If it goes forward first, the two rounds of collisions cancel, and then the two hops do.
   collisions_reverse(hop(gas.cells, arrow), gas.ground, arrow)
   lattice.hop_reverses(gas.cells, arrow)
+
+  // If it goes backward first, they cancel in the other order.
   lattice.hop_reverses(collide_all(gas.cells, gas.ground, arrow), arrow)
+  collisions_reverse(gas.cells, gas.ground, arrow)
 }
 
 proof fn collisions_reverse(cells: [Cell], ground: [Ground], arrow: Arrow) {

@@ -62,8 +62,6 @@ pub proof fn hop_reverses(cells: [Cell], arrow: Arrow) {
     prove every heading in 0..6 { slot(back[site], heading) == slot(cells[site], heading) } by {
       prove source(source(site, heading, opposite(arrow)), heading, arrow) == site
     }
-
-    cell.slots_decide(back[site], cells[site])
   }
 }
 
@@ -104,7 +102,5 @@ proof fn hop_keeps_lane(cells: [Cell], heading: Heading, arrow: Arrow) {
 
   (before, cut) = (lane(cells, heading), source(0, heading, arrow))
   after = lane(hop(cells, arrow), heading)
-  prove every site in 0..size { after[site] == before[source(site, heading, arrow)] }
   prove after == before[cut..] + before[..cut]
-  prove before == before[..cut] + before[cut..]
 }
