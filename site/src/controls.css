@@ -1,4 +1,4 @@
-.lever { display: grid; grid-template-columns: repeat(3, 1fr); gap: 0.25rem; width: 20rem; max-width: 100%; }
+.lever { display: grid; grid-template-columns: repeat(3, 1fr); gap: 0.25rem; flex: 1 1 18rem; max-width: 24rem; }
 
 .lever input {
   grid-column: 1 / -1;
