@@ -57,6 +57,21 @@ pub fn count(cell: Cell) -> Int {
     + occupancy(cell, 5)
 }
 
+// How many of the cell's particles carry this ink.
+pub spec fn count_inked(cell: Cell, ink: Slot) -> Int {
+  holds(cell, 0, ink)
+    + holds(cell, 1, ink)
+    + holds(cell, 2, ink)
+    + holds(cell, 3, ink)
+    + holds(cell, 4, ink)
+    + holds(cell, 5, ink)
+}
+
+// This is 1 if the cell's particle with that heading carries this ink, and otherwise 0.
+pub spec fn holds(cell: Cell, heading: Heading, ink: Slot) -> Int {
+  if slot(cell, heading) == ink { 1 } else { 0 }
+}
+
 // Momentum is measured in half cells to the east and in rows to the south, so it's always whole.
 pub inline fn momentum_east(cell: Cell) -> Int {
   2 * (occupancy(cell, 0) - occupancy(cell, 3))
@@ -73,12 +88,30 @@ inline fn turned(cell: Cell, sixths: Heading) -> Cell {
   ((cell <<% (4 * sixths)) | (cell >> (24 - 4 * sixths))) & 0xffffff
 }
 
+// The rule that `collide` has to follow: how many sixths of a circle the particles turn clockwise.
+spec fn swerve(cell: Cell, ground: Ground, arrow: Arrow) -> Int {
+  do_cancel = momentum_east(cell) == 0 and momentum_south(cell) == 0
+  match (ground, arrow) {
+    (:wall, _) => 3
+    (:clockwise, :forward) | (:counterclockwise, :backward) if do_cancel => 1
+    (:clockwise, :backward) | (:counterclockwise, :forward) if do_cancel => 5
+    else => 0
+  }
+}
+
 // A wall sends every particle back the way that it came. Anywhere else, particles whose momenta
 // cancel all swerve together as the ground says, and any others pass through each other.
 pub fn collide(cell: Cell, ground: Ground, arrow: Arrow) -> Cell {
   claim count(result) == count(cell)
   claim if ground != :wall { momentum_east(result) == momentum_east(cell) }
   claim if ground != :wall { momentum_south(result) == momentum_south(cell) }
+
+  // Each particle takes its own ink to its new heading, so no ink is made or lost.
+  claim every heading in 0..6 {
+    slot(result, (heading + swerve(cell, ground, arrow)) % 6) == slot(cell, heading)
+  }
+
+  claim every ink: Slot { count_inked(result, ink) == count_inked(cell, ink) }
 
   if ground == :wall { return turned(cell, 3) }
   (east, south) = (momentum_east(cell), momentum_south(cell))
@@ -89,6 +122,7 @@ pub fn collide(cell: Cell, ground: Ground, arrow: Arrow) -> Cell {
 // Turns one particle clockwise into an empty slot. An empty or a full cell stays as it is.
 pub fn nudged(cell: Cell) -> Cell {
   claim count(result) == count(cell)
+  claim every ink: Slot { count_inked(result, ink) == count_inked(cell, ink) }
   claim (result != cell) == (0 < count(cell) < 6)
   claim result == cell or any from in 0..6 {
     result == with_slot(with_slot(cell, from, 0), (from + 1) % 6, slot(cell, from))
