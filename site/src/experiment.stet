@@ -1,8 +1,8 @@
 // An experiment runs two boxes side by side: the one that people see and may disturb, and a twin
 // that nobody touches. Each keeps only its present state, so the past has to be worked out.
-import ./cell { Arrow, count, opposite }
+import ./cell { Arrow, Slot, count, opposite }
 import ./gas { Gas, step_reverses }
-import ./lattice { Site, size }
+import ./lattice { Site, size, total_inked }
 
 // `start` exists only in the proofs. A build leaves it out, so no code could restore it.
 pub type Experiment {
@@ -17,8 +17,11 @@ pub type Experiment {
   claim @is_touched or @gas == @undisturbed
   // An untouched run comes back bit for bit.
   claim if @time == 0 and not @is_touched { @gas == @start }
-  // Nothing that anyone does can make or destroy a particle.
+  // Nothing that anyone does can make or destroy a particle, or change how many have each ink.
   claim @gas.cells.sum(count) == @start.cells.sum(count)
+  claim every ink: Slot {
+    total_inked(@gas.cells, ink) == total_inked(@start.cells, ink)
+  }
 
 // The gas that many steps after the start, or before it if the time is negative.
 spec fn run(start: Gas, time: Int) -> Gas {

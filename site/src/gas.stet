@@ -1,7 +1,7 @@
 // A box of gas, which can step either way in time.
 import random
 import ./cell { Arrow, Cell, Ground, Slot, collide, count, from_slots, opposite }
-import ./lattice { Site, hop, size }
+import ./lattice { Site, hop, size, total_inked }
 
 pub type Gas { pub readonly cells: List<Cell>, pub readonly ground: List<Ground> }
   where cells.size == size and ground.size == size
@@ -28,6 +28,11 @@ pub fn Gas.particles(self) -> Int { @cells.sum(count) }
 // Going forward, the particles hop and then collide. Going backward undoes the two in turn.
 pub fn Gas.stepped(take self, arrow: Arrow) -> Gas {
   claim result.cells.sum(count) == @cells.sum(count)
+  claim every ink: Slot { total_inked(result.cells, ink) == total_inked(@cells, ink) } by {
+    lattice.hop_keeps_ink(@cells, arrow, ink)
+    lattice.hop_keeps_ink(collide_all(@cells, @ground, arrow), arrow, ink)
+  }
+
   claim result.ground == @ground
 
   cells = match arrow {
@@ -44,6 +49,7 @@ fn collide_all(cells: [Cell], ground: [Ground], arrow: Arrow) -> List<Cell> {
   claim result.size == cells.size
   claim every site in 0..cells.size { result[site] == collide(cells[site], ground[site], arrow) }
   claim result.sum(count) == cells.sum(count)
+  claim every ink: Slot { total_inked(result, ink) == total_inked(cells, ink) }
 
   List.filled_by(cells.size, site => collide(cells[site], ground[site], arrow))
 }
@@ -53,6 +59,7 @@ pub fn Gas.nudge(edit self, site: Site) -> Bool {
   claim result == (0 < count(old @cells[site]) < 6)
   claim @cells[site] == cell.nudged(old @cells[site])
   claim @cells.sum(count) == old @cells.sum(count)
+  claim every ink: Slot { total_inked(@cells, ink) == total_inked(old @cells, ink) }
 
   turned = cell.nudged(@cells[site])
   if turned == @cells[site] { return false }

@@ -3,7 +3,7 @@
 // The cells are one long thread, wound into rows of 320 and a half. That half shifts each row
 // against the last, as in a honeycomb, and yet every cell finds its neighbors at the same six
 // distances along the thread. The thread's ends are joined, so no cell is a special case.
-import ./cell { Arrow, Cell, Heading, count, from_slots, occupancy, opposite, slot }
+import ./cell { Arrow, Cell, Heading, Slot, count, count_inked, from_slots, opposite, slot }
 
 pub const columns = 320
 pub const rows = 232
@@ -19,6 +19,11 @@ pub inline fn halves_of(site: Site) -> Int { 2 * site % halves_per_row }
 
 pub fn is_on_rim(site: Site) -> Bool {
   not (0 < row_of(site) < rows - 1 and 1 < halves_of(site) < halves_per_row - 2)
+}
+
+// How many particles carry this ink.
+pub spec fn total_inked(cells: [Cell], ink: Slot) -> Int {
+  cells.sum(cell => count_inked(cell, ink))
 }
 
 // How far along the thread the neighbor in each heading is.
@@ -69,38 +74,79 @@ pub proof fn hop_keeps_count(cells: [Cell], arrow: Arrow) {
   require cells.size == size
   claim hop(cells, arrow).sum(count) == cells.sum(count)
 
-  count_by_lanes(cells)
-  count_by_lanes(hop(cells, arrow))
+  hop_keeps_total(cells, arrow, count, (content, _) => if content == 0 { 0 } else { 1 })
+}
+
+pub proof fn hop_keeps_ink(cells: [Cell], arrow: Arrow, ink: Slot) {
+  require cells.size == size
+  claim total_inked(hop(cells, arrow), ink) == total_inked(cells, ink)
+
+  hop_keeps_total(
+    cells,
+    arrow,
+    cell => count_inked(cell, ink),
+    (content, _) => if content == ink { 1 } else { 0 },
+  )
+}
+
+// A hop keeps the total of any measure to which each slot adds its own share.
+proof fn hop_keeps_total(
+  cells: [Cell],
+  arrow: Arrow,
+  measure: fn(Cell) -> Int,
+  share: fn(Slot, Heading) -> Int,
+) {
+  require cells.size == size
+  require every cell: Cell { measure(cell) == shares(cell, share) }
+  claim hop(cells, arrow).sum(measure) == cells.sum(measure)
+
+  total_by_lanes(cells, measure, share)
+  total_by_lanes(hop(cells, arrow), measure, share)
   prove every heading in 0..6 {
-    lane(hop(cells, arrow), heading).sum() == lane(cells, heading).sum()
+    lane(hop(cells, arrow), heading, share).sum() == lane(cells, heading, share).sum()
   } by {
-    hop_keeps_lane(cells, heading, arrow)
+    hop_keeps_lane(cells, heading, arrow, share)
   }
 }
 
-// A lane has a 1 at each site where there's a particle with this heading.
-spec fn lane(cells: [Cell], heading: Heading) -> List<Int> {
-  cells.map(cell => occupancy(cell, heading))
+spec fn shares(cell: Cell, share: fn(Slot, Heading) -> Int) -> Int {
+  share(slot(cell, 0), 0)
+    + share(slot(cell, 1), 1)
+    + share(slot(cell, 2), 2)
+    + share(slot(cell, 3), 3)
+    + share(slot(cell, 4), 4)
+    + share(slot(cell, 5), 5)
 }
 
-proof fn count_by_lanes(cells: [Cell]) {
-  claim cells.sum(count)
-    == lane(cells, 0).sum()
-      + lane(cells, 1).sum()
-      + lane(cells, 2).sum()
-      + lane(cells, 3).sum()
-      + lane(cells, 4).sum()
-      + lane(cells, 5).sum()
+// A lane has the share of each site's slot for this heading.
+spec fn lane(cells: [Cell], heading: Heading, share: fn(Slot, Heading) -> Int) -> List<Int> {
+  cells.map(cell => share(slot(cell, heading), heading))
+}
 
-  if cells.size > 0 { count_by_lanes(cells[..cells.size - 1]) }
+proof fn total_by_lanes(cells: [Cell], measure: fn(Cell) -> Int, share: fn(Slot, Heading) -> Int) {
+  require every cell: Cell { measure(cell) == shares(cell, share) }
+  claim cells.sum(measure)
+    == lane(cells, 0, share).sum()
+      + lane(cells, 1, share).sum()
+      + lane(cells, 2, share).sum()
+      + lane(cells, 3, share).sum()
+      + lane(cells, 4, share).sum()
+      + lane(cells, 5, share).sum()
+
+  if cells.size > 0 { total_by_lanes(cells[..cells.size - 1], measure, share) }
 }
 
 // A hop cuts a lane in two and swaps the pieces, like cutting a deck of cards.
-proof fn hop_keeps_lane(cells: [Cell], heading: Heading, arrow: Arrow) {
+proof fn hop_keeps_lane(
+  cells: [Cell],
+  heading: Heading,
+  arrow: Arrow,
+  share: fn(Slot, Heading) -> Int,
+) {
   require cells.size == size
-  claim lane(hop(cells, arrow), heading).sum() == lane(cells, heading).sum()
+  claim lane(hop(cells, arrow), heading, share).sum() == lane(cells, heading, share).sum()
 
-  (before, cut) = (lane(cells, heading), source(0, heading, arrow))
-  after = lane(hop(cells, arrow), heading)
+  (before, cut) = (lane(cells, heading, share), source(0, heading, arrow))
+  after = lane(hop(cells, arrow), heading, share)
   prove after == before[cut..] + before[..cut]
 }
