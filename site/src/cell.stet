@@ -3,6 +3,10 @@
 // The six ways that a particle can head, counted clockwise from east.
 pub type Heading = Int where 0 <= it < 6
 
+// Where each heading leads in one hop, in half cells to the east and in rows to the south.
+pub const east_of: [Int; 6] = [2, 1, -1, -2, -1, 1]
+pub const south_of: [Int; 6] = [0, 1, 1, 0, -1, -1]
+
 // A cell has a slot for each heading. It holds 0 if it's empty, and otherwise its particle's ink.
 pub type Slot = u32 where it < 16
 

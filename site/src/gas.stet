@@ -27,13 +27,22 @@ pub fn Gas.particles(self) -> Int { @cells.sum(count) }
 
 // Going forward, the particles hop and then collide. Going backward undoes the two in turn.
 pub fn Gas.stepped(take self, arrow: Arrow) -> Gas {
+  // A step is one hop and one collision in each cell, and nothing else.
+  claim if arrow == :forward {
+    result.cells == collide_all(hop(@cells, arrow), @ground, arrow)
+  }
+
+  claim if arrow == :backward {
+    result.cells == hop(collide_all(@cells, @ground, arrow), arrow)
+  }
+
+  claim result.ground == @ground
+
   claim result.cells.sum(count) == @cells.sum(count)
   claim every ink: Slot { total_inked(result.cells, ink) == total_inked(@cells, ink) } by {
     lattice.hop_keeps_ink(@cells, arrow, ink)
     lattice.hop_keeps_ink(collide_all(@cells, @ground, arrow), arrow, ink)
   }
-
-  claim result.ground == @ground
 
   cells = match arrow {
     :forward => collide_all(hop(@cells, arrow), @ground, arrow)
@@ -86,6 +95,18 @@ pub proof fn step_reverses(gas: Gas, arrow: Arrow) {
   // If it goes backward first, they cancel in the other order.
   lattice.hop_reverses(collide_all(gas.cells, gas.ground, arrow), arrow)
   collisions_reverse(gas.cells, gas.ground, arrow)
+}
+
+// Damage can't outrun a particle. If two gases agree on a cell and its six neighbors, then they
+// still agree on that cell after a step.
+pub proof fn step_is_local(a: Gas, b: Gas, site: Site, arrow: Arrow) {
+  require a.ground[site] == b.ground[site]
+  require every heading in 0..6 {
+    from = lattice.source(site, heading, arrow)
+    a.cells[from] == b.cells[from] and a.ground[from] == b.ground[from]
+  }
+
+  claim a.stepped(arrow).cells[site] == b.stepped(arrow).cells[site]
 }
 
 proof fn collisions_reverse(cells: [Cell], ground: [Ground], arrow: Arrow) {

@@ -3,7 +3,9 @@
 // The cells are one long thread, wound into rows of 320 and a half. That half shifts each row
 // against the last, as in a honeycomb, and yet every cell finds its neighbors at the same six
 // distances along the thread. The thread's ends are joined, so no cell is a special case.
-import ./cell { Arrow, Cell, Heading, Slot, count, count_inked, from_slots, opposite, slot }
+import ./cell {
+  Arrow, Cell, Heading, Slot, count, count_inked, east_of, from_slots, opposite, slot, south_of,
+}
 
 pub const columns = 320
 pub const rows = 232
@@ -30,7 +32,7 @@ pub spec fn total_inked(cells: [Cell], ink: Slot) -> Int {
 const strides: [Int; 6] = [1, columns + 1, columns, -1, -columns - 1, -columns]
 
 // The site from which a particle with this heading arrives.
-inline fn source(site: Site, heading: Heading, arrow: Arrow) -> Site {
+pub inline fn source(site: Site, heading: Heading, arrow: Arrow) -> Site {
   from = if arrow == :forward { site - strides[heading] } else { site + strides[heading] }
   if from < 0 { from + size } else if from >= size { from - size } else { from }
 }
@@ -56,6 +58,17 @@ pub fn hop(cells: [Cell], arrow: Arrow) -> List<Cell> {
       slot(cells[source(site, 5, arrow)], 5),
     ),
   )
+}
+
+// The claims about hops all rely on `source`, so this ties it to the honeycomb. Inside the rim, a
+// particle arrives from the next cell behind it, or from the one ahead if time runs backward.
+pub proof fn source_is_neighbor(site: Site, heading: Heading, arrow: Arrow) {
+  require not is_on_rim(site)
+
+  spec from = source(site, heading, arrow)
+  spec sign = if arrow == :forward { 1 } else { -1 }
+  claim halves_of(site) - halves_of(from) == sign * east_of[heading]
+  claim row_of(site) - row_of(from) == sign * south_of[heading]
 }
 
 pub proof fn hop_reverses(cells: [Cell], arrow: Arrow) {
