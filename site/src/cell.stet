@@ -78,13 +78,22 @@ pub spec fn holds(cell: Cell, heading: Heading, ink: Slot) -> Int {
 
 // Momentum is measured in half cells to the east and in rows to the south, so it's always whole.
 pub inline fn momentum_east(cell: Cell) -> Int {
+  claim result == travel(cell, east_of)
+
   2 * (occupancy(cell, 0) - occupancy(cell, 3))
     + (occupancy(cell, 1) + occupancy(cell, 5))
     - (occupancy(cell, 2) + occupancy(cell, 4))
 }
 
 pub inline fn momentum_south(cell: Cell) -> Int {
+  claim result == travel(cell, south_of)
+
   (occupancy(cell, 1) + occupancy(cell, 2)) - (occupancy(cell, 4) + occupancy(cell, 5))
+}
+
+// What momentum means: how far the cell's particles go in one hop, all added up.
+spec fn travel(cell: Cell, distances: [Int; 6]) -> Int {
+  [0, 1, 2, 3, 4, 5].sum(heading => if slot(cell, heading) == 0 { 0 } else { distances[heading] })
 }
 
 // Turns every particle clockwise by so many sixths of a circle.
@@ -109,6 +118,8 @@ pub fn collide(cell: Cell, ground: Ground, arrow: Arrow) -> Cell {
   claim count(result) == count(cell)
   claim if ground != :wall { momentum_east(result) == momentum_east(cell) }
   claim if ground != :wall { momentum_south(result) == momentum_south(cell) }
+  claim if ground == :wall { momentum_east(result) == -momentum_east(cell) }
+  claim if ground == :wall { momentum_south(result) == -momentum_south(cell) }
 
   // Each particle takes its own ink to its new heading, so no ink is made or lost.
   claim every heading in 0..6 {

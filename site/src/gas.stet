@@ -1,6 +1,8 @@
 // A box of gas, which can step either way in time.
 import random
-import ./cell { Arrow, Cell, Ground, Slot, collide, count, from_slots, opposite }
+import ./cell {
+  Arrow, Cell, Ground, Slot, collide, count, from_slots, momentum_east, momentum_south, opposite,
+}
 import ./lattice { Site, hop, size, total_inked }
 
 pub type Gas { pub readonly cells: List<Cell>, pub readonly ground: List<Ground> }
@@ -95,6 +97,39 @@ pub proof fn step_reverses(gas: Gas, arrow: Arrow) {
   // If it goes backward first, they cancel in the other order.
   lattice.hop_reverses(collide_all(gas.cells, gas.ground, arrow), arrow)
   collisions_reverse(gas.cells, gas.ground, arrow)
+}
+
+// Only walls change the box's momentum. It loses twice the momentum of the particles that bounce.
+pub proof fn step_keeps_momentum_except_at_walls(gas: Gas, arrow: Arrow) {
+  spec after = gas.stepped(arrow).cells
+  spec meeting = if arrow == :forward { hop(gas.cells, arrow) } else { gas.cells }
+  claim after.sum(momentum_east)
+    == gas.cells.sum(momentum_east) - 2 * total_at_walls(meeting, gas.ground, momentum_east)
+  claim after.sum(momentum_south)
+    == gas.cells.sum(momentum_south) - 2 * total_at_walls(meeting, gas.ground, momentum_south)
+
+  collided = collide_all(meeting, gas.ground, arrow)
+  lattice.hop_keeps_momentum(gas.cells, arrow)
+  lattice.hop_keeps_momentum(collided, arrow)
+  bounces_add_up(meeting, collided, gas.ground, momentum_east)
+  bounces_add_up(meeting, collided, gas.ground, momentum_south)
+}
+
+spec fn total_at_walls(cells: [Cell], ground: [Ground], measure: fn(Cell) -> Int) -> Int {
+  require cells.size == ground.size
+
+  range_list(0, cells.size)
+    .sum(site => if ground[site] == :wall { measure(cells[site]) } else { 0 })
+}
+
+proof fn bounces_add_up(before: [Cell], after: [Cell], ground: [Ground], measure: fn(Cell) -> Int) {
+  require before.size == ground.size and after.size == ground.size
+  require every site in 0..ground.size {
+    measure(after[site])
+      == (if ground[site] == :wall { -measure(before[site]) } else { measure(before[site]) })
+  }
+
+  claim after.sum(measure) == before.sum(measure) - 2 * total_at_walls(before, ground, measure)
 }
 
 // Damage can't outrun a particle. If two gases agree on a cell and its six neighbors, then they

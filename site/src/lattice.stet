@@ -4,7 +4,8 @@
 // against the last, as in a honeycomb, and yet every cell finds its neighbors at the same six
 // distances along the thread. The thread's ends are joined, so no cell is a special case.
 import ./cell {
-  Arrow, Cell, Heading, Slot, count, count_inked, east_of, from_slots, opposite, slot, south_of,
+  Arrow, Cell, Heading, Slot, count, count_inked, east_of, from_slots, momentum_east,
+  momentum_south, opposite, slot, south_of,
 }
 
 pub const columns = 320
@@ -100,6 +101,24 @@ pub proof fn hop_keeps_ink(cells: [Cell], arrow: Arrow, ink: Slot) {
     cell => count_inked(cell, ink),
     (content, _) => if content == ink { 1 } else { 0 },
   )
+}
+
+pub proof fn hop_keeps_momentum(cells: [Cell], arrow: Arrow) {
+  require cells.size == size
+  claim hop(cells, arrow).sum(momentum_east) == cells.sum(momentum_east)
+  claim hop(cells, arrow).sum(momentum_south) == cells.sum(momentum_south)
+
+  hop_keeps_total(cells, arrow, momentum_east, (content, heading) => if content == 0 {
+    0
+  } else {
+    east_of[heading]
+  })
+
+  hop_keeps_total(cells, arrow, momentum_south, (content, heading) => if content == 0 {
+    0
+  } else {
+    south_of[heading]
+  })
 }
 
 // A hop keeps the total of any measure to which each slot adds its own share.
