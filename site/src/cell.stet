@@ -153,9 +153,16 @@ pub fn nudged(cell: Cell) -> Cell {
   cell
 }
 
+pub spec fn have_same_headings(a: Cell, b: Cell) -> Bool {
+  every heading in 0..6 { (slot(a, heading) == 0) == (slot(b, heading) == 0) }
+}
+
 // Gives every particle in the cell this ink.
 pub fn tinted(cell: Cell, ink: Slot) -> Cell {
   require ink != 0
+  claim every heading in 0..6 {
+    slot(result, heading) == (if slot(cell, heading) == 0 { 0 } else { ink })
+  }
 
   var inked = cell
   for heading in 0..6 {
@@ -167,4 +174,12 @@ pub fn tinted(cell: Cell, ink: Slot) -> Cell {
 
 pub proof fn collision_reverses(cell: Cell, ground: Ground, arrow: Arrow) {
   claim collide(collide(cell, ground, arrow), ground, opposite(arrow)) == cell
+}
+
+pub proof fn collision_ignores_ink(a: Cell, b: Cell, ground: Ground, arrow: Arrow) {
+  require have_same_headings(a, b)
+  claim have_same_headings(collide(a, ground, arrow), collide(b, ground, arrow))
+
+  prove every heading in 0..6 { occupancy(a, heading) == occupancy(b, heading) }
+  prove swerve(a, ground, arrow) == swerve(b, ground, arrow)
 }

@@ -10,7 +10,7 @@ pub type Experiment {
   pub readonly undisturbed: Gas,
   pub readonly time: Int = 0,
   pub readonly is_touched: Bool = false,
-  start: ProofOnly<Gas>,
+  pub readonly start: ProofOnly<Gas>,
 }
   // The twin depends on the time alone, however the lever was worked and whatever was disturbed.
   claim @undisturbed == run(@start, @time)
@@ -55,6 +55,8 @@ pub fn Experiment.step(edit self, arrow: Arrow) {
 // Turns one particle at this site. Returns false, and does nothing, if none there can turn.
 pub fn Experiment.nudge(edit self, site: Site) -> Bool {
   claim @start == old @start and @time == old @time
+  claim result == (0 < count(old @gas.cells[site]) < 6)
+  claim is_one_nudge(old @gas, @gas, site)
   claim @is_touched == (old @is_touched or result)
   claim if result and not old @is_touched {
     every other in 0..size { @is_damaged(other) == (other == site) }
@@ -65,9 +67,19 @@ pub fn Experiment.nudge(edit self, site: Site) -> Bool {
   true
 }
 
+pub spec fn is_one_nudge(before: Gas, after: Gas, site: Site) -> Bool {
+  after.cells == before.cells.with_item_at(site, cell.nudged(before.cells[site]))
+    and after.ground == before.ground
+}
+
 pub fn Experiment.build_wall(edit self, site: Site) {
   claim @start == old @start and @time == old @time
   claim @gas.ground[site] == :wall and @gas.cells == old @gas.cells
+  claim every other in 0..size {
+    other == site or @gas.ground[other] == old @gas.ground[other]
+  }
+
+  claim @is_touched == (old @is_touched or old @gas.ground[site] != :wall)
 
   if @gas.ground[site] == :wall { return }
   @gas.build_wall(site)

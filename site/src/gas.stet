@@ -2,6 +2,7 @@
 import random
 import ./cell {
   Arrow, Cell, Ground, Slot, collide, count, from_slots, momentum_east, momentum_south, opposite,
+  slot,
 }
 import ./lattice { Site, hop, size, total_inked }
 
@@ -26,6 +27,15 @@ pub fn Gas.new(seed: u64) -> Gas {
 }
 
 pub fn Gas.particles(self) -> Int { @cells.sum(count) }
+
+// The two boxes have the same ground, and particles in the same places with the same headings.
+pub spec fn differ_only_in_ink(a: Gas, b: Gas) -> Bool {
+  a.ground == b.ground and are_alike(a.cells, b.cells)
+}
+
+spec fn are_alike(a: [Cell], b: [Cell]) -> Bool {
+  a.size == b.size and every site in 0..a.size { cell.have_same_headings(a[site], b[site]) }
+}
 
 // Going forward, the particles hop and then collide. Going backward undoes the two in turn.
 pub fn Gas.stepped(take self, arrow: Arrow) -> Gas {
@@ -69,6 +79,8 @@ fn collide_all(cells: [Cell], ground: [Ground], arrow: Arrow) -> List<Cell> {
 pub fn Gas.nudge(edit self, site: Site) -> Bool {
   claim result == (0 < count(old @cells[site]) < 6)
   claim @cells[site] == cell.nudged(old @cells[site])
+  claim every other in 0..size { other == site or @cells[other] == old @cells[other] }
+  claim @ground == old @ground
   claim @cells.sum(count) == old @cells.sum(count)
   claim every ink: Slot { total_inked(@cells, ink) == total_inked(old @cells, ink) }
 
@@ -79,12 +91,41 @@ pub fn Gas.nudge(edit self, site: Site) -> Bool {
 }
 
 // Any particles at the site stay, and bounce about inside the wall or out of it.
-pub fn Gas.build_wall(edit self, site: Site) { @ground[site] = :wall }
+pub fn Gas.build_wall(edit self, site: Site) {
+  claim @ground == (old @ground).with_item_at(site, :wall) and @cells == old @cells
+
+  @ground[site] = :wall
+}
 
 pub fn Gas.tint(edit self, site: Site, ink: Slot) {
   require ink != 0
+  claim @cells == (old @cells).with_item_at(site, cell.tinted(old @cells[site], ink))
+  claim differ_only_in_ink(self, old self)
 
   @cells[site] = cell.tinted(@cells[site], ink)
+}
+
+pub fn Gas.tint_all(edit self, sites: [Site], ink: Slot) {
+  require ink != 0
+  claim differ_only_in_ink(self, old self)
+  claim is_tinted_at(old self, self, sites, ink)
+
+  for done, site in sites {
+    invariant is_tinted_at(old self, self, sites[..done], ink)
+
+    @tint(site, ink)
+  }
+}
+
+// The particles at these sites have been given this ink, and every other cell is as it was.
+pub spec fn is_tinted_at(before: Gas, after: Gas, sites: [Site], ink: Slot) -> Bool {
+  every site in 0..size {
+    every heading in 0..6 {
+      content = slot(before.cells[site], heading)
+      slot(after.cells[site], heading)
+        == (if content != 0 and sites.has(site) { ink } else { content })
+    }
+  }
 }
 
 pub proof fn step_reverses(gas: Gas, arrow: Arrow) {
@@ -130,6 +171,39 @@ proof fn bounces_add_up(before: [Cell], after: [Cell], ground: [Ground], measure
   }
 
   claim after.sum(measure) == before.sum(measure) - 2 * total_at_walls(before, ground, measure)
+}
+
+// Ink rides along, and never affects where a particle goes.
+pub proof fn ink_never_steers(a: Gas, b: Gas, arrow: Arrow) {
+  require differ_only_in_ink(a, b)
+  claim differ_only_in_ink(a.stepped(arrow), b.stepped(arrow))
+
+  if arrow == :forward {
+    hop_ignores_ink(a.cells, b.cells, arrow)
+    collisions_ignore_ink(hop(a.cells, arrow), hop(b.cells, arrow), a.ground, arrow)
+  } else {
+    collisions_ignore_ink(a.cells, b.cells, a.ground, arrow)
+    hop_ignores_ink(
+      collide_all(a.cells, a.ground, arrow),
+      collide_all(b.cells, a.ground, arrow),
+      arrow,
+    )
+  }
+}
+
+proof fn hop_ignores_ink(a: [Cell], b: [Cell], arrow: Arrow) {
+  require a.size == size and are_alike(a, b)
+  claim are_alike(hop(a, arrow), hop(b, arrow))
+}
+
+proof fn collisions_ignore_ink(a: [Cell], b: [Cell], ground: [Ground], arrow: Arrow) {
+  require a.size == ground.size and are_alike(a, b)
+  claim are_alike(collide_all(a, ground, arrow), collide_all(b, ground, arrow))
+
+  (next_a, next_b) = (collide_all(a, ground, arrow), collide_all(b, ground, arrow))
+  prove every site in 0..a.size { cell.have_same_headings(next_a[site], next_b[site]) } by {
+    cell.collision_ignores_ink(a[site], b[site], ground[site], arrow)
+  }
 }
 
 // Damage can't outrun a particle. If two gases agree on a cell and its six neighbors, then they

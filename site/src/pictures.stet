@@ -5,7 +5,7 @@ import ./drawings/apple
 import ./drawings/butterfly
 import ./drawings/cat
 import ./drawings/planet
-import ./gas { Gas }
+import ./gas { Gas, differ_only_in_ink }
 import ./ink { Ink }
 import ./lattice
 import ./plane
@@ -20,6 +20,8 @@ pub table Picture | label: Str {
 
 // A new box of gas, with this picture inked onto its particles.
 pub fn Picture.stamped(self) -> Gas {
+  claim differ_only_in_ink(result, Gas.new(u64(Int(self))))
+
   var box = Gas.new(u64(Int(self)))
   for site in 0..lattice.size {
     at = (plane.place_of(site) * 2 - plane.extent) / plane.extent.y

@@ -1,7 +1,7 @@
 // The apparatus: an experiment, and the lever that drives it through time.
 import shading { Vec2 }
 import ./experiment { Experiment }
-import ./gas { Gas }
+import ./gas { Gas, differ_only_in_ink, is_tinted_at }
 import ./ink { Ink }
 import ./instruments { Logbook }
 import ./pictures { Picture }
@@ -108,7 +108,15 @@ fn World.note_disturbance(edit self) {
 
 // A new drawing is a new experiment, which starts from the gas as it is now.
 pub fn World.draw_line(edit self, from: Vec2, to: Vec2, ink: Ink) {
+  // The pen inks the particles under it and no others, and moves or turns none.
+  spec before = old @experiment.gas
+  claim differ_only_in_ink(@experiment.gas, before)
+  claim is_tinted_at(before, @experiment.gas, sites_along(from, to, pen_radius), ink.slot())
+  claim @experiment.start == @experiment.gas
+    and @experiment.time == 0
+    and not @experiment.is_touched
+
   var gas = @experiment.gas
-  for site in sites_along(from, to, pen_radius) { gas.tint(site, ink.slot()) }
+  gas.tint_all(sites_along(from, to, pen_radius), ink.slot())
   self = starting_from(gas, @picture)
 }
