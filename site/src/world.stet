@@ -94,7 +94,10 @@ pub fn World.nudge(edit self, place: Vec2) {
 }
 
 pub fn World.build_wall(edit self, from: Vec2, to: Vec2) {
-  for site in sites_along(from, to, wall_radius) { @experiment.build_wall(site) }
+  sites = sites_along(from, to, wall_radius)
+  if sites.all(site => @experiment.gas.ground[site] == :wall) { return }
+
+  for site in sites { @experiment.build_wall(site) }
   @note_disturbance()
 }
 

@@ -75,6 +75,20 @@ test "a nudge on a wall turns a particle beside it" {
   expect (world.rings[0].center.y - 60).abs() > wall_radius
 }
 
+test "a wall that's only dragged over walls, or outside the box, isn't a disturbance" {
+  place = each(vec2(100, 60), vec2(100, -1), vec2(-50, 60))
+  var world = World(:blank)
+  world.run_to(5)
+  world.build_wall(vec2(100, 60), vec2(100, 60))
+  world.run_to(0)
+  world.build_wall(place, place)
+  expect world.disturbed_at == 5
+
+  world.run(1, 1)
+  world.build_wall(place, place)
+  expect world.disturbed_at == 5 and world.turning_point == 5
+}
+
 test "no ink gets past a wall, at any slope" {
   (top, bottom) = (vec2(each(60, 100, 163.7), 0), vec2(100, 200))
   var world = World(:blank)
