@@ -24,7 +24,7 @@ pub type Experiment {
   }
 
 // The gas that many steps after the start, or before it if the time is negative.
-spec fn run(start: Gas, time: Int) -> Gas {
+pub spec fn run(start: Gas, time: Int) -> Gas {
   decreases time.abs()
 
   if time == 0 { return start }
@@ -43,6 +43,7 @@ pub fn Experiment.new(start: Gas) -> Experiment {
 
 pub fn Experiment.step(edit self, arrow: Arrow) {
   claim @gas == (old @gas).stepped(arrow)
+  claim Gas.stepped called
   claim @time == old @time + (if arrow == :forward { 1 } else { -1 })
   claim @start == old @start and @is_touched == old @is_touched
 

@@ -1,9 +1,11 @@
 // The apparatus: an experiment, and the lever that drives it through time.
 import shading { Vec2 }
-import ./experiment { Experiment }
+import ./cell
+import ./experiment { Experiment, is_one_nudge, run }
 import ./gas { Gas, differ_only_in_ink, is_tinted_at }
 import ./ink { Ink }
 import ./instruments { Logbook }
+import ./lattice { Site }
 import ./pictures { Picture }
 import ./plane { place_of, sites_along }
 import ./rings { Ring }
@@ -33,8 +35,18 @@ pub type World {
   pub turning_point: Int = usual_turning_point,
   pub lever: Lever = 0,
 }
+  // Only the pen begins a new experiment, and only a nudge or a wall can disturb one.
+  claim every method except [draw_line] { @experiment.start == old @experiment.start }
+  claim every method except [draw_line, nudge, build_wall] {
+    @experiment.is_touched == old @experiment.is_touched
+  }
 
-pub fn World.new(picture: Picture) -> World { starting_from(picture.stamped(), picture) }
+pub fn World.new(picture: Picture) -> World {
+  claim result.experiment.start == picture.stamped()
+  claim result.experiment.time == 0 and not result.experiment.is_touched
+
+  starting_from(picture.stamped(), picture)
+}
 
 fn starting_from(gas: Gas, picture: Picture) -> World {
   experiment = Experiment(gas)
@@ -46,6 +58,15 @@ fn starting_from(gas: Gas, picture: Picture) -> World {
 pub fn World.phase(self) -> F32 { F32(@clock - @clock.floor()) }
 
 pub fn World.advance(edit self, seconds: F64) {
+  // Time only steps the gas that's there, once for each step that the clock passes.
+  claim @experiment.gas == run(old @experiment.gas, @experiment.time - old @experiment.time)
+  claim @experiment.time == @clock.floor().to_int_clamped()
+
+  // A fresh stamp would equal the gas that has come back, so only a claim on calls rules one out.
+  claim Experiment.step.calls.size == (@experiment.time - old @experiment.time).abs()
+  claim never uses Experiment.new
+  claim never uses Gas.new
+
   var next = @clock + @velocity() * seconds
   if @stop_before(next) is some(stop) { (next, @lever) = (stop, 0) }
 
@@ -59,7 +80,12 @@ pub fn World.advance(edit self, seconds: F64) {
 // Steps the experiment until it agrees with the clock.
 fn World.catch_up(edit self) {
   behind = @clock.floor().to_int_clamped() - @experiment.time
-  for _ in 0..behind.abs() {
+  for done in 0..behind.abs() {
+    spec steps = if behind > 0 { done } else { -done }
+
+    invariant @experiment.time == old @experiment.time + steps
+    invariant @experiment.gas == run(old @experiment.gas, steps)
+
     @experiment.step(if behind > 0 { :forward } else { :backward })
   }
 
@@ -83,17 +109,60 @@ fn World.stop_before(self, next: F64) -> F64? {
 
 // Turns the particle that's nearest to a place, apart from those that a wall hides.
 pub fn World.nudge(edit self, place: Vec2) {
+  spec before = old @experiment
+  spec in_reach = sites_along(place, place, nudge_reach)
+  claim @experiment.time == before.time
+  claim if any site in in_reach { can_nudge(before.gas, site) } {
+    any site in in_reach {
+      can_nudge(before.gas, site) and is_one_nudge(before.gas, @experiment.gas, site)
+    }
+  } else {
+    @experiment.gas == before.gas and @experiment.is_touched == before.is_touched
+  }
+
   nearby =
     sites_along(place, place, nudge_reach).filter(site => @experiment.gas.ground[site] != :wall)
-  for site in nearby.sorted_by(site => (place_of(site) - place).length()) {
+  prove every site in in_reach {
+    if can_nudge(before.gas, site) { nearby.has(site) }
+  }
+
+  nearest_first = nearby.sorted_by(site => (place_of(site) - place).length())
+  prove every site in nearest_first { in_reach.has(site) and before.gas.ground[site] != :wall }
+  prove every site in in_reach {
+    if can_nudge(before.gas, site) { nearest_first.has(site) }
+  }
+
+  for tried, site in nearest_first {
+    invariant every earlier in nearest_first[..tried] { not can_nudge(before.gas, earlier) }
+    invariant @experiment.gas == before.gas and @experiment.is_touched == before.is_touched
+
     if not @experiment.nudge(site) { continue }
+    prove in_reach.has(site) and can_nudge(before.gas, site)
+    prove is_one_nudge(before.gas, @experiment.gas, site)
     @rings.push(Ring { center: place_of(site) })
     @note_disturbance()
     return
   }
 }
 
+spec fn can_nudge(gas: Gas, site: Site) -> Bool {
+  gas.ground[site] != :wall and 0 < cell.count(gas.cells[site]) < 6
+}
+
 pub fn World.build_wall(edit self, from: Vec2, to: Vec2) {
+  spec before = old @experiment
+  claim @experiment.gas.cells == before.gas.cells and @experiment.time == before.time
+  claim every site, ground in @experiment.gas.ground {
+    ground
+      == (if sites_along(from, to, wall_radius).has(site) {
+        :wall
+      } else {
+        before.gas.ground[site]
+      })
+  }
+
+  claim if @experiment.gas == before.gas { identical(self, old self) }
+
   sites = sites_along(from, to, wall_radius)
   if sites.all(site => @experiment.gas.ground[site] == :wall) { return }
 

@@ -1,5 +1,4 @@
 import shading { vec2 }
-import ./cell
 
 // Sets the lever, and lets time pass in frames that don't line up with the steps.
 fn World.run(edit self, lever: Lever, seconds: Int) {
@@ -38,6 +37,21 @@ test "the lever stops at the turning point, and then at the very start" {
   world.run(-3, 5)
   expect world.clock == 0 and world.lever == 0
   expect world.experiment.gas == Picture.butterfly.stamped()
+}
+
+test "a drawing that no stamp could make again comes back bit for bit, from either side" {
+  var world = World(:cat)
+  world.run_to(7)
+  world.nudge(vec2(100, 60))
+  world.build_wall(vec2(50, 90), vec2(90, 130))
+  world.draw_line(vec2(20, 100), vec2(140, 100), :lime)
+  drawn = world.experiment.gas
+  for time in [12, -12] {
+    world.run_to(time)
+    expect world.experiment.time == time and world.experiment.gas != drawn
+    world.run_to(0)
+    expect world.experiment.gas == drawn
+  }
 }
 
 test "the lever stops at the start when it comes from the past" {
