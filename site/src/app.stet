@@ -6,10 +6,21 @@ import shading { Vec2, vec2 }
 import widgets/tooltips { Tooltips }
 import ./bench
 import ./controls { LectureButton, MarkSwitch, Stamps, TimeLever, Tools }
+import ./experiment { Experiment }
 import ./keys { KeyList }
+import ./lecture { Lecture }
 import ./plane
 import ./readouts { Chart, Figures }
 import ./scene
+import ./world { World }
+
+// A run only begins as the page opens, with a stamp or with the pen.
+claim never uses Experiment.new except [
+  bench.opening_world,
+  bench.stamp,
+  Lecture.follow,
+  World.draw_line,
+]
 
 var screen: HTMLCanvasElement? = none
 var has_gpu: Bool? = none

@@ -1,5 +1,6 @@
 // The page's state, and all that a person can do to it.
 import shading { Vec2 }
+import ./experiment { Experiment }
 import ./hints { hint }
 import ./ink { Ink }
 import ./lecture { Lecture }
@@ -14,7 +15,7 @@ pub table Tool | label: Str | tip: Str {
   lens         | "Lens"     | "Point to watch single particles"
 }
 
-pub var apparatus = World(:butterfly)
+pub var apparatus = opening_world()
 pub var lecture: Lecture? = none
 pub var marks_damage = true
 pub var tool = Tool.nudge
@@ -29,7 +30,13 @@ pub live caption: Text = @lecture?.words else hint(@apparatus)
 live is_aiming = @tool == :nudge and @apparatus.lever == 0 and @lecture is none
 pub live lens_place: Vec2? = if @tool == :lens or @is_aiming { @pointer } else { none }
 
+fn opening_world() -> World { World(:butterfly) }
+
 pub fn advance(seconds: F64) {
+  // As time passes, only the lecturer begins a new run. To read `apparatus` counts as a use of its
+  // first value, which is why that's listed.
+  claim never uses Experiment.new except [opening_world, Lecture.follow]
+
   @apparatus.advance(seconds)
   if edit @lecture is some(talk) { talk.advance(edit @apparatus, seconds) }
 }

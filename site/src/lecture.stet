@@ -1,4 +1,5 @@
 // The lecturer, who follows the script with the same lever and tools that anyone else has.
+import ./experiment { Experiment }
 import ./script { Cue, cues }
 import ./world { World }
 
@@ -21,6 +22,12 @@ pub fn Lecture.advance(edit self, edit world: World, seconds: F64) {
 }
 
 fn Lecture.follow(edit self, cue: Cue, edit world: World) {
+  // The lecturer has nothing up a sleeve: the gas is only replaced or touched on cue.
+  claim before Experiment.new(_) { cue is :stamp(_) }
+  claim if cue is :say(_) | :pause(_) | :run(_, _) {
+    identical(world.experiment, old world.experiment)
+  }
+
   match cue {
     :say(words) => @words = words
     :pause(seconds) => @pause_left = seconds

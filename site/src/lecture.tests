@@ -1,3 +1,5 @@
+import ./pictures { Picture }
+
 // The damage at the moment when each line is spoken, until the script has started again.
 fn damage_by_line() -> List<(Text, Int)> {
   var world = World(:blank)
@@ -30,4 +32,17 @@ test "what the lecturer says about the damage is so" {
   expect damage_at(lines, "the rest of the cat") > 5000
   expect damage_at(lines, "back into the two cells") == 2
   expect damage_at(lines, "never see smoke") > 50_000
+}
+
+test "the butterfly that the lecturer says has come back has really made the trip" {
+  set_time_limit(120s)
+  var world = World(:blank)
+  var lecture = Lecture.begin(edit world)
+  while not lecture.words.contains("bit for bit") {
+    world.advance(1)
+    lecture.advance(edit world, 1)
+  }
+
+  expect world.experiment.gas == Picture.butterfly.stamped()
+  expect world.experiment.time == 0 and world.log.latest().traveled == 2 * 360
 }
