@@ -2,7 +2,7 @@
 import gpu
 import graphics { RenderPass }
 import shading { Quad, Rgb, Vec2, abs, black, rgb, smoothstep }
-import ./plane { extent, nearest_center, row_height }
+import ./plane { extent, nearest_center, row_height, site_of }
 import ./snapshot { Snapshot, wall_color }
 
 const radius: F32 = 34
@@ -38,8 +38,8 @@ fn magnified(gas: Snapshot, place: Vec2) -> Rgb {
 
   center = nearest_center(place)
   var floor = floor_color
-  if gas.is_marked(center) { floor = damaged_floor_color }
-  if gas.is_wall(center) { floor = wall_color * 0.5 }
+  if gas.is_marked(site_of(center)) { floor = damaged_floor_color }
+  if gas.is_wall(site_of(center)) { floor = wall_color * 0.5 }
 
   grid = smoothstep(0.45, 0.49, hexagon_size(place - center))
   particles = gas.light(place, (color, offset) => color.max(dimmest_particle) * dart(offset))

@@ -4,7 +4,7 @@ import graphics { Fragment, Frame, Texture }
 import shading { Camera2d, Rgb, Rgba, Vec2, black, exp, mix, rgb, smoothstep, transparent, vec2 }
 import ./damage
 import ./lens
-import ./plane { extent, nearest_center }
+import ./plane { extent, nearest_center, site_at, site_of }
 import ./rings
 import ./snapshot { Snapshot, wall_color }
 import ./world { World }
@@ -28,11 +28,11 @@ pub fn draw(world: World, marks_damage: Bool, lens_place: Vec2?, canvas: HTMLCan
 fn color_at(place: Vec2, gas: Snapshot, haze: Rgba, pixels_per_cell: F32) -> Rgb {
   center = nearest_center(place)
   if is_on_rim(place) { return rim_color }
-  if gas.is_wall(center) { return wall_color }
+  if gas.is_wall(site_of(center)) { return wall_color }
 
   dots = gas.light(place, (color, offset) => color * dot(offset, pixels_per_cell))
   var light = backdrop + dots + haze.rgb() * 0.13
-  if gas.is_marked(center) {
+  if gas.is_marked(site_of(center)) {
     light = damage.marked(light, haze.a, (place - center).length())
   }
 
@@ -56,7 +56,7 @@ fn draw_haze(edit frame: Frame, gas: Snapshot) -> Texture {
       place = pixel.uv * extent
       gas
         .light(place, (color, _) => color)
-        .with_alpha(if gas.is_marked(nearest_center(place)) { 1 } else { 0 })
+        .with_alpha(if gas.is_marked(site_at(place)) { 1 } else { 0 })
     })
   })
 

@@ -3,8 +3,9 @@ import gpu
 import math { tau }
 import shading { Rgb, Vec2, black, direction, rgb, srgb, vec2 }
 import ./cell { Cell }
+import ./experiment { run }
 import ./ink { Ink }
-import ./lattice
+import ./lattice { Site }
 import ./plane { nearest_center, site_of }
 import ./world { World }
 
@@ -23,6 +24,25 @@ const lane_offset: F32 = 0.24
 pub type Snapshot { words: gpu.Buffer<u32>, phase: F32 } where words.size == lattice.size
 
 pub fn Snapshot.new(world: World, marks_damage: Bool) -> Snapshot {
+  spec shown = world.experiment.gas
+  spec undisturbed = run(world.experiment.start, world.experiment.time)
+
+  // A cell is marked exactly where it differs from the undisturbed run, if the marks are on.
+  claim every site in 0..lattice.size {
+    result.is_marked(site) == (marks_damage and shown.cells[site] != undisturbed.cells[site])
+  }
+
+  // Nobody is shown damage that they didn't do.
+  claim if not world.experiment.is_touched {
+    every site in 0..lattice.size { not result.is_marked(site) }
+  }
+
+  // The shaders read the particles and the walls as they are, marked or not.
+  claim every site in 0..lattice.size {
+    result.cell_at(site) == shown.cells[site]
+      and result.is_wall(site) == (shown.ground[site] == :wall)
+  }
+
   gas = world.experiment.gas
   words = List.filled_by(lattice.size, site => {
     wall = if gas.ground[site] == :wall { wall_bit } else { 0 }
@@ -33,15 +53,11 @@ pub fn Snapshot.new(world: World, marks_damage: Bool) -> Snapshot {
   Snapshot { words: gpu.Buffer.of(words), phase: world.phase() }
 }
 
-fn Snapshot.cell_at(self, center: Vec2) -> Cell { @words.items()[site_of(center)] & 0xffffff }
+fn Snapshot.cell_at(self, site: Site) -> Cell { @words.items()[site] & 0xffffff }
 
-pub fn Snapshot.is_wall(self, center: Vec2) -> Bool {
-  @words.items()[site_of(center)] & wall_bit != 0
-}
+pub fn Snapshot.is_wall(self, site: Site) -> Bool { @words.items()[site] & wall_bit != 0 }
 
-pub fn Snapshot.is_marked(self, center: Vec2) -> Bool {
-  @words.items()[site_of(center)] & damage_bit != 0
-}
+pub fn Snapshot.is_marked(self, site: Site) -> Bool { @words.items()[site] & damage_bit != 0 }
 
 // The light at a place, from the nearest particle of each heading. `paint` is given a particle's
 // color, and how far the place is ahead of that particle and to its side.
@@ -51,7 +67,7 @@ pub fn Snapshot.light(self, place: Vec2, paint: pure fn(Rgb, Vec2) -> Rgb) -> Rg
     (ahead, aside) = (headings[heading], headings[heading].perpendicular())
     origin = place - ahead * @phase - aside * lane_offset
     center = nearest_center(origin)
-    ink = cell.slot(@cell_at(center), heading)
+    ink = cell.slot(@cell_at(site_of(center)), heading)
     color = ink_colors.get(Int(ink) - cell.no_ink) else continue
     sum += paint(color, vec2((origin - center).dot(ahead), (origin - center).dot(aside)))
   }
