@@ -4,6 +4,7 @@ import ./looking {
   click_at, color_at, color_near, colors_across, drag_across, open_page, point_at, run_for,
 }
 import ./cell
+import ./lattice
 import ./pictures { Picture }
 
 with test_tabs
@@ -165,6 +166,79 @@ test "under the lens, a nudge marks its own cell and none of the six around it" 
   for heading in 0..6 {
     angle = F64(heading) / 6.0 * tau
     expect color_at(tab, 160.0 + angle.cos() * 8.0, 187.0 + angle.sin() * 8.0).is_dark()
+  }
+}
+
+// A blank box, 80 steps after a nudge. Its gas is all one dim color, so a mark is easy to tell.
+fn open_damaged_box() -> BrowserTab {
+  tab = open_page()
+  tab.click("Blank")
+  tab.click("Nudge")
+  click_at(tab, 160, 187)
+  pull_lever(tab, "3")
+  wait(3s)  // The nudge's ring would hide some cells, so let it fade.
+  tab
+}
+
+// Which of that box's cells are damaged, worked out without an Experiment or a Snapshot.
+fn expected_damage() -> List<Bool> {
+  var undisturbed = Picture.blank.stamped(), nudged = Picture.blank.stamped()
+  expect nudged.nudge(lens_site)
+  for _ in 0..80 {
+    (undisturbed, nudged) = (undisturbed.stepped(:forward), nudged.stepped(:forward))
+  }
+
+  List.filled_by(lattice.size, site => nudged.cells[site] != undisturbed.cells[site])
+}
+
+fn center_of(site: Int) -> (F64, F64) {
+  (F64(2 * site % 641) / 2.0, F64(2 * site / 641) * 200.0 / 231.0)
+}
+
+test "cell by cell, the box marks just those that differ from the undisturbed run" {
+  set_time_limit(480s)
+  (tab, is_damaged) = (open_damaged_box(), expected_damage())
+  tab.hover("Backward")
+
+  // An even row, an odd row and a diagonal each cross the front, and the gas on both sides of it.
+  sites = List.filled_by(150, k => 641 * 90 + 85 + k)
+    + List.filled_by(150, k => 641 * 105 + 405 + k)
+    + List.filled_by(100, k => lens_site - 321 * k)
+  centers = sites.map(center_of)
+  run_for(tab, 0s)
+  with_marks = centers.map(((x, y)) => color_at(tab, x, y))
+  tab.click("Mark the damage")
+  run_for(tab, 0s)
+  bare = centers.map(((x, y)) => color_at(tab, x, y))
+
+  // The glow only adds light, and never takes red past 242. A mark dims the gas or burns brighter.
+  for k, site in sites {
+    is_marked = with_marks[k].b < bare[k].b or with_marks[k].r > 242
+    expect (site, is_marked) == (site, is_damaged[site])
+    expect bare[k].r < bare[k].b
+  }
+
+  expect 100 < sites.count(site => is_damaged[site]) < 300
+}
+
+test "on the front, the lens marks just the cells that differ from the undisturbed run" {
+  set_time_limit(480s)
+  (tab, is_damaged) = (open_damaged_box(), expected_damage())
+  tab.click("Lens")
+  for (lens_x, lens_y) in [(107.0, 165.0), (160.0, 132.0), (208.0, 158.0)] {
+    point_at(tab, lens_x, lens_y)
+    run_for(tab, 0s)
+    var seen = List<Bool>()
+    for site in 0..lattice.size {
+      (x, y) = center_of(site)
+      (across, down) = ((x - lens_x) * 8.0, (y - lens_y) * 8.0)
+      if across * across + down * down > 30.0 * 30.0 { continue }
+      is_marked = color_at(tab, lens_x + across, lens_y + down).r > 140
+      expect (site, is_marked) == (site, is_damaged[site])
+      seen.push(is_marked)
+    }
+
+    expect 5 < seen.count(is_marked => is_marked) < seen.size - 5
   }
 }
 
