@@ -53,6 +53,8 @@ pub inline fn occupancy(cell: Cell, heading: Heading) -> Int {
 }
 
 pub fn count(cell: Cell) -> Int {
+  claim result == [0, 1, 2, 3, 4, 5].count(heading => slot(cell, heading) != 0)
+
   occupancy(cell, 0)
     + occupancy(cell, 1)
     + occupancy(cell, 2)

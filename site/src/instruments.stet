@@ -22,6 +22,8 @@ pub data Reading {
 }
 
 fn Reading.new(experiment: Experiment, traveled: Int) -> Reading {
+  claim result.is_true_of(experiment)
+
   Reading {
     traveled,
     particles: experiment.gas.particles(),
@@ -31,11 +33,21 @@ fn Reading.new(experiment: Experiment, traveled: Int) -> Reading {
   }
 }
 
+pub spec fn Reading.is_true_of(self, experiment: Experiment) -> Bool {
+  (cells, undisturbed) = (experiment.gas.cells, experiment.undisturbed.cells)
+  @particles == cells.sum(cell.count)
+    and @damaged_cells
+      == range_list(0, lattice.size).count(site => cells[site] != undisturbed[site])
+    and @fingerprint == fingerprint(cells)
+}
+
 pub fn Reading.damaged_share(self) -> F64 { F64(@damaged_cells) / F64(lattice.size) }
 
 pub type Logbook { pub readonly first: Reading, pub readonly recent: List<Reading> }
 
 pub fn Logbook.new(experiment: Experiment) -> Logbook {
+  claim result.latest().is_true_of(experiment)
+
   first = Reading(experiment, 0)
   Logbook { first, recent: [first] }
 }
@@ -44,6 +56,8 @@ pub fn Logbook.latest(self) -> Reading { @recent.last() else @first }
 
 // Takes a reading, so many steps after the last one.
 pub fn Logbook.record(edit self, experiment: Experiment, steps: Int) {
+  claim @latest().is_true_of(experiment)
+
   traveled = @latest().traveled + steps
   @recent.retain(reading => traveled - logged_steps <= reading.traveled < traveled)
   @recent.push(Reading(experiment, traveled))

@@ -35,6 +35,8 @@ pub type World {
   pub turning_point: Int = usual_turning_point,
   pub lever: Lever = 0,
 }
+  // The figures and the hints read the logbook, so its counts are never out of date.
+  claim @log.latest().is_true_of(@experiment)
   // Only the pen begins a new experiment, and only a nudge or a wall can disturb one.
   claim every method except [draw_line] { @experiment.start == old @experiment.start }
   claim every method except [draw_line, nudge, build_wall] {
@@ -140,6 +142,7 @@ pub fn World.nudge(edit self, place: Vec2) {
     prove in_reach.has(site) and can_nudge(before.gas, site)
     prove is_one_nudge(before.gas, @experiment.gas, site)
     @rings.push(Ring { center: place_of(site) })
+    @log.record(@experiment, 0)
     @note_disturbance()
     return
   }
@@ -167,11 +170,11 @@ pub fn World.build_wall(edit self, from: Vec2, to: Vec2) {
   if sites.all(site => @experiment.gas.ground[site] == :wall) { return }
 
   for site in sites { @experiment.build_wall(site) }
+  @log.record(@experiment, 0)
   @note_disturbance()
 }
 
 fn World.note_disturbance(edit self) {
-  @log.record(@experiment, 0)
   @disturbed_at = @experiment.time
 
   // A replay will stop just as the damage has gathered back into the place where it began.
