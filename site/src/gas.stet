@@ -178,6 +178,7 @@ pub proof fn ink_never_steers(a: Gas, b: Gas, arrow: Arrow) {
   require differ_only_in_ink(a, b)
   claim differ_only_in_ink(a.stepped(arrow), b.stepped(arrow))
 
+  // Neither half of a step looks at the ink, whichever of them comes first.
   if arrow == :forward {
     hop_ignores_ink(a.cells, b.cells, arrow)
     collisions_ignore_ink(hop(a.cells, arrow), hop(b.cells, arrow), a.ground, arrow)

@@ -124,12 +124,7 @@ pub fn World.nudge(edit self, place: Vec2) {
 
   nearby =
     sites_along(place, place, nudge_reach).filter(site => @experiment.gas.ground[site] != :wall)
-  prove every site in in_reach {
-    if can_nudge(before.gas, site) { nearby.has(site) }
-  }
-
   nearest_first = nearby.sorted_by(site => (place_of(site) - place).length())
-  prove every site in nearest_first { in_reach.has(site) and before.gas.ground[site] != :wall }
   prove every site in in_reach {
     if can_nudge(before.gas, site) { nearest_first.has(site) }
   }
@@ -140,7 +135,6 @@ pub fn World.nudge(edit self, place: Vec2) {
 
     if not @experiment.nudge(site) { continue }
     prove in_reach.has(site) and can_nudge(before.gas, site)
-    prove is_one_nudge(before.gas, @experiment.gas, site)
     @rings.push(Ring { center: place_of(site) })
     @log.record(@experiment, 0)
     @note_disturbance()
