@@ -11,7 +11,7 @@ A picture is inked onto the 110,000 particles of a lattice gas. They hop across 
 A lecture plays by itself until you take over. It waits to be asked if your device prefers less motion.
 
 - **Work the lever,** which has three speeds each way. It stops at the start and at a turning point 80 steps out, and you can push on past either. The later you disturb the gas, the larger the bite.
-- **Nudge** one particle, or drag out a **wall**. That moment becomes the turning point. Go back to see the bite, and then forward again to watch the damage shrink into the place where it began.
+- **Nudge** one particle, or drag out a **wall**. If that changed anything, the moment becomes the turning point. Go back to see the bite, and then forward again to watch the damage shrink into the place where it began.
 - **Stamp** a picture, or draw your own with the **pen**. Drawing starts a new run from the gas as it is, so if you draw on a haze, the old picture is waiting in the past.
 - Hold the **lens** over the gas to watch single particles collide.
 - Follow the entropy and the damage on the chart, or turn off the marks to see the bare bite.
@@ -20,18 +20,38 @@ A lecture plays by itself until you take over. It waits to be asked if your devi
 
 Each cell has room for one particle in each of six headings. In a step, every particle hops to the next cell. Where the momenta in a cell cancel, its particles all swerve left, swerve right or go straight on, which was settled for each cell when the box was filled. A wall sends particles back the way they came. A twin box that nobody touches runs alongside, and neither box keeps any earlier state.
 
-These are proved:
+### What's proved, and where each proof stops
 
-- **An untouched run reverses bit for bit.** Whenever it's back at step 0, by any sequence of steps, the gas equals the gas that it started with. The starting gas in that claim exists only in the proof, and isn't in the built page (experiment.stet).
+**An untouched run reverses bit for bit, with no saved frames.**
+
+- Whenever it's back at step 0, by any sequence of steps, the gas equals the gas that it started with. The starting gas in that claim exists only in the proof, and isn't in the built page (experiment.stet).
 - Any step of any gas is undone by a step the other way, whatever walls it has (gas.stet).
-- **Collisions keep the number of particles, and their momentum.** A bounce off a wall keeps only the number (cell.stet). No step, nudge or wall changes the number in the box (experiment.stet).
-- **A cell counts as damaged exactly when its particles differ from the undisturbed run's** at the same step, in heading or in ink. An untouched run has no damage, and the first nudge of one damages exactly one cell (experiment.stet).
+- Running time only steps the gas that's there, once for each step that the clock passes. It never stamps afresh, and never counts as a touch (world.stet). A new run can only begin as the page opens, with a stamp or with the pen, which the compiler checks (app.stet). The lecturer only stamps, nudges or builds on cue (lecture.stet).
+- *Only tested:* how the lever moves the clock, including that it moves at all and stops at the start, which control calls what, and the order of the lecturer's cues.
 
-These are only tested:
+**Collisions keep the number of particles, their momentum, and each one's ink.**
 
-- That pictures dissolve, that damage spreads but never outruns a particle, that collisions keep each particle's ink, and that walls don't leak.
-- The lever, the tools, the entropy, the fingerprint, and what the lecturer says about the damage.
-- All that's drawn, including that the marks land on the damaged cells. The front's glow spills a few cells past its marks. The lens has no glow, so it shows just which cells are marked.
+- A collision turns its particles just as the rule above says, each with its own ink. A bounce off a wall reverses their momentum (cell.stet).
+- A step is one hop and one collision in each cell, and nothing else (gas.stet). Inside the rim, a hop goes to the neighbor that the particle's momentum points at (lattice.stet).
+- A step changes the whole box's momentum only at walls, by twice that of the particles that bounce. Ink never affects where a particle goes (gas.stet).
+- No step, nudge or wall changes how many particles there are, or how many have each ink (experiment.stet).
+- *Only tested:* that a new box is about a quarter full, that the rim has no gap, and that a dragged wall doesn't leak.
+
+**A cell is marked as damaged exactly where it differs from the undisturbed run** at the same step, in heading or in ink.
+
+- That holds for every cell of the snapshot that's sent to the GPU, as the shaders' own functions read it. Its particles and walls are the gas's too. Nothing is marked in an untouched run, or while the marks are off (snapshot.stet).
+- The first nudge of an untouched run damages exactly one cell (experiment.stet). In a step, damage can only reach a cell from a neighbor, or begin at a new wall or beside it (gas.stet).
+- The logbook's latest counts of particles and of damaged cells are right, and its fingerprint is of the gas as it is now (world.stet).
+- *Only tested:* that the page draws the current snapshot, and which cell each pixel shows. The tests compare 400 cells across a front, and some 150 under the lens, with two gases that they step themselves. A wall hides the marks under it. The front's glow spills a few cells past its marks, but the lens has no glow.
+
+**Each tool changes only what it should** (world.stet).
+
+- A nudge turns one particle within its reach, if there's any outside a wall that can turn, and otherwise leaves the gas alone.
+- A wall covers the cells along its stroke, and leaves the particles and the rest of the ground as they were. A stroke that adds no wall changes nothing at all.
+- The pen inks the particles along its stroke and no others. Neither the pen nor a stamp's ink moves or turns a particle (pictures.stet).
+- *Only tested:* which cells a stroke or a nudge reaches, and that the nudged particle is close to the pointer.
+
+The rest is only tested too: that pictures dissolve and damage does spread, the entropy, the fingerprint's formula, the words of the lecturer and the hints, and all else that's drawn or shown. The proofs are about calls that return, so they don't rule out a panic, and they trust the browser and its GPU. None of these rules relies on a check at run time.
 
 The page has only been run on Chromium's software GPU, so its frame rate on a real one hasn't been measured.
 
