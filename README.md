@@ -26,7 +26,7 @@ Each cell has room for one particle in each of six headings. In a step, every pa
 
 - Whenever it's back at step 0, by any sequence of steps, the gas equals the gas that it started with. The starting gas in that claim exists only in the proof, and isn't in the built page (experiment.stet).
 - Any step of any gas is undone by a step the other way, whatever walls it has (gas.stet).
-- Running time only steps the gas that's there, once for each step that the clock passes. It never stamps afresh, and never counts as a touch (world.stet). A new run can only begin as the page opens, with a stamp or with the pen, which the compiler checks (app.stet). The lecturer only stamps, nudges or builds on cue (lecture.stet).
+- Running time only steps the gas that's there, once for each step that the clock passes. It never stamps afresh, and never counts as a touch (world.stet). A new run can only begin as the page opens, with a stamp or with the pen, which the compiler checks (app.stet). Of the lecturer's cues, only a stamp begins one, and those to speak, pause or set the lever leave the gas alone (lecture.stet).
 - *Only tested:* how the lever moves the clock, including that it moves at all and stops at the start, which control calls what, and the order of the lecturer's cues.
 
 **Collisions keep the number of particles, their momentum, and each one's ink.**
@@ -47,11 +47,11 @@ Each cell has room for one particle in each of six headings. In a step, every pa
 **Each tool changes only what it should** (world.stet).
 
 - A nudge turns one particle within its reach, if there's any outside a wall that can turn, and otherwise leaves the gas alone.
-- A wall covers the cells along its stroke, and leaves the particles and the rest of the ground as they were. A stroke that adds no wall changes nothing at all.
+- A wall covers the cells along its stroke, and leaves the particles and the rest of the ground as they were. A stroke that adds no wall isn't a disturbance.
 - The pen inks the particles along its stroke and no others. Neither the pen nor a stamp's ink moves or turns a particle (pictures.stet).
 - *Only tested:* which cells a stroke or a nudge reaches, and that the nudged particle is close to the pointer.
 
-The rest is only tested too: that pictures dissolve and damage does spread, the entropy, the fingerprint's formula, the words of the lecturer and the hints, and all else that's drawn or shown. The proofs are about calls that return, so they don't rule out a panic, and they trust the browser and its GPU. None of these rules relies on a check at run time.
+The rest is only tested too: that pictures dissolve and damage does spread, the entropy, the fingerprint's formula, the words of the lecturer and the hints, and all else that's drawn or shown. The proofs are about calls that return, so they don't rule out a panic, and they trust the browser and its GPU. Any index, sum or `require` that the compiler hasn't proved safe is checked at run time.
 
 The page has only been run on Chromium's software GPU, so its frame rate on a real one hasn't been measured.
 
