@@ -211,6 +211,9 @@ test "cell by cell, the box marks just those that differ from the undisturbed ru
   run_for(tab, 0s)
   bare = centers.map(((x, y)) => color_at(tab, x, y))
 
+  sound = List.filled_by(sites.size, k => k).filter(k => not is_damaged[sites[k]])
+  expect sound.count(k => with_marks[k].is_fire()) == 0
+
   // The glow only adds light, and never takes red past 242. A mark dims the gas or burns brighter.
   for k, site in sites {
     is_marked = with_marks[k].b < bare[k].b or with_marks[k].r > 242
