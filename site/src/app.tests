@@ -211,10 +211,11 @@ test "cell by cell, the box marks just those that differ from the undisturbed ru
   run_for(tab, 0s)
   bare = centers.map(((x, y)) => color_at(tab, x, y))
 
+  // Whatever the marks look like, showing them mustn't change a sound cell's color at all.
   sound = List.filled_by(sites.size, k => k).filter(k => not is_damaged[sites[k]])
-  expect sound.count(k => with_marks[k].is_fire()) == 0
+  expect sound.count(k => with_marks[k] != bare[k]) == 0
 
-  // The glow only adds light, and never takes red past 242. A mark dims the gas or burns brighter.
+  // A mark has to be plain to see, so it dims the gas or burns brightly.
   for k, site in sites {
     is_marked = with_marks[k].b < bare[k].b or with_marks[k].r > 242
     expect (site, is_marked) == (site, is_damaged[site])
