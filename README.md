@@ -42,7 +42,7 @@ Each cell has room for one particle in each of six headings. In a step, every pa
 - That holds for every cell of the snapshot that's sent to the GPU, as the shaders' own functions read it. Its particles and walls are the gas's too. Nothing is marked in an untouched run, or while the marks are off (snapshot.stet).
 - The first nudge of an untouched run damages exactly one cell (experiment.stet). In a step, damage can only reach a cell from a neighbor, or begin at a new wall or beside it (gas.stet).
 - The logbook's latest counts of particles and of damaged cells are right, and its fingerprint is of the gas as it is now (world.stet).
-- *Only tested:* that the page draws the current snapshot, and which cell each pixel shows. The tests compare 400 cells across a front, and some 150 under the lens, with two gases that they step themselves. A wall hides the marks under it. The front's glow spills a few cells past its marks, but the lens has no glow.
+- *Only tested:* that the page draws the current snapshot, and which cell each pixel shows. The tests compare 400 cells across a front, and some 150 under the lens, with two gases that they step themselves. Showing the marks leaves each sound cell of the 400 exactly as it was. A wall hides the marks under it.
 
 **Each tool changes only what it should** (world.stet).
 

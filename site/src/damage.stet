@@ -12,10 +12,10 @@ const ember = rgb(0.028, 0.002, 0.001)
 pub fn marked(gas_light: Rgb, share: F32, from_center: F32) -> Rgb {
   heat = smoothstep(0.95, 0.3, share).powi(3)
   fire = ember.mix(flame.mix(spark, smoothstep(0.45, 0.1, share)), heat)
-  gas_light * 0.1 + fire * smoothstep(0.75, 0.2, from_center)
+  gas_light * 0.1 + fire * smoothstep(0.75, 0.2, from_center) + glow(share)
 }
 
-// The light that the front's marks throw on their surroundings.
-pub fn glow(share: F32) -> Rgb {
-  flame * (0.75 * smoothstep(0, 0.35, share) * smoothstep(0.95, 0.3, share).powi(2))
+// On the front, a mark's light fills its whole cell. None may fall on a sound cell beside it.
+fn glow(share: F32) -> Rgb {
+  flame * smoothstep(0.97, 0.65, share).powi(2)
 }

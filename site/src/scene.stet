@@ -36,7 +36,7 @@ fn color_at(place: Vec2, gas: Snapshot, haze: Rgba, pixels_per_cell: F32) -> Rgb
     light = damage.marked(light, haze.a, (place - center).length())
   }
 
-  expose(light + damage.glow(haze.a))
+  expose(light)
 }
 
 // Dots that are smaller than a pixel would make moiré, so in a small window they're spread out.
