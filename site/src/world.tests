@@ -132,3 +132,12 @@ test "drawing on the haze starts afresh, and the old picture is then in the past
     expect world.experiment.gas.cells[site] == start.cells[site]
   }
 }
+
+test "a stroke of the pen that inks nothing leaves the run and its damage as they were" {
+  (place, ink) = each((vec2(20, 100), Ink.plain), (vec2(-50, 60), Ink.lime))
+  var world = World(:blank)
+  world.run_to(10)
+  world.nudge(vec2(100, 60))
+  world.draw_line(place, place, ink)
+  expect (world.experiment.time, world.experiment.damaged_cells()) == (10, 1)
+}
