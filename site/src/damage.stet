@@ -16,6 +16,4 @@ pub fn marked(gas_light: Rgb, share: F32, from_center: F32) -> Rgb {
 }
 
 // On the front, a mark's light fills its whole cell. None may fall on a sound cell beside it.
-fn glow(share: F32) -> Rgb {
-  flame * smoothstep(0.97, 0.65, share).powi(2)
-}
+fn glow(share: F32) -> Rgb { flame * smoothstep(0.97, 0.65, share).powi(2) }
