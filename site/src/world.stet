@@ -42,6 +42,15 @@ pub type World {
   claim every method except [draw_line, nudge, build_wall] {
     @experiment.is_touched == old @experiment.is_touched
   }
+  // A tool that leaves the gas as it was leaves the run as it was. Those let off aren't tools.
+  claim every method except [advance, catch_up, note_disturbance] {
+    if @experiment.gas == old @experiment.gas {
+      identical(
+        (@experiment, @log, @clock, @disturbed_at),
+        old (@experiment, @log, @clock, @disturbed_at),
+      )
+    }
+  }
 
 pub fn World.new(picture: Picture) -> World {
   claim result.experiment.start == picture.stamped()
