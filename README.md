@@ -47,8 +47,9 @@ Each cell has room for one particle in each of six headings. In a step, every pa
 **Each tool changes only what it should** (world.stet).
 
 - A nudge turns one particle within its reach, if there's any outside a wall that can turn, and otherwise leaves the gas alone.
-- A wall covers the cells along its stroke, and leaves the particles and the rest of the ground as they were. A stroke that adds no wall isn't a disturbance.
+- A wall covers the cells along its stroke, and leaves the particles and the rest of the ground as they were.
 - The pen inks the particles along its stroke and no others. Neither the pen nor a stamp's ink moves or turns a particle (pictures.stet).
+- A tool that leaves the gas as it was leaves the clock, the damage and the logbook as they were too.
 - *Only tested:* which cells a stroke or a nudge reaches, and that the nudged particle is close to the pointer.
 
 The rest is only tested too: that pictures dissolve and damage does spread, the entropy, the fingerprint's formula, the words of the lecturer and the hints, and all else that's drawn or shown. The proofs are about calls that return, so they don't rule out a panic, and they trust the browser and its GPU. Any index, sum or `require` that the compiler hasn't proved safe is checked at run time.

@@ -190,11 +190,11 @@ pub fn World.draw_line(edit self, from: Vec2, to: Vec2, ink: Ink) {
   spec before = old @experiment.gas
   claim differ_only_in_ink(@experiment.gas, before)
   claim is_tinted_at(before, @experiment.gas, sites_along(from, to, pen_radius), ink.slot())
-  claim @experiment.start == @experiment.gas
-    and @experiment.time == 0
-    and not @experiment.is_touched
+  claim if @experiment.gas != before {
+    @experiment.start == @experiment.gas and @experiment.time == 0 and not @experiment.is_touched
+  }
 
-  var gas = @experiment.gas
+  var gas = copy @experiment.gas
   gas.tint_all(sites_along(from, to, pen_radius), ink.slot())
-  self = starting_from(gas, @picture)
+  if gas != @experiment.gas { self = starting_from(gas, @picture) }
 }
