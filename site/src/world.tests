@@ -141,3 +141,12 @@ test "a stroke of the pen that inks nothing leaves the run and its damage as the
   world.draw_line(place, place, ink)
   expect (world.experiment.time, world.experiment.damaged_cells()) == (10, 1)
 }
+
+test "the lever pushes on into the past from a nudge that's made between two steps" {
+  var world = World(:blank)
+  world.run(-2, 1)
+  nudged_at = world.experiment.time
+  world.nudge(vec2(100, 60))
+  world.run(-1, 1)
+  expect world.experiment.time == nudged_at - 3
+}
