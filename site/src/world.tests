@@ -150,3 +150,33 @@ test "the lever pushes on into the past from a nudge that's made between two ste
   world.run(-1, 1)
   expect world.experiment.time == nudged_at - 3
 }
+
+type Frames = Int where 1 <= it <= 20
+
+fn expect_to_run_on_and_replay(lever: Lever, frames: Frames, disturb: fn(edit World)) {
+  var world = World(:blank)
+  world.lever = lever
+  for _ in 0..frames { world.advance(1.0 / 16.0) }
+
+  var left_alone = copy world
+  disturbed_at = world.experiment.time
+  disturb(edit world)
+  world.run(lever, 1)
+  left_alone.run(lever, 1)
+  expect (world.clock, world.lever) == (left_alone.clock, left_alone.lever)
+
+  if disturbed_at == 0 { return }
+  world.run_to(0)
+  world.run(lever, 2)
+  expect (world.experiment.time, world.lever) == (disturbed_at, 0)
+}
+
+test "time runs on from any disturbance, and a replay stops at it" (lever: Lever, frames: Frames) {
+  set_time_limit(240s)
+  expect_to_run_on_and_replay(lever, frames, (edit world) => world.nudge(vec2(100, 60)))
+  expect_to_run_on_and_replay(
+    lever,
+    frames,
+    (edit world) => world.build_wall(vec2(9, 9), vec2(20, 9)),
+  )
+}
