@@ -113,8 +113,9 @@ fn World.velocity(self) -> F64 {
 fn World.stop_before(self, next: F64) -> F64? {
   if @clock < 0 <= next or next <= 0 < @clock { return 0.0 }
 
+  // This goes by steps, since on the way into the past the gas is up to a step ahead of the clock.
   turn = F64(@turning_point.abs())
-  if not (@clock.abs() < turn <= next.abs()) { return none }
+  if not (@clock.floor().abs() < turn <= next.floor().abs()) { return none }
   if next > 0 { turn } else { -turn }
 }
 
