@@ -34,8 +34,9 @@ fn opening_world() -> World { World(:butterfly) }
 
 pub fn advance(seconds: F64) {
   // As time passes, only the lecturer begins a new run. To read `apparatus` counts as a use of its
-  // first value, which is why that's listed.
+  // first value, which is why that's listed, and then ruled out by itself.
   claim never uses Experiment.new except [opening_world, Lecture.follow]
+  claim opening_world never called
 
   @apparatus.advance(seconds)
   if edit @lecture is some(talk) { talk.advance(edit @apparatus, seconds) }
@@ -51,6 +52,8 @@ pub fn take_over() {
 }
 
 pub fn set_lever(lever: Lever) {
+  claim Experiment.new never called
+
   take_over()
   @apparatus.lever = lever
 }

@@ -11,6 +11,9 @@ pub type Gas { pub readonly cells: List<Cell>, pub readonly ground: List<Ground>
 
 // A walled box in which about one slot in four holds a particle with no ink.
 pub fn Gas.new(seed: u64) -> Gas {
+  // Walls alone change momentum, and the rim is where the lattice wraps around.
+  claim every site in 0..size { (result.ground[site] == :wall) == lattice.is_on_rim(site) }
+
   var rng = random.new(seed)
   var cells = List.filled(size, Cell(0)), ground = List.filled(size, Ground.wall)
   for site in 0..size {

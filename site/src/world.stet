@@ -73,6 +73,13 @@ pub fn World.advance(edit self, seconds: F64) {
   claim @experiment.gas == run(old @experiment.gas, @experiment.time - old @experiment.time)
   claim @experiment.time == @clock.floor().to_int_clamped()
 
+  // Time never runs through the start, where the picture is. The lever springs back there.
+  claim not (old @clock < 0 < @clock) and not (@clock < 0 < old @clock)
+  claim if old @clock != 0 and @clock == 0 { @lever == 0 }
+
+  // It springs back nowhere else, except at the turning point on either side.
+  claim @lever == old @lever or @clock == 0 or @clock.abs() == F64(@turning_point.abs())
+
   // A fresh stamp would equal the gas that has come back, so only a claim on calls rules one out.
   claim Experiment.step.calls.size == (@experiment.time - old @experiment.time).abs()
   claim never uses Experiment.new
