@@ -17,3 +17,24 @@ test "a key that's held down doesn't carry the lever through the start" {
 
   expect tab.texts(css("dd"))[0] == "0" and tab.has_text(css(".caption"), "bit for bit")
 }
+
+test "a held key does no more than a press, on any control that moves or nudges the gas" {
+  on_lever: List<(Text, Text)> = [
+    ("Time lever", "left"),
+    ("Time lever", "right"),
+    ("Backward", "enter"),
+    ("Forward", "enter"),
+  ]
+
+  cases = on_lever + commands.map(command => ("Hold", "{command.keys}"))
+  (control, key) = cases[each(0..cases.size)]
+  tab = open_tab("/")
+  tab.focus(control)
+  tab.key_down(key)
+
+  // This puts the lever back, as a stop would.
+  if key != "k" { tab.press("k") }
+  after_press = tab.screen()
+  tab.key_repeat(key)
+  expect tab.screen() == after_press
+}
