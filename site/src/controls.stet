@@ -7,7 +7,12 @@ import ./pictures { Picture }
 pub view TimeLever() {
   live lever = bench.apparatus.lever
 
-  <div class="lever" role="group" aria-label="Time">
+  // A held key would push the lever through its stops.
+  fn ignore_repeat(event: KeyEvent) {
+    if event.repeat and event.key != "Tab" { event.prevent_default() }
+  }
+
+  <div class="lever" role="group" aria-label="Time" on.keydown={ignore_repeat(event)}>
     <input
       type="range"
       aria-label="Time lever"

@@ -16,6 +16,9 @@ var listener = Listener()
 
 pub fn press(event: KeyEvent) {
   shortcut = @listener.press(event, commands) else return
+
+  // A held key would push the lever through its stops, or go on nudging.
+  if event.repeat { return }
   match shortcut {
     :backward => bench.set_lever(max(bench.apparatus.lever - 1, -3))
     :hold => bench.set_lever(0)
