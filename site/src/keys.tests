@@ -38,3 +38,12 @@ test "a held key does no more than a press, on any control that moves or nudges 
   tab.key_repeat(key)
   expect tab.screen() == after_press
 }
+
+test "the keyboard reaches the box, and can build a wall in it" {
+  tab = open_tab("/")
+  tab.press_in("Wall", "enter")
+  tab.press_in("Butterfly", "shift+tab")
+  expect tab.is_focused(css("canvas"))
+  tab.press("shift+right")
+  expect tab.has_text(css(".caption"), "You've disturbed")
+}
