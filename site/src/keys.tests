@@ -1,5 +1,5 @@
-import test_tabs { css, open_tab, wait }
-import ./looking { open_page }
+import test_tabs { BrowserTab, css, open_tab, wait }
+import ./looking { Color, colors_across, drag_across, open_page, run_for }
 
 with test_tabs
 
@@ -46,4 +46,28 @@ test "the keyboard reaches the box, and can build a wall in it" {
   expect tab.is_focused(css("canvas"))
   tab.press("shift+right")
   expect tab.has_text(css(".caption"), "You've disturbed")
+}
+
+// The figures, and a line of pixels, once a tool has been used.
+fn outcome(tool: bench.Tool, use_it: fn(BrowserTab)) -> (List<Text>, List<Color>) {
+  tab = open_page()
+  tab.click(tool.label)
+  use_it(tab)
+  run_for(tab, 0s)
+  seen = (tab.texts(css("dd")), colors_across(tab, 148, 172, 100))
+  tab.close()
+  seen
+}
+
+test "every tool does the same by the keys as by the pointer" {
+  set_time_limit(480s)
+  tool = bench.Tool.all[each(0..bench.Tool.all.size)]
+  by_keys = outcome(tool, tab => {
+    tab.press_in("Butterfly", "shift+tab")
+    for key in ["left", "left", "enter", "shift+right", "shift+right", "shift+right"] {
+      tab.press(key)
+    }
+  })
+
+  expect by_keys == outcome(tool, tab => drag_across(tab, 158, 161, 100))
 }
