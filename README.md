@@ -14,6 +14,7 @@ A lecture plays by itself until you take over. It waits to be asked if your devi
 - **Nudge** one particle, or drag out a **wall**. If that changed anything, the moment becomes the turning point. Go back to see the bite, and then forward again to watch the damage shrink into the place where it began.
 - **Stamp** a picture, or draw your own with the **pen**. Drawing starts a new run from the gas as it is, so if you draw on a haze, the old picture is waiting in the past.
 - Hold the **lens** over the gas to watch single particles collide.
+- With the **keyboard,** tab to the box and aim with the arrow keys. Enter uses the tool, and Shift with an arrow drags it.
 - Follow the entropy and the damage on the chart, or turn off the marks to see the bare bite.
 
 ## The rules

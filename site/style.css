@@ -29,7 +29,13 @@ h1 { grid-area: header; margin: 0; font-size: 1.55rem; font-weight: 400; }
 /* The canvas is as large as fits, and always has the box's shape. */
 .stage { grid-area: stage; container-type: size; display: grid; place-items: center; }
 .stage > * { grid-area: 1 / 1; }
-canvas { width: min(100cqw, 160cqh); height: min(62.5cqw, 100cqh); touch-action: none; cursor: crosshair; box-shadow: 0 0 4rem #3a5cff1c; }
+canvas, .sight { width: min(100cqw, 160cqh); height: min(62.5cqw, 100cqh); }
+canvas { touch-action: none; cursor: crosshair; box-shadow: 0 0 4rem #3a5cff1c; }
+
+/* The crosshair shows where the keys are aiming. */
+.sight { position: relative; pointer-events: none; visibility: hidden; }
+canvas:focus-visible + .sight { visibility: visible; }
+.crosshair { position: absolute; width: 1.25rem; height: 1.25rem; translate: -50% -50%; border: 2px solid white; border-radius: 50%; box-shadow: 0 0 0 2px black; }
 
 @media (max-width: 56rem), (max-height: 30rem) {
   main { grid-template: "header" "stage" "caption" "footer" "aside" / minmax(0, 1fr); height: auto; padding: 0.75rem; }

@@ -64,6 +64,7 @@ fn place_of(event: PointerEvent) -> Vec2 {
 view GasBox() {
   // Only the first finger counts, or a stroke would jump back and forth between two.
   var finger: Int? = none
+  live aim_percent = bench.aim / plane.extent * 100
 
   fn press(event: PointerEvent) {
     if event.button != 0 or @finger is not none { return }
@@ -78,15 +79,22 @@ view GasBox() {
   }
 
   <canvas
-    role="img"
+    role="application"
+    tabindex="0"
     aria-label="A box of gas whose colored particles make a picture"
+    aria-describedby="box-keys"
     on.mount={@screen = element}
     on.pointerdown={press(event)}
     on.pointermove={if @finger is none or @finger == event.id { bench.move_to(place_of(event)) }}
     on.pointerup={release(event)}
     on.pointercancel={release(event)}
     on.pointerleave={if @finger is none { bench.leave() }}
+    on.keydown={if @finger is none { keys.press_in_box(event) }}
+    on.blur={if @finger is none { bench.leave() }}
   ></canvas>
+  <div class="sight">
+    <div class="crosshair" style.left="{@aim_percent.x}%" style.top="{@aim_percent.y}%"></div>
+  </div>
 }
 
 view Page() {

@@ -24,6 +24,9 @@ pub var pen_ink = Ink.lime
 var pointer: Vec2? = none
 var is_pressed = false
 
+// Where the keys use a tool. With no pointer in the box, that's its middle.
+pub live aim: Vec2 = @pointer else (plane.extent / 2)
+
 pub live caption: Text = @lecture?.words else hint(@apparatus)
 
 // The lens also helps to aim a nudge, but would hide the damage once the gas is moving.
@@ -84,10 +87,20 @@ pub fn move_to(place: Vec2) {
   @pointer = place
 }
 
-// Someone with no pointer in the box nudges its middle.
 pub fn nudge_by_key() {
   take_over()
-  @apparatus.nudge(@pointer else (plane.extent / 2))
+  @apparatus.nudge(@aim)
+}
+
+pub fn click_by_key() {
+  press(@aim)
+  release()
+}
+
+pub fn move_by_key(step: Vec2, is_dragging: Bool) {
+  if is_dragging and @tool != :nudge { press(@aim) }
+  move_to((@aim + step).max(Vec2.zero()).min(plane.extent))
+  release()
 }
 
 pub fn release() { @is_pressed = false }

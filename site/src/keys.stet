@@ -1,4 +1,5 @@
-// Keyboard shortcuts, which leave the pointer free to hold the lens.
+// Keyboard shortcuts, which leave the pointer free to hold the lens, and keys that stand in for it.
+import shading { vec2 }
 import widgets/shortcuts { Command, Listener, Sheet }
 import ./bench
 
@@ -28,9 +29,30 @@ pub fn press(event: KeyEvent) {
   }
 }
 
+// The keys that work while the box has the focus.
+pub fn press_in_box(event: KeyEvent) {
+  if event.ctrl or event.alt or event.meta { return }
+
+  // A tap moves by one cell, and a held key crosses the box in a few seconds.
+  cells: F32 = if event.repeat { 4 } else { 1 }
+  match event.key {
+    "ArrowLeft" => bench.move_by_key(vec2(-cells, 0), event.shift)
+    "ArrowRight" => bench.move_by_key(vec2(cells, 0), event.shift)
+    "ArrowUp" => bench.move_by_key(vec2(0, -cells), event.shift)
+    "ArrowDown" => bench.move_by_key(vec2(0, cells), event.shift)
+    "Enter" | " " => if not event.repeat { bench.click_by_key() }
+    else => return
+  }
+
+  event.prevent_default()
+}
+
 pub view KeyList() {
   <details class="wide-only">
     <summary>"Keys"</summary>
     <Sheet commands={commands}/>
+    <p id="box-keys" class="muted">
+      "In the box, the arrow keys aim, Enter uses the tool, and Shift with an arrow drags it."
+    </p>
   </details>
 }

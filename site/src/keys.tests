@@ -19,14 +19,15 @@ test "a key that's held down doesn't carry the lever through the start" {
 }
 
 test "a held key does no more than a press, on any control that moves or nudges the gas" {
-  on_lever: List<(Text, Text)> = [
+  on_controls: List<(Text, Text)> = [
     ("Time lever", "left"),
     ("Time lever", "right"),
     ("Backward", "enter"),
     ("Forward", "enter"),
+    (css("canvas"), "enter"),
   ]
 
-  cases = on_lever + commands.map(command => ("Hold", "{command.keys}"))
+  cases = on_controls + commands.map(command => ("Hold", "{command.keys}"))
   (control, key) = cases[each(0..cases.size)]
   tab = open_tab("/")
   tab.focus(control)
@@ -70,4 +71,18 @@ test "every tool does the same by the keys as by the pointer" {
   })
 
   expect by_keys == outcome(tool, tab => drag_across(tab, 158, 161, 100))
+}
+
+test "the arrow keys aim each way, and stop at the edges of the box" {
+  (keys, left, top) = each((["left", "down"], 0, 100), (["right", "up"], 100, 0))
+  tab = open_tab("/")
+  tab.focus(css("canvas"))
+  for key in keys {
+    tab.key_down(key)
+    for _ in 0..45 { tab.key_repeat(key) }
+    tab.key_up(key)
+  }
+
+  style = tab.attribute(css(".crosshair"), "style") else ""
+  expect style.contains("left: {left}%") and style.contains("top: {top}%")
 }
