@@ -17,3 +17,23 @@ test "a stray click on a stamp doesn't erase a drawing" {
   tab.click("Blank")
   expect fingerprint(tab) == drawn
 }
+
+test "no button or shortcut loses a drawing unless its owner agrees, and nor does a reload" {
+  set_time_limit(480s)
+  tab = open_drawing()
+  drawn = tab.texts(css("dd"))[3]
+  for label in tab.texts(css("button")).filter(text => not text.is_empty()) {
+    tab.click(label)
+    tab.press("escape")
+    expect (label, tab.texts(css("dd"))[3]) == (label, drawn)
+  }
+
+  for key in "abcdefghijklmnopqrstuvwxyz".chars {
+    tab.press("{key}")
+    tab.press("escape")
+    expect (key, tab.texts(css("dd"))[3]) == (key, drawn)
+  }
+
+  tab.reload()
+  expect tab.browser_messages() == ["Leave site?"]
+}
