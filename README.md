@@ -12,7 +12,7 @@ A lecture plays by itself until you take over. It waits to be asked if your devi
 
 - **Work the lever,** which has three speeds each way. It stops at the start and at a turning point 80 steps out, and you can push on past either. The later you disturb the gas, the larger the bite.
 - **Nudge** one particle, or drag out a **wall**. If that changed anything, the moment becomes the turning point. Go back to see the bite, and then forward again to watch the damage shrink into the place where it began.
-- **Stamp** a picture, or draw your own with the **pen**. Drawing starts a new run from the gas as it is, so if you draw on a haze, the old picture is waiting in the past.
+- **Stamp** a picture, or draw your own with the **pen**. Drawing starts a new run from the gas as it is, so if you draw on a haze, the old picture is waiting in the past. A drawing isn't saved, so the page asks before a stamp, the lecture or leaving erases it.
 - Hold the **lens** over the gas to watch single particles collide.
 - With the **keyboard,** tab to the box and aim with the arrow keys. Enter uses the tool, and Shift with an arrow drags it.
 - Follow the entropy and the damage on the chart, or turn off the marks to see the bare bite.
@@ -69,4 +69,4 @@ It's all in site/src. The gas moves on the CPU, by the very code that's proved, 
 | The shaders | scene, snapshot, damage, lens and rings |
 | The page | app, bench, controls, readouts and keys |
 
-The page uses Stet's look, icons, tooltips and shortcuts. It leaves out extra/zoomable, which would enlarge the canvas's pixels and take over dragging. The lens draws the cells afresh, and dragging is for walls and the pen.
+The page uses Stet's look, icons, dialog, tooltips and shortcuts. It leaves out extra/zoomable, which would enlarge the canvas's pixels and take over dragging. The lens draws the cells afresh, and dragging is for walls and the pen.

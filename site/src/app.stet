@@ -3,6 +3,7 @@ import browser
 import gpu
 import graphics
 import shading { Vec2, vec2 }
+import widgets/dialog { ConfirmDialog }
 import widgets/tooltips { Tooltips }
 import ./bench
 import ./controls { LectureButton, MarkSwitch, Stamps, TimeLever, Tools }
@@ -108,5 +109,6 @@ view Page() {
     <footer><Stamps/><TimeLever/><Tools/></footer>
     <aside><LectureButton/><Chart/><Figures/><MarkSwitch/><KeyList/></aside>
     <Tooltips/>
+    <ConfirmDialog/>
   </main>
 }

@@ -1,5 +1,7 @@
 // The page's state, and all that a person can do to it.
+import router
 import shading { Vec2 }
+import widgets/dialog
 import ./experiment { Experiment }
 import ./hints { hint }
 import ./ink { Ink }
@@ -45,7 +47,28 @@ pub fn advance(seconds: F64) {
   if edit @lecture is some(talk) { talk.advance(edit @apparatus, seconds) }
 }
 
-pub fn begin_lecture() { @lecture = Lecture.begin(edit @apparatus) }
+// A drawing is kept nowhere but in the gas, so its owner is asked before that goes.
+fn may_replace_gas() -> Bool {
+  if not @apparatus.is_hand_drawn { return true }
+  await dialog.confirm(
+    "Erase your drawing?",
+    accept: "Erase it",
+    decline: "Keep it",
+    is_destructive: true,
+  )
+}
+
+task guard_drawing {
+  run while @apparatus.is_hand_drawn
+
+  await router.ask_before_leaving("Leave, and lose your drawing?")
+}
+
+pub action begin_lecture() {
+  skip if running
+
+  if await may_replace_gas() { @lecture = Lecture.begin(edit @apparatus) }
+}
 
 // The lecturer steps aside as soon as someone else reaches for the apparatus.
 pub fn take_over() {
@@ -61,7 +84,10 @@ pub fn set_lever(lever: Lever) {
   @apparatus.lever = lever
 }
 
-pub fn stamp(picture: Picture) {
+pub action stamp(picture: Picture) {
+  skip if running
+
+  if not await may_replace_gas() { return }
   take_over()
   @apparatus = World(picture)
   if picture == :blank { @tool = :pen }

@@ -37,3 +37,15 @@ test "no button or shortcut loses a drawing unless its owner agrees, and nor doe
   tab.reload()
   expect tab.browser_messages() == ["Leave site?"]
 }
+
+test "a drawing is erased once its owner agrees, and nothing more is asked" {
+  tab = open_drawing()
+  tab.click(each("Butterfly", "Play the lecture"))
+  tab.click("Erase it")
+  erased = fingerprint(tab)
+  tab.click("Cat")
+  expect not tab.is_visible("Erase it") and fingerprint(tab) != erased
+
+  tab.reload()
+  expect tab.browser_messages().is_empty() and fingerprint(tab) == erased
+}

@@ -27,6 +27,7 @@ const wall_radius = 1.3
 // `clock` counts steps too, but smoothly, so that particles can be drawn partway through a hop.
 pub type World {
   pub readonly picture: Picture,
+  pub readonly is_hand_drawn: Bool = false,
   pub readonly experiment: Experiment,
   pub readonly log: Logbook,
   pub readonly clock: F64 = 0,
@@ -204,5 +205,8 @@ pub fn World.draw_line(edit self, from: Vec2, to: Vec2, ink: Ink) {
 
   var gas = copy @experiment.gas
   gas.tint_all(sites_along(from, to, pen_radius), ink.slot())
-  if gas != @experiment.gas { self = starting_from(gas, @picture) }
+  if gas == @experiment.gas { return }
+
+  self = starting_from(gas, @picture)
+  @is_hand_drawn = true
 }
