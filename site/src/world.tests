@@ -120,6 +120,26 @@ test "no ink gets past a wall, at any slope" {
   expect inked_cells > 2000
 }
 
+type Tenths = Int where 0 <= it <= 3200
+
+test "no two open cells are neighbors across a wall" (ends: [Tenths; 2], is_level: Bool) {
+  set_time_limit(240s)
+  (near, far) = (F32(ends[0]) / 3200, F32(ends[1]) / 3200)
+  from = (if is_level { vec2(0, near) } else { vec2(near, 0) }) * plane.extent
+  to = (if is_level { vec2(1, far) } else { vec2(far, 1) }) * plane.extent
+  var world = World(:blank)
+  world.build_wall(from, to)
+
+  ground = world.experiment.gas.ground
+  for site in 0..lattice.size {
+    if ground[site] == :wall or (to - from).cross(place_of(site) - from) < 0 { continue }
+    for heading in 0..6 {
+      neighbor = lattice.source(site, heading, :forward)
+      expect ground[neighbor] == :wall or (to - from).cross(place_of(neighbor) - from) > 0
+    }
+  }
+}
+
 test "drawing on the haze starts afresh, and the old picture is then in the past" {
   var world = World(:butterfly)
   world.run_to(60)
