@@ -6,6 +6,16 @@ A picture is inked onto the 110,000 particles of a lattice gas. They hop across 
     stet test     # runs the tests, some of them in Chromium
     stet prove    # proves the rules
 
+## Questions for the owner
+
+The spec doesn't settle these.
+
+- **Should a drawing be kept?** It's only in the gas, so it's gone after a reload, and can't be stamped again once it's bitten. Its strokes could be saved as a sixth stamp.
+- **Should the lever stop at a picture that was drawn over?** Draw on the haze at step 58, and the old picture is at step -58, which the lever runs past. It could be a third stop.
+- **Is the haze even enough at the turning point?** At step 80 the butterfly's shape is gone, but its colors still lie in broad patches, and the entropy is 88%. It's 98% at step 360, but a nudge that late spoils the whole picture.
+- **Should a nudge turn the very particle under the pointer?** It takes the nearest cell, and the first particle there that can turn, though the lens lets you aim at another.
+- **Should marks show through a wall?** They don't, yet the figure counts those cells, which were 199 of 23,300 in one trial.
+
 ## What you can do
 
 A lecture plays by itself until you take over. It waits to be asked if your device prefers less motion.
@@ -23,12 +33,14 @@ Each cell has room for one particle in each of six headings. In a step, every pa
 
 ### What's proved, and where each proof stops
 
-**An untouched run reverses bit for bit, with no saved frames.**
+**An untouched run reverses bit for bit, by stepping backward.**
 
 - Whenever it's back at step 0, by any sequence of steps, the gas equals the gas that it started with. The starting gas in that claim exists only in the proof, and isn't in the built page (experiment.stet).
 - Any step of any gas is undone by a step the other way, whatever walls it has (gas.stet).
-- Running time only steps the gas that's there, once for each step that the clock passes. It never stamps afresh, and never counts as a touch (world.stet). A new run can only begin as the page opens, with a stamp or with the pen, which the compiler checks (app.stet). Of the lecturer's cues, only a stamp begins one, and those to speak, pause or set the lever leave the gas alone (lecture.stet).
-- *Only tested:* how the lever moves the clock, including that it moves at all and stops at the start, which control calls what, and the order of the lecturer's cues.
+- Running time only steps the gas that's there, once for each step that the clock passes. It never stamps afresh, and never counts as a touch (world.stet). A new run can only come from the code that opens the page, stamps or draws, which the compiler checks (app.stet). Setting the lever calls none of that, and a frame only does through the lecturer (bench.stet). Of the lecturer's cues, only a stamp begins one, and those to speak, pause or set the lever leave the gas alone (lecture.stet).
+- No frame carries time through the start. The lever springs back there, and nowhere else but at a turning point (world.stet).
+- *Only tested:* that the lever moves the clock at all, how fast and which way, that it does stop at the turning point, which control calls what, and the order of the lecturer's cues.
+- *Neither proved nor tested:* that the page saves no frame. It has just one World, but no claim would stop bench.stet from keeping a copy and swapping it in.
 
 **Collisions keep the number of particles, their momentum, and each one's ink.**
 
@@ -36,7 +48,8 @@ Each cell has room for one particle in each of six headings. In a step, every pa
 - A step is one hop and one collision in each cell, and nothing else (gas.stet). Inside the rim, a hop goes to the neighbor that the particle's momentum points at (lattice.stet).
 - A step changes the whole box's momentum only at walls, by twice that of the particles that bounce. Ink never affects where a particle goes (gas.stet).
 - No step, nudge or wall changes how many particles there are, or how many have each ink (experiment.stet).
-- *Only tested:* that a new box is about a quarter full, that the rim has no gap, and that a dragged wall doesn't leak.
+- A new box has walls all along its rim, and nowhere else (gas.stet).
+- *Only tested:* that a new box is about a quarter full, and that a dragged wall doesn't leak.
 
 **A cell is marked as damaged exactly where it differs from the undisturbed run** at the same step, in heading or in ink.
 
@@ -53,7 +66,7 @@ Each cell has room for one particle in each of six headings. In a step, every pa
 - A tool that leaves the gas as it was leaves the clock, the damage and the logbook as they were too.
 - *Only tested:* which cells a stroke or a nudge reaches, and that the nudged particle is close to the pointer.
 
-The rest is only tested too: that pictures dissolve and damage does spread, the entropy, the fingerprint's formula, the words of the lecturer and the hints, and all else that's drawn or shown. The proofs are about calls that return, so they don't rule out a panic, and they trust the browser and its GPU. Any index, sum or `require` that the compiler hasn't proved safe is checked at run time.
+The rest is only tested too: that pictures dissolve and damage does spread, the entropy, the fingerprint's formula, the words of the lecturer and the hints, the keys, asking before a drawing is erased, and all else that's drawn or shown. The proofs are about calls that return, so they don't rule out a panic, and they trust the browser and its GPU. Any index, sum or `require` that the compiler hasn't proved safe is checked at run time.
 
 The page has only been run on Chromium's software GPU, so its frame rate on a real one hasn't been measured.
 

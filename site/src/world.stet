@@ -127,7 +127,7 @@ fn World.stop_before(self, next: F64) -> F64? {
   if next > 0 { turn } else { -turn }
 }
 
-// Turns the particle that's nearest to a place, apart from those that a wall hides.
+// Turns a particle in the nearest cell that has one to turn, apart from those that a wall hides.
 pub fn World.nudge(edit self, place: Vec2) {
   spec before = old @experiment
   spec in_reach = sites_along(place, place, nudge_reach)
