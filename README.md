@@ -6,26 +6,47 @@ A picture is inked onto the 110,000 particles of a lattice gas. They hop across 
     stet test     # runs the tests, some of them in Chromium
     stet prove    # proves the rules
 
-## Questions for the owner
-
-The spec doesn't settle these.
-
-- **Should a drawing be kept?** It's only in the gas, so it's gone after a reload, and can't be stamped again once it's bitten. Its strokes could be saved as a sixth stamp.
-- **Should the lever stop at a picture that was drawn over?** Draw on the haze at step 58, and the old picture is at step -58, which the lever runs past. It could be a third stop.
-- **Is the haze even enough at the turning point?** At step 80 the butterfly's shape is gone, but its colors still lie in broad patches, and the entropy is 88%. It's 98% at step 360, but a nudge that late spoils the whole picture.
-- **Should a nudge turn the very particle under the pointer?** It takes the nearest cell, and the first particle there that can turn, though the lens lets you aim at another.
-- **Should marks show through a wall?** They don't, yet the figure counts those cells, which were 199 of 23,300 in one trial.
-
 ## What you can do
 
 A lecture plays by itself until you take over. It waits to be asked if your device prefers less motion.
 
-- **Work the lever,** which has three speeds each way. It stops at the start and at a turning point 80 steps out, and you can push on past either. The later you disturb the gas, the larger the bite.
+- **Work the lever,** which has three speeds each way. It stops at the start and, on the way out to either side, at the turning point. You can push on past either. The later you disturb the gas, the larger the bite.
+- **Choose the step.** Type a turning point, or go one step back or forward, which holds the lever. The keys are `,` and `.`.
 - **Nudge** one particle, or drag out a **wall**. If that changed anything, the moment becomes the turning point. Go back to see the bite, and then forward again to watch the damage shrink into the place where it began.
+- **Take back** the last disturbance, by its button or `Z`, and try another on the same picture. Each trial gets a row in a table and a point on a plot.
 - **Stamp** a picture, or draw your own with the **pen**. Drawing starts a new run from the gas as it is, so if you draw on a haze, the old picture is waiting in the past. A drawing isn't saved, so the page asks before a stamp, the lecture or leaving erases it.
 - Hold the **lens** over the gas to watch single particles collide.
 - With the **keyboard,** tab to the box and aim with the arrow keys. Enter uses the tool, and Shift with an arrow drags it.
 - Follow the entropy and the damage on the chart, or turn off the marks to see the bare bite.
+
+### The turning point
+
+- The field takes a whole number from 1 to 2,000, with or without its comma, when you press Enter or leave it. Anything else is refused with a message, and doesn't even interrupt the lecturer.
+- A disturbance, a take-back and the lecture move the turning point, though never to step 0. A stamp, the pen, and taking over an untouched run from the lecturer put it back to the last number typed.
+- The caption calls a step "your turning point" only if it's that far from the start.
+
+### Taking back
+
+- A disturbance is one nudge, or one wall from press to release, that changed something. By keyboard, a wall lasts while Shift is held. A wall dragged while time runs is one for each step at which it grew.
+- They're undone last first. So if another is made or taken back in the middle of a drag, the rest of that wall is a new one.
+- The gas runs to the disturbance's step on the fastest notch, which slows near the start as ever, but stops nowhere. There the disturbance is undone, the lever holds, and the step, unless it's 0, becomes the turning point.
+- The lever, a single step, or using any tool but the lens cancels the trip, and the disturbance stays. A tool does so even if it changes nothing, and holds the lever. Typing a turning point doesn't cancel it.
+- With none left, the run is untouched again. A new run has none in place, and the walls that it inherits are part of its box.
+
+### Trials
+
+- Arriving at step 0 from another step, with a disturbance in place, adds a row, unless none has been made or taken back since the last row. A row that's been cleared still counts for that.
+- The lecture and a take-back trip add no rows. Once you've taken over, the lecturer's disturbances count as yours.
+- A row has its number, the picture ("Drawing" once the pen has changed it), its nudges and walls, how many steps from the start the farthest was, and the damaged cells on that arrival. It never changes.
+- The newest 20 are kept, through stamps and the lecture, until "Clear" or a reload, which restart the numbering. They can be downloaded as CSV.
+
+### Limits
+
+- A drawing is only in the gas. It's gone after a reload, and there's no sixth stamp for it.
+- The lever has no third stop. Draw on the haze at step 58, and the old picture is at step -58, which the lever runs past unless that's the turning point.
+- The turning point is 80 at first, and after a reload. There the butterfly's shape is gone, but its colors still lie in broad patches, and the entropy is 88%. It's 98% at step 360, but a nudge that late spoils the whole picture.
+- A nudge takes the nearest cell, and the first particle there that can turn, though the lens lets you aim at another.
+- A wall hides the marks under it, yet the figure and the trials count those cells.
 
 ## The rules
 
