@@ -21,6 +21,7 @@ main {
 
 main > aside { grid-area: aside; display: flex; flex-direction: column; gap: 1rem; min-height: 0; overflow-y: auto; padding: 0 4px; }
 main > footer { grid-area: footer; display: flex; flex-wrap: wrap; gap: 0.75rem 1.1rem; align-items: center; justify-content: center; }
+.trial-controls { flex-basis: 100%; display: flex; flex-wrap: wrap; gap: inherit; align-items: center; justify-content: center; }
 h1 { grid-area: header; margin: 0; font-size: 1.55rem; font-weight: 400; }
 
 /* The caption has room for its longest text, so that what's below it stays still. */

@@ -6,7 +6,7 @@ import shading { Vec2, vec2 }
 import widgets/dialog { ConfirmDialog }
 import widgets/tooltips { Tooltips }
 import ./bench
-import ./controls { LectureButton, MarkSwitch, Stamps, TimeLever, Tools }
+import ./controls { LectureButton, MarkSwitch, Stamps, TimeLever, Tools, TurningPointField }
 import ./experiment { Experiment }
 import ./keys { KeyList }
 import ./lecture { Lecture }
@@ -106,7 +106,10 @@ view Page() {
       <GasBox/>
       if @has_gpu == false { <p class="alert" role="alert">"This page needs WebGPU."</p> }
     </div>
-    <footer><Stamps/><TimeLever/><Tools/></footer>
+    <footer>
+      <Stamps/><TimeLever/><Tools/>
+      <div class="trial-controls"><TurningPointField/></div>
+    </footer>
     <aside><LectureButton/><Chart/><Figures/><MarkSwitch/><KeyList/></aside>
     <Tooltips/>
     <ConfirmDialog/>

@@ -8,7 +8,7 @@ import ./ink { Ink }
 import ./lecture { Lecture }
 import ./pictures { Picture }
 import ./plane
-import ./world { Lever, World, usual_turning_point }
+import ./world { Lever, TurningPoint, World }
 
 pub table Tool | label: Str | tip: Str {
   nudge        | "Nudge"    | "Click to turn one particle"
@@ -74,7 +74,7 @@ pub action begin_lecture() {
 pub fn take_over() {
   if @lecture.take() is none { return }
   @apparatus.lever = 0
-  if not @apparatus.experiment.is_touched { @apparatus.turning_point = usual_turning_point }
+  if not @apparatus.experiment.is_touched { @apparatus.turning_point = @apparatus.chosen_turning_point }
 }
 
 pub fn set_lever(lever: Lever) {
@@ -84,12 +84,17 @@ pub fn set_lever(lever: Lever) {
   @apparatus.lever = lever
 }
 
+pub fn choose_turning_point(steps: TurningPoint) {
+  take_over()
+  @apparatus.choose_turning_point(steps)
+}
+
 pub action stamp(picture: Picture) {
   skip if running
 
   if not await may_replace_gas() { return }
   take_over()
-  @apparatus = World(picture)
+  @apparatus = World(picture, turning_point: @apparatus.chosen_turning_point)
   if picture == :blank { @tool = :pen }
 }
 

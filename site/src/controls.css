@@ -23,3 +23,9 @@
 .inks { display: flex; gap: 0.4rem; }
 .inks button { width: 1.5rem; height: 1.5rem; min-height: 0; border: 1px solid #fff3; border-radius: 50%; }
 .inks button[aria-pressed="true"] { box-shadow: 0 0 0 2px #070911, 0 0 0 4px white; }
+
+/* The refusal has its room kept, so that it doesn't move a button that's being pressed. */
+.turning-point { display: flex; gap: 0.5rem; align-items: center; }
+.turning-point label { display: flex; gap: 0.5rem; align-items: center; white-space: nowrap; }
+.turning-point input { width: 4.25rem; text-align: right; }
+.turning-point small { width: 7.75rem; line-height: 1.2; }

@@ -3,6 +3,7 @@ import icons { Icon }
 import ./bench { Tool }
 import ./ink { Ink }
 import ./pictures { Picture }
+import ./world { parse_turning_point }
 
 pub view TimeLever() {
   live lever = bench.apparatus.lever
@@ -30,6 +31,45 @@ pub view TimeLever() {
     <button class="ghost small" aria-pressed={@lever > 0} on.click={bench.set_lever(2)}>
       "Forward"<Icon name={icons.fast_forward}/>
     </button>
+  </div>
+}
+
+pub view TurningPointField() {
+  // What's half typed is kept apart, so that the lecturer can't write over it.
+  var draft: Text? = none
+  var is_refused = false
+  live steps = bench.apparatus.turning_point.abs()
+
+  fn enter() {
+    chosen = parse_turning_point(@draft.take() else return)
+    @is_refused = chosen is none
+    bench.choose_turning_point(chosen else return)
+  }
+
+  task forget_refusal {
+    restart on @steps
+
+    @is_refused = false
+  }
+
+  // Retyping the number that's shown chooses it too, though the browser calls that no change.
+  <div class="turning-point">
+    <label>
+      "Turning point"
+      <input
+        inputmode="numeric"
+        autocomplete="off"
+        aria-describedby="refusal"
+        value={@draft else "{@steps}"}
+        on.input={(@draft, @is_refused) = (value, false)}
+        on.change={enter()}
+        on.keydown.enter={enter()}
+        on.blur={enter()}
+      />
+    </label>
+    <small id="refusal" class="danger" role="alert">
+      if @is_refused { "Type a whole number from 1 to 2,000." }
+    </small>
   </div>
 }
 

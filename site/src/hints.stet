@@ -3,7 +3,7 @@ import ./world { World }
 
 pub fn hint(world: World) -> Text {
   if world.lever != 0 { return while_running(world) }
-  if world.experiment.time == 0 { at_start(world) } else { at_turning_point(world) }
+  if world.experiment.time == 0 { at_start(world) } else { away_from_start(world) }
 }
 
 fn while_running(world: World) -> Text {
@@ -16,12 +16,14 @@ fn while_running(world: World) -> Text {
   }
 }
 
-fn at_turning_point(world: World) -> Text {
+fn away_from_start(world: World) -> Text {
   way = if world.clock > 0 { "backward" } else { "forward" }
   if world.experiment.is_touched {
     "You've disturbed the gas. Run time {way}, and see how much of the picture returns."
-  } else {
+  } else if world.is_turning_point(world.experiment.time) {
     "This is your turning point. Nudge a particle, build a wall, or leave it be. Then run time {way}."
+  } else {
+    "Time is standing still. Nudge a particle, build a wall, or leave it be. Then run time {way}."
   }
 }
 
@@ -39,6 +41,14 @@ fn at_start(world: World) -> Text {
   } else if now.damaged_share() > 0.85 {
     "The damage had time to reach nearly everything. Stamp a picture, and turn around sooner."
   } else {
-    "{now.damaged_cells.with_noun("cell", "cells")} came back wrong. Return to the turning point to watch the damage shrink."
+    "{now.damaged_cells.with_noun("cell", "cells")} came back wrong. Return to {source_of_damage(world)} to watch the damage shrink."
+  }
+}
+
+// Another turning point may have been typed since the gas was disturbed.
+fn source_of_damage(world: World) -> Text {
+  match world.disturbed_at {
+    some(step) if not world.is_turning_point(step) => "step {step.with_commas()}"
+    else => "the turning point"
   }
 }

@@ -48,3 +48,18 @@ test "a wall along the rim builds nothing, so the gas isn't said to be disturbed
   world.build_wall(vec2(50, -1), vec2(150, -1))
   expect not world.experiment.is_touched and hint(world).starts_with("The picture is only ink")
 }
+
+test "a step is called the turning point only if it is" {
+  lever = each(3, -3)
+  var world = World(:cat, turning_point: 20)
+  run_to_stop(edit world, lever)
+  expect hint(world).contains("your turning point")
+  world.choose_turning_point(21)
+  expect not hint(world).contains("turning point")
+
+  world.nudge(vec2(160, 100))
+  run_to_stop(edit world, -lever)
+  expect hint(world).contains("Return to the turning point")
+  world.choose_turning_point(21)
+  expect hint(world).contains("Return to step {20 * lever / 3} ")
+}

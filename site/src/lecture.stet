@@ -31,7 +31,7 @@ fn Lecture.follow(edit self, cue: Cue, edit world: World) {
   match cue {
     :say(words) => @words = words
     :pause(seconds) => @pause_left = seconds
-    :stamp(picture) => world = World(picture)
+    :stamp(picture) => world = World(picture, turning_point: world.chosen_turning_point)
     :nudge(place) => world.nudge(place)
     :build_wall(from, to) => world.build_wall(from, to)
     :run(lever, until) => {

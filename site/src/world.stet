@@ -18,6 +18,9 @@ const steps_per_second: [F64; 4] = [0, 3, 14, 60]
 // By this step a picture is haze, yet a nudge won't have time to spoil all of it on the way back.
 pub const usual_turning_point = 80
 
+// What can be typed as a turning point. A disturbance may still move it farther out.
+pub type TurningPoint = Int where 1 <= it <= 2000
+
 const nudge_reach = 3
 const pen_radius = 5
 
@@ -33,7 +36,8 @@ pub type World {
   pub readonly clock: F64 = 0,
   pub readonly rings: List<Ring> = [],
   pub readonly disturbed_at: Int? = none,
-  pub turning_point: Int = usual_turning_point,
+  pub readonly chosen_turning_point: TurningPoint,
+  pub turning_point: Int,
   pub lever: Lever = 0,
 }
   // The figures and the hints read the logbook, so its counts are never out of date.
@@ -42,6 +46,10 @@ pub type World {
   claim every method except [draw_line] { @experiment.start == old @experiment.start }
   claim every method except [draw_line, nudge, build_wall] {
     @experiment.is_touched == old @experiment.is_touched
+  }
+  // The last number typed outlasts whatever else moves the turning point.
+  claim every method except [choose_turning_point] {
+    @chosen_turning_point == old @chosen_turning_point
   }
   // A tool that leaves the gas as it was leaves the run as it was. Those let off aren't tools.
   claim every method except [advance, catch_up, note_disturbance] {
@@ -53,18 +61,33 @@ pub type World {
     }
   }
 
-pub fn World.new(picture: Picture) -> World {
+pub fn World.new(picture: Picture, turning_point: TurningPoint = usual_turning_point) -> World {
   claim result.experiment.start == picture.stamped()
   claim result.experiment.time == 0 and not result.experiment.is_touched
+  claim result.turning_point == turning_point and result.chosen_turning_point == turning_point
 
-  starting_from(picture.stamped(), picture)
+  starting_from(picture.stamped(), picture, turning_point)
 }
 
-fn starting_from(gas: Gas, picture: Picture) -> World {
+fn starting_from(gas: Gas, picture: Picture, turning_point: TurningPoint) -> World {
   experiment = Experiment(gas)
   log = Logbook(experiment)
-  World { picture, experiment, log }
+  World { picture, experiment, log, chosen_turning_point: turning_point, turning_point }
 }
+
+// The page writes 2,000 with a comma, so one is allowed, but only in its proper place.
+pub fn parse_turning_point(typed: Str) -> TurningPoint? {
+  text = typed.trim()
+  steps = try text.replace(",", "").to_int()
+  if text.has(',') and text != steps.with_commas() { return none }
+  TurningPoint.of(steps)
+}
+
+pub fn World.choose_turning_point(edit self, steps: TurningPoint) {
+  (@chosen_turning_point, @turning_point) = (steps, steps)
+}
+
+pub fn World.is_turning_point(self, step: Int) -> Bool { step.abs() == @turning_point.abs() }
 
 // How far the particles are through their next hop, from 0.0 to 1.0.
 pub fn World.phase(self) -> F32 { F32(@clock - @clock.floor()) }
@@ -207,6 +230,6 @@ pub fn World.draw_line(edit self, from: Vec2, to: Vec2, ink: Ink) {
   gas.tint_all(sites_along(from, to, pen_radius), ink.slot())
   if gas == @experiment.gas { return }
 
-  self = starting_from(gas, @picture)
+  self = starting_from(gas, @picture, @chosen_turning_point)
   @is_hand_drawn = true
 }

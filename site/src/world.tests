@@ -200,3 +200,23 @@ test "time runs on from any disturbance, and a replay stops at it" (lever: Lever
     (edit world) => world.build_wall(vec2(9, 9), vec2(20, 9)),
   )
 }
+
+test "a turning point is a whole number from 1 to 2,000" {
+  for (typed, steps) in [("1", 1), (" 40 ", 40), ("2000", 2000), ("2,000", 2000)] {
+    expect parse_turning_point(typed) == steps
+  }
+
+  for typed in ["0", "2001", "2,001", "-5", "4.5", "4,5", "1e3", "4 0", "abc", "", " "] {
+    expect parse_turning_point(typed) is none
+  }
+
+  expect parse_turning_point("9".repeat(30)) is none
+}
+
+test "the lever stops at a chosen turning point, on either side" {
+  (steps, side) = (each(1, 2, 17), each(1, -1))
+  var world = World(:blank)
+  world.choose_turning_point(steps)
+  world.run(3 * side, 3)
+  expect (world.experiment.time, world.lever) == (steps * side, 0)
+}

@@ -1,0 +1,38 @@
+import test_tabs { BrowserTab, css, open_tab }
+
+with test_tabs
+
+const refusal = "Type a whole number from 1 to 2,000."
+
+fn enter_turning_point(tab: BrowserTab, typed: Str) {
+  tab.type("Turning point", typed)
+  tab.press("enter")
+}
+
+test "a turning point that's refused changes nothing, and one that's taken ends the lecture" {
+  set_time_limit(120s)
+  tab = open_tab("/")
+  for typed in ["0", "2001", "-5", "4.5", "abc", ""] {
+    enter_turning_point(tab, typed)
+    expect tab.is_visible(refusal) and tab.value("Turning point") == "80"
+    expect tab.is_visible("Let me try")
+  }
+
+  tab.type("Turning point", "2000")
+  tab.focus("Hold")
+  expect not tab.is_visible(refusal) and tab.value("Turning point") == "2000"
+  expect tab.is_visible("Play the lecture")
+}
+
+test "a stamp, the lecture and the pen all go back to the last turning point that was typed" {
+  set_time_limit(120s)
+  tab = open_tab("/")
+  enter_turning_point(tab, "160")
+  for label in ["Apple", "Play the lecture", "Let me try", "Blank"] {
+    tab.click(label)
+    expect tab.value("Turning point") == "160"
+  }
+
+  tab.press_in(css("canvas"), "enter")
+  expect tab.value("Turning point") == "160"
+}
