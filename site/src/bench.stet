@@ -2,6 +2,7 @@
 import router
 import shading { Vec2 }
 import widgets/dialog
+import ./cell { Arrow }
 import ./experiment { Experiment }
 import ./hints { hint }
 import ./ink { Ink }
@@ -74,7 +75,9 @@ pub action begin_lecture() {
 pub fn take_over() {
   if @lecture.take() is none { return }
   @apparatus.lever = 0
-  if not @apparatus.experiment.is_touched { @apparatus.turning_point = @apparatus.chosen_turning_point }
+  if not @apparatus.experiment.is_touched {
+    @apparatus.turning_point = @apparatus.chosen_turning_point
+  }
 }
 
 pub fn set_lever(lever: Lever) {
@@ -82,6 +85,13 @@ pub fn set_lever(lever: Lever) {
 
   take_over()
   @apparatus.lever = lever
+}
+
+pub fn step(arrow: Arrow) {
+  claim Experiment.new never called
+
+  take_over()
+  @apparatus.step(arrow)
 }
 
 pub fn choose_turning_point(steps: TurningPoint) {
@@ -128,9 +138,9 @@ pub fn click_by_key() {
   release()
 }
 
-pub fn move_by_key(step: Vec2, is_dragging: Bool) {
+pub fn move_by_key(offset: Vec2, is_dragging: Bool) {
   if is_dragging and @tool != :nudge { press(@aim) }
-  move_to((@aim + step).max(Vec2.zero()).min(plane.extent))
+  move_to((@aim + offset).max(Vec2.zero()).min(plane.extent))
   release()
 }
 

@@ -29,3 +29,5 @@
 .turning-point label { display: flex; gap: 0.5rem; align-items: center; white-space: nowrap; }
 .turning-point input { width: 4.25rem; text-align: right; }
 .turning-point small { width: 7.75rem; line-height: 1.2; }
+
+.steps { display: flex; gap: 0.25rem; }

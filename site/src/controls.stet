@@ -5,13 +5,13 @@ import ./ink { Ink }
 import ./pictures { Picture }
 import ./world { parse_turning_point }
 
+// A held key would push time through the lever's stops.
+fn ignore_repeat(event: KeyEvent) {
+  if event.repeat and event.key != "Tab" { event.prevent_default() }
+}
+
 pub view TimeLever() {
   live lever = bench.apparatus.lever
-
-  // A held key would push the lever through its stops.
-  fn ignore_repeat(event: KeyEvent) {
-    if event.repeat and event.key != "Tab" { event.prevent_default() }
-  }
 
   <div class="lever" role="group" aria-label="Time" on.keydown={ignore_repeat(event)}>
     <input
@@ -31,6 +31,13 @@ pub view TimeLever() {
     <button class="ghost small" aria-pressed={@lever > 0} on.click={bench.set_lever(2)}>
       "Forward"<Icon name={icons.fast_forward}/>
     </button>
+  </div>
+}
+
+pub view Steps() {
+  <div class="steps" on.keydown={ignore_repeat(event)}>
+    <button on.click={bench.step(:backward)}><Icon name={icons.step_back}/>"Step back"</button>
+    <button on.click={bench.step(:forward)}>"Step forward"<Icon name={icons.step_forward}/></button>
   </div>
 }
 

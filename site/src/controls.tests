@@ -1,4 +1,5 @@
 import test_tabs { BrowserTab, css, open_tab }
+import ./looking { readings }
 
 with test_tabs
 
@@ -35,4 +36,29 @@ test "a stamp, the lecture and the pen all go back to the last turning point tha
 
   tab.press_in(css("canvas"), "enter")
   expect tab.value("Turning point") == "160"
+}
+
+test "the step buttons and their keys take over from the lecturer, and go one step each" {
+  set_time_limit(120s)
+  tab = open_tab("/")
+  tab.click("Step forward")
+  expect readings(tab) == ("1", "0", "2003f053") and tab.is_visible("Play the lecture")
+  expect tab.has_text(css(".caption"), "Time is standing still")
+  tab.click("Step back")
+  tab.press(",")
+  expect readings(tab) == ("-1", "0", "422f7086")
+  tab.click("Forward")
+  tab.press(".")
+  expect readings(tab) == ("0", "0", "8e1677e2") and tab.value("Time lever") == "0"
+}
+
+test "a nudge moves the turning point until the next stamp, unless that number is then typed" {
+  set_time_limit(120s)
+  is_typed = each(true, false)
+  tab = open_tab("/")
+  for key in [",", ",", "n"] { tab.press(key) }
+  expect tab.value("Turning point") == "2"
+  if is_typed { enter_turning_point(tab, "2") }
+  tab.click("Cat")
+  expect tab.value("Turning point") == (if is_typed { "2" } else { "80" })
 }

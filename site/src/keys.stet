@@ -3,12 +3,14 @@ import shading { vec2 }
 import widgets/shortcuts { Command, Listener, Sheet }
 import ./bench
 
-type Shortcut = backward | hold | forward | nudge | marks
+type Shortcut = backward | hold | forward | step_back | step_forward | nudge | marks
 
 const commands: List<Command<Shortcut>> = [
   Command { id: :backward, label: "Lever back a notch", keys: "j" },
   Command { id: :hold, label: "Hold still", keys: "k" },
   Command { id: :forward, label: "Lever forward a notch", keys: "l" },
+  Command { id: :step_back, label: "One step back", keys: "," },
+  Command { id: :step_forward, label: "One step forward", keys: "." },
   Command { id: :nudge, label: "Nudge a particle", keys: "n" },
   Command { id: :marks, label: "Show or hide the marks", keys: "m" },
 ]
@@ -24,6 +26,8 @@ pub fn press(event: KeyEvent) {
     :backward => bench.set_lever(max(bench.apparatus.lever - 1, -3))
     :hold => bench.set_lever(0)
     :forward => bench.set_lever(min(bench.apparatus.lever + 1, 3))
+    :step_back => bench.step(:backward)
+    :step_forward => bench.step(:forward)
     :nudge => bench.nudge_by_key()
     :marks => bench.toggle_marks()
   }

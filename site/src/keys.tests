@@ -24,6 +24,8 @@ test "a held key does no more than a press, on any control that moves or nudges 
     ("Time lever", "right"),
     ("Backward", "enter"),
     ("Forward", "enter"),
+    ("Step back", "enter"),
+    ("Step forward", "enter"),
     (css("canvas"), "enter"),
   ]
 

@@ -84,3 +84,9 @@ pub fn Color.is_fire(self) -> Bool { @r > 220 and @r > @g + 50 and @g > @b }
 pub fn Color.is_charred(self) -> Bool { @r > @g and max(@r, @b) < 90 }
 
 pub fn Color.is_wall(self) -> Bool { 168 < @r < 178 and 177 < @g < 187 and 198 < @b < 208 }
+
+// The step, the damaged cells and the fingerprint.
+pub fn readings(tab: BrowserTab) -> (Text, Text, Text) {
+  shown = tab.texts(css("dd"))
+  (shown[0], shown[2], shown[4])
+}

@@ -1,6 +1,6 @@
 // The apparatus: an experiment, and the lever that drives it through time.
 import shading { Vec2 }
-import ./cell
+import ./cell { Arrow }
 import ./experiment { Experiment, is_one_nudge, run }
 import ./gas { Gas, differ_only_in_ink, is_tinted_at }
 import ./ink { Ink }
@@ -52,7 +52,7 @@ pub type World {
     @chosen_turning_point == old @chosen_turning_point
   }
   // A tool that leaves the gas as it was leaves the run as it was. Those let off aren't tools.
-  claim every method except [advance, catch_up, note_disturbance] {
+  claim every method except [advance, step, catch_up, note_disturbance] {
     if @experiment.gas == old @experiment.gas {
       identical(
         (@experiment, @log, @clock, @disturbed_at),
@@ -117,6 +117,15 @@ pub fn World.advance(edit self, seconds: F64) {
 
   for edit ring in @rings { ring.age += F32(seconds) }
   @rings.retain(ring => not ring.has_faded())
+}
+
+pub fn World.step(edit self, arrow: Arrow) {
+  claim @experiment.gas == (old @experiment.gas).stepped(arrow) and @lever == 0
+  claim @experiment.time == old @experiment.time + (if arrow == :forward { 1 } else { -1 })
+
+  @experiment.step(arrow)
+  @log.record(@experiment, 1)
+  (@clock, @lever) = (F64(@experiment.time), 0)
 }
 
 // Steps the experiment until it agrees with the clock.

@@ -220,3 +220,14 @@ test "the lever stops at a chosen turning point, on either side" {
   world.run(3 * side, 3)
   expect (world.experiment.time, world.lever) == (steps * side, 0)
 }
+
+test "a single step holds the lever and goes exactly one step, even from partway through a hop" {
+  (arrow, steps) = each((Arrow.forward, 1), (Arrow.backward, -1))
+  var world = World(:blank)
+  world.run(each(3, -3), 1)
+  expected = world.experiment.time + steps
+  expect world.phase() != 0
+  world.step(arrow)
+  world.advance(1)
+  expect (world.experiment.time, world.lever, world.phase()) == (expected, 0, 0)
+}
