@@ -75,7 +75,7 @@ pub action begin_lecture() {
 pub fn take_over() {
   if @lecture.take() is none { return }
   @apparatus.lever = 0
-  if not @apparatus.experiment.is_touched {
+  if not @apparatus.experiment.is_touched() {
     @apparatus.turning_point = @apparatus.chosen_turning_point
   }
 }

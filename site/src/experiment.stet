@@ -1,6 +1,7 @@
 // An experiment runs two boxes side by side: the one that people see and may disturb, and a twin
 // that nobody touches. Each keeps only its present state, so the past has to be worked out.
 import ./cell { Arrow, Slot, count, opposite }
+import ./disturbance { Disturbance, Kind, is_walled_at }
 import ./gas { Gas, step_reverses }
 import ./lattice { Site, size, total_inked }
 
@@ -9,14 +10,19 @@ pub type Experiment {
   pub readonly gas: Gas,
   pub readonly undisturbed: Gas,
   pub readonly time: Int = 0,
-  pub readonly is_touched: Bool = false,
+  pub readonly disturbances: List<Disturbance> = [],
   pub readonly start: ProofOnly<Gas>,
 }
   // The twin depends on the time alone, however the lever was worked and whatever was disturbed.
   claim @undisturbed == run(@start, @time)
-  claim @is_touched or @gas == @undisturbed
+  claim @is_touched() or @gas == @undisturbed
+  // Nothing but time has passed between one disturbance and the next, or since the last.
+  claim every made, next in @disturbances {
+    next.before == course(@start, @disturbances[..made], next.time)
+  }
+  claim @gas == course(@start, @disturbances, @time)
   // An untouched run comes back bit for bit.
-  claim if @time == 0 and not @is_touched { @gas == @start }
+  claim if @time == 0 and not @is_touched() { @gas == @start }
   // Nothing that anyone does can make or destroy a particle, or change how many have each ink.
   claim @gas.cells.sum(count) == @start.cells.sum(count)
   claim every ink: Slot {
@@ -35,22 +41,30 @@ pub spec fn run(start: Gas, time: Int) -> Gas {
   }
 }
 
+// The gas at some time, if it's left alone after these disturbances.
+spec fn course(start: Gas, disturbances: [Disturbance], time: Int) -> Gas {
+  last = disturbances.last() else return run(start, time)
+  run(last.after, time - last.time)
+}
+
 pub fn Experiment.new(start: Gas) -> Experiment {
-  claim result.start == start and result.time == 0 and not result.is_touched
+  claim result.start == start and result.time == 0 and not result.is_touched()
 
   Experiment { gas: start, undisturbed: start, start: proof_only(start) }
 }
+
+pub fn Experiment.is_touched(self) -> Bool { not @disturbances.is_empty() }
 
 pub fn Experiment.step(edit self, arrow: Arrow) {
   claim @gas == (old @gas).stepped(arrow)
   claim Gas.stepped called
   claim @time == old @time + (if arrow == :forward { 1 } else { -1 })
-  claim @start == old @start and @is_touched == old @is_touched
+  claim @start == old @start and identical(@disturbances, old @disturbances)
 
   @time += if arrow == :forward { 1 } else { -1 }
   proof step_reverses(run(@start, @time), opposite(arrow))
   @gas = @gas.stepped(arrow)
-  @undisturbed = if @is_touched { @undisturbed.stepped(arrow) } else { @gas }
+  @undisturbed = if @is_touched() { @undisturbed.stepped(arrow) } else { @gas }
 }
 
 // Turns one particle at this site. Returns false, and does nothing, if none there can turn.
@@ -58,14 +72,24 @@ pub fn Experiment.nudge(edit self, site: Site) -> Bool {
   claim @start == old @start and @time == old @time
   claim result == (0 < count(old @gas.cells[site]) < 6)
   claim is_one_nudge(old @gas, @gas, site)
-  claim @is_touched == (old @is_touched or result)
-  claim if result and not old @is_touched {
+  claim if result { has_one_more(old self, self, :nudge) } else { identical(self, old self) }
+  claim if result and not old @is_touched() {
     every other in 0..size { @is_damaged(other) == (other == site) }
   }
 
-  if not @gas.nudge(site) { return false }
-  @is_touched = true
+  var nudge = Disturbance(:nudge, @time, @gas)
+  if not nudge.nudge(edit @gas, site) { return false }
+  @disturbances.push(nudge)
   true
+}
+
+// One disturbance has been made at this step, from the gas as it was, and the others have stayed.
+pub spec fn has_one_more(before: Experiment, after: Experiment, kind: Kind) -> Bool {
+  last = after.disturbances.last() else return false
+  identical(after.disturbances, before.disturbances + [last])
+    and last.kind == kind
+    and last.time == before.time
+    and last.before == before.gas
 }
 
 pub spec fn is_one_nudge(before: Gas, after: Gas, site: Site) -> Bool {
@@ -73,23 +97,40 @@ pub spec fn is_one_nudge(before: Gas, after: Gas, site: Site) -> Bool {
     and after.ground == before.ground
 }
 
-pub fn Experiment.build_wall(edit self, site: Site) {
+// Returns false, and does nothing, if these sites are all walls already.
+pub fn Experiment.build_wall(edit self, sites: [Site]) -> Bool {
   claim @start == old @start and @time == old @time
-  claim @gas.ground[site] == :wall and @gas.cells == old @gas.cells
-  claim every other in 0..size {
-    other == site or @gas.ground[other] == old @gas.ground[other]
-  }
+  claim is_walled_at(old @gas, @gas, sites)
+  claim result == (@gas != old @gas)
+  claim if result { has_one_more(old self, self, :wall) } else { identical(self, old self) }
 
-  claim @is_touched == (old @is_touched or old @gas.ground[site] != :wall)
+  if sites.all(site => @gas.ground[site] == :wall) { return false }
+  var wall = Disturbance(:wall, @time, @gas)
+  wall.build_wall(edit @gas, sites)
+  @disturbances.push(wall)
+  true
+}
 
-  if @gas.ground[site] == :wall { return }
-  @gas.build_wall(site)
-  @is_touched = true
+// Undoes the last disturbance, at the step where it was made.
+pub fn Experiment.take_back(edit self) {
+  require @disturbances.last()?.time == @time
+  claim has_one_fewer(old self, self) and @start == old @start
+
+  last = @disturbances.pop() else panic("one is required")
+  last.undo(edit @gas)
+}
+
+// The last disturbance has gone, and every particle and cell is as it was just before it was made.
+pub spec fn has_one_fewer(before: Experiment, after: Experiment) -> Bool {
+  last = before.disturbances.last() else return false
+  identical(before.disturbances, after.disturbances + [last])
+    and after.time == last.time
+    and after.gas == last.before
 }
 
 pub fn Experiment.is_damaged(self, site: Site) -> Bool {
   claim result == (@gas.cells[site] != run(@start, @time).cells[site])
-  claim if not @is_touched { not result }
+  claim if not @is_touched() { not result }
 
   @gas.cells[site] != @undisturbed.cells[site]
 }

@@ -19,6 +19,8 @@ fn Experiment.nudge_middle(edit self) -> Site {
   site
 }
 
+fn row_from(first: Site) -> List<Site> { List.filled_by(20, k => Site(first + k)) }
+
 fn hops_between(a: Site, b: Site) -> Int {
   rows = (lattice.row_of(a) - lattice.row_of(b)).abs()
   rows + max((lattice.halves_of(a) - lattice.halves_of(b)).abs() - rows, 0) / 2
@@ -53,8 +55,8 @@ test "running forward again gathers the damage back into the cell that was nudge
 
 test "a wall does no damage until particles bounce off it" {
   var experiment = stirred(10)
-  for site in middle..middle + 20 { experiment.build_wall(site) }
-  expect experiment.is_touched and experiment.damaged_cells() == 0
+  expect experiment.build_wall(row_from(middle))
+  expect experiment.is_touched() and experiment.damaged_cells() == 0
 
   experiment.run_to(0)
   expect experiment.damaged_cells() > 100 and experiment.undisturbed == Gas.new(1)
@@ -63,6 +65,35 @@ test "a wall does no damage until particles bounce off it" {
 test "a nudge with nothing to turn, or a wall where there is one, isn't a touch" {
   var experiment = stirred(0)
   expect not experiment.nudge(0)
-  experiment.build_wall(0)
-  expect not experiment.is_touched
+  expect not experiment.build_wall([0])
+  expect not experiment.is_touched()
+}
+
+type Nearby = Int where -6 <= it <= 6
+data Meddling { time: Nearby, offset: Nearby, kind: Kind, detour: Nearby }
+
+// They're all close together, so walls overlap and cells are nudged twice.
+test "each take-back gives the gas that was saved just before" (meddlings: [Meddling; 4]) {
+  set_time_limit(240s)
+  var experiment = stirred(0), saved = List<Gas>()
+  for meddling in meddlings {
+    experiment.run_to(meddling.time)
+    before = copy experiment.gas
+    is_made = match meddling.kind {
+      :nudge => experiment.nudge(middle + meddling.offset)
+      :wall => experiment.build_wall(row_from(middle + meddling.offset))
+    }
+
+    if is_made { saved.push(before) }
+  }
+
+  for made, before in reverse saved {
+    experiment.run_to(meddlings[made].detour)
+    experiment.run_to(experiment.disturbances[made].time)
+    experiment.take_back()
+    expect experiment.gas == before
+  }
+
+  experiment.run_to(0)
+  expect experiment.gas == Gas.new(1) and not experiment.is_touched()
 }

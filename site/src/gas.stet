@@ -29,6 +29,16 @@ pub fn Gas.new(seed: u64) -> Gas {
   Gas { cells, ground }
 }
 
+// All that there is at one site.
+pub data Spot { particles: Cell, ground: Ground }
+
+pub fn Gas.at(self, site: Site) -> Spot { Spot { particles: @cells[site], ground: @ground[site] } }
+
+pub fn Gas.put(edit self, site: Site, spot: Spot) {
+  @cells[site] = spot.particles
+  @ground[site] = spot.ground
+}
+
 pub fn Gas.particles(self) -> Int { @cells.sum(count) }
 
 // The two boxes have the same ground, and particles in the same places with the same headings.

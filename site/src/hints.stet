@@ -18,7 +18,7 @@ fn while_running(world: World) -> Text {
 
 fn away_from_start(world: World) -> Text {
   way = if world.clock > 0 { "backward" } else { "forward" }
-  if world.experiment.is_touched {
+  if world.experiment.is_touched() {
     "You've disturbed the gas. Run time {way}, and see how much of the picture returns."
   } else if world.is_turning_point(world.experiment.time) {
     "This is your turning point. Nudge a particle, build a wall, or leave it be. Then run time {way}."
@@ -30,7 +30,7 @@ fn away_from_start(world: World) -> Text {
 fn at_start(world: World) -> Text {
   now = world.log.latest()
   particles = now.particles.with_commas()
-  if world.disturbed_at == 0 {
+  if world.disturbed_at() == 0 {
     "You've disturbed the start itself. Run time either way to watch the damage grow."
   } else if now.traveled == 0 and world.picture == :blank {
     "Draw something with the pen, and then run time forward."
@@ -47,7 +47,7 @@ fn at_start(world: World) -> Text {
 
 // Another turning point may have been typed since the gas was disturbed.
 fn source_of_damage(world: World) -> Text {
-  match world.disturbed_at {
+  match world.disturbed_at() {
     some(step) if not world.is_turning_point(step) => "step {step.with_commas()}"
     else => "the turning point"
   }

@@ -46,7 +46,7 @@ test "damage that's done at the start isn't said to have come back" {
 test "a wall along the rim builds nothing, so the gas isn't said to be disturbed" {
   var world = World(:cat)
   world.build_wall(vec2(50, -1), vec2(150, -1))
-  expect not world.experiment.is_touched and hint(world).starts_with("The picture is only ink")
+  expect not world.experiment.is_touched() and hint(world).starts_with("The picture is only ink")
 }
 
 test "a step is called the turning point only if it is" {

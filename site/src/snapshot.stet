@@ -33,7 +33,7 @@ pub fn Snapshot.new(world: World, marks_damage: Bool) -> Snapshot {
   }
 
   // Nobody is shown damage that they didn't do.
-  claim if not world.experiment.is_touched {
+  claim if not world.experiment.is_touched() {
     every site in 0..lattice.size { not result.is_marked(site) }
   }
 

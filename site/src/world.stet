@@ -35,7 +35,6 @@ pub type World {
   pub readonly log: Logbook,
   pub readonly clock: F64 = 0,
   pub readonly rings: List<Ring> = [],
-  pub readonly disturbed_at: Int? = none,
   pub readonly chosen_turning_point: TurningPoint,
   pub turning_point: Int,
   pub lever: Lever = 0,
@@ -45,7 +44,7 @@ pub type World {
   // Only the pen begins a new experiment, and only a nudge or a wall can disturb one.
   claim every method except [draw_line] { @experiment.start == old @experiment.start }
   claim every method except [draw_line, nudge, build_wall] {
-    @experiment.is_touched == old @experiment.is_touched
+    @experiment.is_touched() == old @experiment.is_touched()
   }
   // The last number typed outlasts whatever else moves the turning point.
   claim every method except [choose_turning_point] {
@@ -54,16 +53,13 @@ pub type World {
   // A tool that leaves the gas as it was leaves the run as it was. Those let off aren't tools.
   claim every method except [advance, step, catch_up, note_disturbance] {
     if @experiment.gas == old @experiment.gas {
-      identical(
-        (@experiment, @log, @clock, @disturbed_at),
-        old (@experiment, @log, @clock, @disturbed_at),
-      )
+      identical((@experiment, @log, @clock), old (@experiment, @log, @clock))
     }
   }
 
 pub fn World.new(picture: Picture, turning_point: TurningPoint = usual_turning_point) -> World {
   claim result.experiment.start == picture.stamped()
-  claim result.experiment.time == 0 and not result.experiment.is_touched
+  claim result.experiment.time == 0 and not result.experiment.is_touched()
   claim result.turning_point == turning_point and result.chosen_turning_point == turning_point
 
   starting_from(picture.stamped(), picture, turning_point)
@@ -86,6 +82,9 @@ pub fn parse_turning_point(typed: Str) -> TurningPoint? {
 pub fn World.choose_turning_point(edit self, steps: TurningPoint) {
   (@chosen_turning_point, @turning_point) = (steps, steps)
 }
+
+// The step of the last disturbance that's still in place.
+pub fn World.disturbed_at(self) -> Int? { @experiment.disturbances.last()?.time }
 
 pub fn World.is_turning_point(self, step: Int) -> Bool { step.abs() == @turning_point.abs() }
 
@@ -169,7 +168,7 @@ pub fn World.nudge(edit self, place: Vec2) {
       can_nudge(before.gas, site) and is_one_nudge(before.gas, @experiment.gas, site)
     }
   } else {
-    @experiment.gas == before.gas and @experiment.is_touched == before.is_touched
+    @experiment.gas == before.gas and @experiment.is_touched() == before.is_touched()
   }
 
   nearby =
@@ -181,7 +180,7 @@ pub fn World.nudge(edit self, place: Vec2) {
 
   for tried, site in nearest_first {
     invariant every earlier in nearest_first[..tried] { not can_nudge(before.gas, earlier) }
-    invariant @experiment.gas == before.gas and @experiment.is_touched == before.is_touched
+    invariant @experiment.gas == before.gas and @experiment.is_touched() == before.is_touched()
 
     if not @experiment.nudge(site) { continue }
     prove in_reach.has(site) and can_nudge(before.gas, site)
@@ -210,17 +209,12 @@ pub fn World.build_wall(edit self, from: Vec2, to: Vec2) {
 
   claim if @experiment.gas == before.gas { identical(self, old self) }
 
-  sites = sites_along(from, to, wall_radius)
-  if sites.all(site => @experiment.gas.ground[site] == :wall) { return }
-
-  for site in sites { @experiment.build_wall(site) }
+  if not @experiment.build_wall(sites_along(from, to, wall_radius)) { return }
   @log.record(@experiment, 0)
   @note_disturbance()
 }
 
 fn World.note_disturbance(edit self) {
-  @disturbed_at = @experiment.time
-
   // A replay will stop just as the damage has gathered back into the place where it began.
   if @experiment.time != 0 { @turning_point = @experiment.time }
 }
@@ -232,7 +226,7 @@ pub fn World.draw_line(edit self, from: Vec2, to: Vec2, ink: Ink) {
   claim differ_only_in_ink(@experiment.gas, before)
   claim is_tinted_at(before, @experiment.gas, sites_along(from, to, pen_radius), ink.slot())
   claim if @experiment.gas != before {
-    @experiment.start == @experiment.gas and @experiment.time == 0 and not @experiment.is_touched
+    @experiment.start == @experiment.gas and @experiment.time == 0 and not @experiment.is_touched()
   }
 
   var gas = copy @experiment.gas

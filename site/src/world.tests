@@ -79,7 +79,7 @@ test "a nudge turns one particle near the pointer, and a replay stops at that mo
 test "a nudge outside the box does nothing" {
   var world = World(:butterfly)
   world.nudge(each(vec2(-50, 60), vec2(100, 900)))
-  expect not world.experiment.is_touched and world.rings.is_empty()
+  expect not world.experiment.is_touched() and world.rings.is_empty()
 }
 
 test "a nudge on a wall turns a particle beside it" {
@@ -96,11 +96,11 @@ test "a wall that's only dragged over walls, or outside the box, isn't a disturb
   world.build_wall(vec2(100, 60), vec2(100, 60))
   world.run_to(0)
   world.build_wall(place, place)
-  expect world.disturbed_at == 5
+  expect world.disturbed_at() == 5
 
   world.run(1, 1)
   world.build_wall(place, place)
-  expect world.disturbed_at == 5 and world.turning_point == 5
+  expect world.disturbed_at() == 5 and world.turning_point == 5
 }
 
 test "no ink gets past a wall, at any slope" {
@@ -144,7 +144,7 @@ test "drawing on the haze starts afresh, and the old picture is then in the past
   var world = World(:butterfly)
   world.run_to(60)
   world.draw_line(vec2(20, 100), vec2(40, 100), :lime)
-  expect world.experiment.time == 0 and not world.experiment.is_touched
+  expect world.experiment.time == 0 and not world.experiment.is_touched()
 
   world.run_to(-60)
   start = Picture.butterfly.stamped()
