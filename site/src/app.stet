@@ -11,7 +11,7 @@ import ./experiment { Experiment }
 import ./keys { KeyList }
 import ./lecture { Lecture }
 import ./plane
-import ./readouts { Chart, Figures }
+import ./readouts { Chart, Disturbances, Figures }
 import ./scene
 import ./world { World }
 
@@ -91,6 +91,7 @@ view GasBox() {
     on.pointercancel={release(event)}
     on.pointerleave={if @finger is none { bench.leave() }}
     on.keydown={if @finger is none { keys.press_in_box(event) }}
+    on.keyup={if @finger is none and event.key == "Shift" { bench.release() }}
     on.blur={if @finger is none { bench.leave() }}
   ></canvas>
   <div class="sight">
@@ -108,7 +109,7 @@ view Page() {
     </div>
     <footer>
       <Stamps/><TimeLever/><Tools/>
-      <div class="trial-controls"><TurningPointField/><Steps/></div>
+      <div class="trial-controls"><TurningPointField/><Steps/><Disturbances/></div>
     </footer>
     <aside><LectureButton/><Chart/><Figures/><MarkSwitch/><KeyList/></aside>
     <Tooltips/>

@@ -115,6 +115,11 @@ pub fn choose_tool(chosen: Tool) { @tool = chosen }
 pub fn choose_ink(ink: Ink) { (@tool, @pen_ink) = (:pen, ink) }
 
 pub fn press(place: Vec2) {
+  release()
+  put_tool_down(place)
+}
+
+fn put_tool_down(place: Vec2) {
   if @tool != :lens { take_over() }
   if @tool == :nudge { @apparatus.nudge(place) }
   (@pointer, @is_pressed) = (place, true)
@@ -138,12 +143,19 @@ pub fn click_by_key() {
   release()
 }
 
+// A wall that's dragged by the keys goes on from one arrow to the next, until Shift is released.
 pub fn move_by_key(offset: Vec2, is_dragging: Bool) {
-  if is_dragging and @tool != :nudge { press(@aim) }
+  if is_dragging and @tool != :nudge { put_tool_down(@aim) } else { release() }
   move_to((@aim + offset).max(Vec2.zero()).min(plane.extent))
-  release()
+  @is_pressed = false
 }
 
-pub fn release() { @is_pressed = false }
+pub fn release() {
+  @is_pressed = false
+  @apparatus.finish_wall()
+}
 
-pub fn leave() { @pointer = none }
+pub fn leave() {
+  release()
+  @pointer = none
+}

@@ -97,18 +97,39 @@ pub spec fn is_one_nudge(before: Gas, after: Gas, site: Site) -> Bool {
     and after.ground == before.ground
 }
 
-// Returns false, and does nothing, if these sites are all walls already.
-pub fn Experiment.build_wall(edit self, sites: [Site]) -> Bool {
+// Returns false, and does nothing, if these sites are all walls already. More of the stroke that
+// built the last wall is part of that disturbance, unless time has moved or another came between.
+pub fn Experiment.build_wall(edit self, sites: [Site], is_same_stroke: Bool = false) -> Bool {
   claim @start == old @start and @time == old @time
   claim is_walled_at(old @gas, @gas, sites)
   claim result == (@gas != old @gas)
-  claim if result { has_one_more(old self, self, :wall) } else { identical(self, old self) }
+  claim if not result {
+    identical(self, old self)
+  } else if is_same_stroke and old @is_at_last_wall() {
+    has_longer_wall(old self, self)
+  } else {
+    has_one_more(old self, self, :wall)
+  }
 
   if sites.all(site => @gas.ground[site] == :wall) { return false }
-  var wall = Disturbance(:wall, @time, @gas)
+  growing = if is_same_stroke and @is_at_last_wall() { @disturbances.pop() } else { none }
+  var wall = growing else Disturbance(:wall, @time, @gas)
   wall.build_wall(edit @gas, sites)
   @disturbances.push(wall)
   true
+}
+
+pub fn Experiment.is_at_last_wall(self) -> Bool {
+  @disturbances.last() is some(last) and last.kind == :wall and last.time == @time
+}
+
+// There are no more disturbances, and the last still goes back to the gas before its stroke began.
+pub spec fn has_longer_wall(before: Experiment, after: Experiment) -> Bool {
+  (some(short), some(long)) =
+    (before.disturbances.last(), after.disturbances.last()) else return false
+  identical(after.disturbances, before.disturbances[..before.disturbances.size - 1] + [long])
+    and after.is_at_last_wall()
+    and long.before == short.before
 }
 
 // Undoes the last disturbance, at the step where it was made.

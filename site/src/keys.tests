@@ -1,5 +1,5 @@
 import test_tabs { BrowserTab, css, open_tab, wait }
-import ./looking { Color, colors_across, drag_across, open_page, run_for }
+import ./looking { Color, colors_across, disturbances, drag_across, open_page, run_for }
 
 with test_tabs
 
@@ -87,4 +87,23 @@ test "the arrow keys aim each way, and stop at the edges of the box" {
 
   style = tab.attribute(css(".crosshair"), "style") else ""
   expect style.contains("left: {left}%") and style.contains("top: {top}%")
+}
+
+test "a wall that's dragged by the keys is one disturbance for as long as Shift is held" {
+  set_time_limit(120s)
+  tab = open_tab("/")
+  expect disturbances(tab) == "0 disturbances in place"
+  tab.click("Wall")
+  tab.focus(css("canvas"))
+  for count in ["1 disturbance", "2 disturbances"] {
+    tab.key_down("shift")
+    for key in ["right", "right", "down"] { tab.press(key) }
+    tab.key_up("shift")
+    expect disturbances(tab) == "{count} in place. Last: a wall at step 0"
+  }
+
+  for key in [",", "n"] { tab.press(key) }
+  expect disturbances(tab) == "3 disturbances in place. Last: a nudge at step -1"
+  tab.click("Cat")
+  expect disturbances(tab) == "0 disturbances in place"
 }

@@ -33,7 +33,10 @@ fn Lecture.follow(edit self, cue: Cue, edit world: World) {
     :pause(seconds) => @pause_left = seconds
     :stamp(picture) => world = World(picture, turning_point: world.chosen_turning_point)
     :nudge(place) => world.nudge(place)
-    :build_wall(from, to) => world.build_wall(from, to)
+    :build_wall(from, to) => {
+      world.build_wall(from, to)
+      world.finish_wall()
+    }
     :run(lever, until) => {
       world.lever = lever
       if until != 0 { world.turning_point = until }

@@ -90,3 +90,5 @@ pub fn readings(tab: BrowserTab) -> (Text, Text, Text) {
   shown = tab.texts(css("dd"))
   (shown[0], shown[2], shown[4])
 }
+
+pub fn disturbances(tab: BrowserTab) -> Text { tab.texts(css(".disturbances span")).join(". ") }

@@ -24,6 +24,17 @@ pub view Figures() {
   </dl>
 }
 
+pub view Disturbances() {
+  live count = bench.apparatus.experiment.disturbances.size
+
+  <small class="disturbances" aria-live="polite">
+    <span>"{@count.with_noun("disturbance", "disturbances")} in place"</span>
+    if bench.apparatus.experiment.disturbances.last() is some(last) {
+      <span>"Last: a {last.kind.name} at step {last.time.with_commas()}"</span>
+    }
+  </small>
+}
+
 // The paper moves on whichever way time runs, so a perfect return draws a symmetrical hill.
 pub view Chart() {
   live readings = bench.apparatus.log.recent

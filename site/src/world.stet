@@ -35,6 +35,7 @@ pub type World {
   pub readonly log: Logbook,
   pub readonly clock: F64 = 0,
   pub readonly rings: List<Ring> = [],
+  is_mid_wall: Bool = false,
   pub readonly chosen_turning_point: TurningPoint,
   pub turning_point: Int,
   pub lever: Lever = 0,
@@ -195,6 +196,7 @@ spec fn can_nudge(gas: Gas, site: Site) -> Bool {
   gas.ground[site] != :wall and 0 < cell.count(gas.cells[site]) < 6
 }
 
+// Builds one piece of a stroke, which lasts until `finish_wall`.
 pub fn World.build_wall(edit self, from: Vec2, to: Vec2) {
   spec before = old @experiment
   claim @experiment.gas.cells == before.gas.cells and @experiment.time == before.time
@@ -209,10 +211,14 @@ pub fn World.build_wall(edit self, from: Vec2, to: Vec2) {
 
   claim if @experiment.gas == before.gas { identical(self, old self) }
 
-  if not @experiment.build_wall(sites_along(from, to, wall_radius)) { return }
+  sites = sites_along(from, to, wall_radius)
+  if not @experiment.build_wall(sites, is_same_stroke: @is_mid_wall) { return }
+  @is_mid_wall = true
   @log.record(@experiment, 0)
   @note_disturbance()
 }
+
+pub fn World.finish_wall(edit self) { @is_mid_wall = false }
 
 fn World.note_disturbance(edit self) {
   // A replay will stop just as the damage has gathered back into the place where it began.

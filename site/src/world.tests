@@ -231,3 +231,26 @@ test "a single step holds the lever and goes exactly one step, even from partway
   world.advance(1)
   expect (world.experiment.time, world.lever, world.phase()) == (expected, 0, 0)
 }
+
+test "a stroke is one wall for each step at which it grew" {
+  var world = World(:blank)
+  for x in [F32(50), 60] { world.build_wall(vec2(x, 60), vec2(x + 10, 60)) }
+  world.step(:forward)
+  world.build_wall(vec2(70, 60), vec2(60, 60))
+  world.step(:forward)
+  for x in [F32(70), 80] { world.build_wall(vec2(x, 60), vec2(x + 10, 60)) }
+  expect world.experiment.disturbances.map(wall => wall.time) == [0, 2]
+
+  // The next stroke begins on that wall, where it changes nothing.
+  world.finish_wall()
+  for y in [F32(60), 70] { world.build_wall(vec2(80, 60), vec2(80, y)) }
+  expect world.experiment.disturbances.map(wall => wall.time) == [0, 2, 2]
+}
+
+test "a nudge in the middle of a stroke parts it into two walls" {
+  var world = World(:blank)
+  world.build_wall(vec2(50, 60), vec2(60, 60))
+  world.nudge(vec2(65, 60))
+  world.build_wall(vec2(60, 60), vec2(70, 60))
+  expect world.experiment.disturbances.map(made => made.kind) == [:wall, :nudge, :wall]
+}
