@@ -6,7 +6,7 @@ import shading { Vec2, vec2 }
 import widgets/dialog { ConfirmDialog }
 import widgets/tooltips { Tooltips }
 import ./bench
-import ./controls { LectureButton, MarkSwitch, Stamps, Steps, TimeLever, Tools, TurningPointField }
+import ./controls { LectureButton, MarkSwitch, Stamps, Steps, TakeBackButton, TimeLever, Tools, TurningPointField }
 import ./experiment { Experiment }
 import ./keys { KeyList }
 import ./lecture { Lecture }
@@ -109,7 +109,7 @@ view Page() {
     </div>
     <footer>
       <Stamps/><TimeLever/><Tools/>
-      <div class="trial-controls"><TurningPointField/><Steps/><Disturbances/></div>
+      <div class="trial-controls"><TurningPointField/><Steps/><TakeBackButton/><Disturbances/></div>
     </footer>
     <aside><LectureButton/><Chart/><Figures/><MarkSwitch/><KeyList/></aside>
     <Tooltips/>

@@ -74,7 +74,7 @@ pub action begin_lecture() {
 // The lecturer steps aside as soon as someone else reaches for the apparatus.
 pub fn take_over() {
   if @lecture.take() is none { return }
-  @apparatus.lever = 0
+  @apparatus.set_lever(0)
   if not @apparatus.experiment.is_touched() {
     @apparatus.turning_point = @apparatus.chosen_turning_point
   }
@@ -84,7 +84,7 @@ pub fn set_lever(lever: Lever) {
   claim Experiment.new never called
 
   take_over()
-  @apparatus.lever = lever
+  @apparatus.set_lever(lever)
 }
 
 pub fn step(arrow: Arrow) {
@@ -92,6 +92,14 @@ pub fn step(arrow: Arrow) {
 
   take_over()
   @apparatus.step(arrow)
+}
+
+pub fn take_back() {
+  claim Experiment.new never called
+
+  if not @apparatus.can_take_back() { return }
+  take_over()
+  @apparatus.take_back()
 }
 
 pub fn choose_turning_point(steps: TurningPoint) {

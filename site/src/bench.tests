@@ -22,6 +22,7 @@ test "no button or shortcut loses a drawing unless its owner agrees, and nor doe
   set_time_limit(480s)
   tab = open_drawing()
   drawn = tab.texts(css("dd"))[3]
+  tab.press("n")  // Some buttons are disabled until there's been a disturbance.
   for label in tab.texts(css("button")).filter(text => not text.is_empty()) {
     tab.click(label)
     tab.press("escape")

@@ -5,7 +5,7 @@ import ./ink { Ink }
 import ./pictures { Picture }
 import ./world { parse_turning_point }
 
-// A held key would push time through the lever's stops.
+// A held key would push time through the lever's stops, or go on taking back.
 fn ignore_repeat(event: KeyEvent) {
   if event.repeat and event.key != "Tab" { event.prevent_default() }
 }
@@ -39,6 +39,16 @@ pub view Steps() {
     <button on.click={bench.step(:backward)}><Icon name={icons.step_back}/>"Step back"</button>
     <button on.click={bench.step(:forward)}>"Step forward"<Icon name={icons.step_forward}/></button>
   </div>
+}
+
+pub view TakeBackButton() {
+  <button
+    disabled={not bench.apparatus.can_take_back()}
+    on.click={bench.take_back()}
+    on.keydown={ignore_repeat(event)}
+  >
+    <Icon name={icons.undo_2}/>"Take back"
+  </button>
 }
 
 pub view TurningPointField() {

@@ -1,5 +1,5 @@
 import test_tabs { BrowserTab, css, open_tab }
-import ./looking { readings }
+import ./looking { disturbances, readings }
 
 with test_tabs
 
@@ -61,4 +61,33 @@ test "a nudge moves the turning point until the next stamp, unless that number i
   if is_typed { enter_turning_point(tab, "2") }
   tab.click("Cat")
   expect tab.value("Turning point") == (if is_typed { "2" } else { "80" })
+}
+
+test "Take back undoes one at a time, and is disabled on the way and when none is left" {
+  set_time_limit(120s)
+  tab = open_tab("/")
+  tab.press("z")
+  expect tab.is_disabled("Take back") and tab.is_visible("Let me try")
+
+  for key in ["n", "n", ".", "z"] { tab.press(key) }
+  expect tab.is_disabled("Take back") and tab.has_text(css(".caption"), "running to step 0")
+
+  // None of these cancels the trip.
+  tab.press("z")
+  enter_turning_point(tab, "30")
+  tab.click("Lens")
+  tab.press_in(css("canvas"), "enter")
+  expect tab.is_disabled("Take back") and tab.value("Time lever") == "-3"
+
+  tab.click("Step back")
+  tab.focus("Take back")
+  tab.key_down("enter")
+  tab.key_repeat("enter")
+  tab.key_up("enter")
+  expect disturbances(tab) == "1 disturbance in place. Last: a nudge at step 0"
+  expect tab.has_text(css(".caption"), "You've disturbed the start itself")
+
+  tab.press("z")
+  expect readings(tab) == ("0", "0", "8e1677e2") and tab.is_disabled("Take back")
+  expect tab.has_text(css(".caption"), "bit for bit")
 }

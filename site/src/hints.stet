@@ -2,6 +2,10 @@
 import ./world { World }
 
 pub fn hint(world: World) -> Text {
+  if world.destination is some(step) {
+    return "The gas is running to step {step.with_commas()} by its own rules, to undo what was done there."
+  }
+
   if world.lever != 0 { return while_running(world) }
   if world.experiment.time == 0 { at_start(world) } else { away_from_start(world) }
 }

@@ -2,18 +2,18 @@ import shading { vec2 }
 import ./world { Lever }
 
 fn run_to_stop(edit world: World, lever: Lever) {
-  world.lever = lever
+  world.set_lever(lever)
   while world.lever != 0 { world.advance(0.5) }
 }
 
 test "the hints follow a clean round trip, and then a nudged one" {
   var world = World(:apple)
   expect hint(world).starts_with("The picture is only ink")
-  world.lever = 1
+  world.set_lever(1)
   expect hint(world).starts_with("The particles hop")
   run_to_stop(edit world, 3)
   expect hint(world).ends_with("Then run time backward.")
-  world.lever = -1
+  world.set_lever(-1)
   expect hint(world).starts_with("Each collision is being undone")
   run_to_stop(edit world, -3)
   expect hint(world).ends_with("bit for bit.")

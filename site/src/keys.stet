@@ -3,7 +3,7 @@ import shading { vec2 }
 import widgets/shortcuts { Command, Listener, Sheet }
 import ./bench
 
-type Shortcut = backward | hold | forward | step_back | step_forward | nudge | marks
+type Shortcut = backward | hold | forward | step_back | step_forward | nudge | take_back | marks
 
 const commands: List<Command<Shortcut>> = [
   Command { id: :backward, label: "Lever back a notch", keys: "j" },
@@ -12,6 +12,7 @@ const commands: List<Command<Shortcut>> = [
   Command { id: :step_back, label: "One step back", keys: "," },
   Command { id: :step_forward, label: "One step forward", keys: "." },
   Command { id: :nudge, label: "Nudge a particle", keys: "n" },
+  Command { id: :take_back, label: "Take one back", keys: "z" },
   Command { id: :marks, label: "Show or hide the marks", keys: "m" },
 ]
 
@@ -29,6 +30,7 @@ pub fn press(event: KeyEvent) {
     :step_back => bench.step(:backward)
     :step_forward => bench.step(:forward)
     :nudge => bench.nudge_by_key()
+    :take_back => bench.take_back()
     :marks => bench.toggle_marks()
   }
 }

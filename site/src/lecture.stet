@@ -7,7 +7,7 @@ pub type Lecture { pub readonly words: Text = "", next_cue: Size = 0, pause_left
 
 pub fn Lecture.begin(edit world: World) -> Lecture {
   var lecture = Lecture {}
-  world.lever = 0
+  world.set_lever(0)
   lecture.advance(edit world, 0)
   lecture
 }
@@ -38,7 +38,7 @@ fn Lecture.follow(edit self, cue: Cue, edit world: World) {
       world.finish_wall()
     }
     :run(lever, until) => {
-      world.lever = lever
+      world.set_lever(lever)
       if until != 0 { world.turning_point = until }
     }
   }

@@ -1,7 +1,7 @@
 // The apparatus: an experiment, and the lever that drives it through time.
 import shading { Vec2 }
 import ./cell { Arrow }
-import ./experiment { Experiment, is_one_nudge, run }
+import ./experiment { Experiment, has_one_fewer, is_one_nudge, run }
 import ./gas { Gas, differ_only_in_ink, is_tinted_at }
 import ./ink { Ink }
 import ./instruments { Logbook }
@@ -28,6 +28,7 @@ const pen_radius = 5
 const wall_radius = 1.3
 
 // `clock` counts steps too, but smoothly, so that particles can be drawn partway through a hop.
+// `destination` is the step that the gas is running to, while a disturbance is being taken back.
 pub type World {
   pub readonly picture: Picture,
   pub readonly is_hand_drawn: Bool = false,
@@ -38,21 +39,28 @@ pub type World {
   is_mid_wall: Bool = false,
   pub readonly chosen_turning_point: TurningPoint,
   pub turning_point: Int,
-  pub lever: Lever = 0,
+  pub readonly lever: Lever = 0,
+  pub readonly destination: Int? = none,
 }
   // The figures and the hints read the logbook, so its counts are never out of date.
   claim @log.latest().is_true_of(@experiment)
-  // Only the pen begins a new experiment, and only a nudge or a wall can disturb one.
+  claim @destination is none or @destination == @experiment.disturbances.last()?.time
+  // Only the pen begins a new experiment, and only a nudge or a wall can disturb one. The last three
+  // that are let off can only take a disturbance back, as their own claims say.
   claim every method except [draw_line] { @experiment.start == old @experiment.start }
-  claim every method except [draw_line, nudge, build_wall] {
-    @experiment.is_touched() == old @experiment.is_touched()
+  claim every method except [draw_line, nudge, build_wall, take_back, advance, end_trip] {
+    identical(@experiment.disturbances, old @experiment.disturbances)
+  }
+  // The lever, a step and every tool cancel a trip.
+  claim every pub method except [take_back, advance, choose_turning_point, finish_wall] {
+    @destination is none
   }
   // The last number typed outlasts whatever else moves the turning point.
   claim every method except [choose_turning_point] {
     @chosen_turning_point == old @chosen_turning_point
   }
   // A tool that leaves the gas as it was leaves the run as it was. Those let off aren't tools.
-  claim every method except [advance, step, catch_up, note_disturbance] {
+  claim every method except [advance, step, catch_up, turn_here, take_back, end_trip] {
     if @experiment.gas == old @experiment.gas {
       identical((@experiment, @log, @clock), old (@experiment, @log, @clock))
     }
@@ -92,17 +100,30 @@ pub fn World.is_turning_point(self, step: Int) -> Bool { step.abs() == @turning_
 // How far the particles are through their next hop, from 0.0 to 1.0.
 pub fn World.phase(self) -> F32 { F32(@clock - @clock.floor()) }
 
+pub fn World.set_lever(edit self, lever: Lever) { (@lever, @destination) = (lever, none) }
+
 pub fn World.advance(edit self, seconds: F64) {
-  // Time only steps the gas that's there, once for each step that the clock passes.
-  claim @experiment.gas == run(old @experiment.gas, @experiment.time - old @experiment.time)
+  spec is_trip = old @destination is not none
+
+  // Time only steps the gas that's there, once for each step that the clock passes, until a trip ends.
+  claim if @destination == old @destination {
+    @experiment.gas == run(old @experiment.gas, @experiment.time - old @experiment.time)
+      and identical(@experiment.disturbances, old @experiment.disturbances)
+  } else {
+    is_trip and has_taken_back(old self, self)
+  }
+
   claim @experiment.time == @clock.floor().to_int_clamped()
 
-  // Time never runs through the start, where the picture is. The lever springs back there.
-  claim not (old @clock < 0 < @clock) and not (@clock < 0 < old @clock)
-  claim if old @clock != 0 and @clock == 0 { @lever == 0 }
+  // Only a trip runs through the start, where the picture is. Otherwise the lever springs back there.
+  claim if not is_trip { not (old @clock < 0 < @clock) and not (@clock < 0 < old @clock) }
+  claim if not is_trip and old @clock != 0 and @clock == 0 { @lever == 0 }
 
   // It springs back nowhere else, except at the turning point on either side.
-  claim @lever == old @lever or @clock == 0 or @clock.abs() == F64(@turning_point.abs())
+  claim if not is_trip { @lever == old @lever or @clock == 0 or @clock.abs() == F64(@turning_point.abs()) }
+
+  // A trip waits at neither.
+  claim if @destination is not none { @lever == old @lever }
 
   // A fresh stamp would equal the gas that has come back, so only a claim on calls rules one out.
   claim Experiment.step.calls.size == (@experiment.time - old @experiment.time).abs()
@@ -114,6 +135,7 @@ pub fn World.advance(edit self, seconds: F64) {
 
   @clock = next
   @catch_up()
+  if @destination is not none and @lever == 0 { @end_trip() }
 
   for edit ring in @rings { ring.age += F32(seconds) }
   @rings.retain(ring => not ring.has_faded())
@@ -123,9 +145,10 @@ pub fn World.step(edit self, arrow: Arrow) {
   claim @experiment.gas == (old @experiment.gas).stepped(arrow) and @lever == 0
   claim @experiment.time == old @experiment.time + (if arrow == :forward { 1 } else { -1 })
 
+  @set_lever(0)
   @experiment.step(arrow)
   @log.record(@experiment, 1)
-  (@clock, @lever) = (F64(@experiment.time), 0)
+  @clock = F64(@experiment.time)
 }
 
 // Steps the experiment until it agrees with the clock.
@@ -150,13 +173,58 @@ fn World.velocity(self) -> F64 {
 }
 
 // The lever springs back at the start, and at the turning point on the way out to either side.
+// On a trip, it only does so at the end.
 fn World.stop_before(self, next: F64) -> F64? {
+  if @destination is some(step) {
+    end = F64(step)
+    return if @clock < end <= next or next <= end < @clock { end } else { none }
+  }
+
   if @clock < 0 <= next or next <= 0 < @clock { return 0.0 }
 
   // This goes by steps, since on the way into the past the gas is up to a step ahead of the clock.
   turn = F64(@turning_point.abs())
   if not (@clock.floor().abs() < turn <= next.floor().abs()) { return none }
   if next > 0 { turn } else { -turn }
+}
+
+pub fn World.can_take_back(self) -> Bool { @experiment.is_touched() and @destination is none }
+
+// Sets off on a trip to the step of the last disturbance, or undoes it at once if that's this step.
+pub fn World.take_back(edit self) {
+  require @can_take_back()
+  claim if old @disturbed_at() == old @experiment.time {
+    has_taken_back(old self, self)
+  } else {
+    identical(@experiment, old @experiment) and @destination == @disturbed_at() and @lever.abs() == 3
+  }
+
+  step = @disturbed_at() else panic("one is required")
+  if step == @experiment.time { return @end_trip() }
+  @destination = step
+  @lever = if step > @experiment.time { 3 } else { -3 }
+}
+
+fn World.end_trip(edit self) {
+  claim has_taken_back(old self, self)
+
+  @set_lever(0)
+  @finish_wall()
+  @experiment.take_back()
+  @log.record(@experiment, 0)
+  @turn_here()
+}
+
+spec fn has_taken_back(before: World, after: World) -> Bool {
+  step = after.experiment.time
+  has_one_fewer(before.experiment, after.experiment)
+    and after.lever == 0
+    and after.destination is none
+    and after.turning_point == (if step == 0 { before.turning_point } else { step })
+}
+
+fn World.cancel_trip(edit self) {
+  if @destination is not none { @set_lever(0) }
 }
 
 // Turns a particle in the nearest cell that has one to turn, apart from those that a wall hides.
@@ -172,6 +240,7 @@ pub fn World.nudge(edit self, place: Vec2) {
     @experiment.gas == before.gas and @experiment.is_touched() == before.is_touched()
   }
 
+  @cancel_trip()
   nearby =
     sites_along(place, place, nudge_reach).filter(site => @experiment.gas.ground[site] != :wall)
   nearest_first = nearby.sorted_by(site => (place_of(site) - place).length())
@@ -187,7 +256,7 @@ pub fn World.nudge(edit self, place: Vec2) {
     prove in_reach.has(site) and can_nudge(before.gas, site)
     @rings.push(Ring { center: place_of(site) })
     @log.record(@experiment, 0)
-    @note_disturbance()
+    @turn_here()
     return
   }
 }
@@ -209,18 +278,19 @@ pub fn World.build_wall(edit self, from: Vec2, to: Vec2) {
       })
   }
 
-  claim if @experiment.gas == before.gas { identical(self, old self) }
+  claim if @experiment.gas == before.gas and old @destination is none { identical(self, old self) }
 
+  @cancel_trip()
   sites = sites_along(from, to, wall_radius)
   if not @experiment.build_wall(sites, is_same_stroke: @is_mid_wall) { return }
   @is_mid_wall = true
   @log.record(@experiment, 0)
-  @note_disturbance()
+  @turn_here()
 }
 
 pub fn World.finish_wall(edit self) { @is_mid_wall = false }
 
-fn World.note_disturbance(edit self) {
+fn World.turn_here(edit self) {
   // A replay will stop just as the damage has gathered back into the place where it began.
   if @experiment.time != 0 { @turning_point = @experiment.time }
 }
@@ -235,6 +305,7 @@ pub fn World.draw_line(edit self, from: Vec2, to: Vec2, ink: Ink) {
     @experiment.start == @experiment.gas and @experiment.time == 0 and not @experiment.is_touched()
   }
 
+  @cancel_trip()
   var gas = copy @experiment.gas
   gas.tint_all(sites_along(from, to, pen_radius), ink.slot())
   if gas == @experiment.gas { return }
