@@ -12,6 +12,7 @@ import ./keys { KeyList }
 import ./lecture { Lecture }
 import ./plane
 import ./readouts { Chart, Disturbances, Figures }
+import ./results { Results }
 import ./scene
 import ./world { World }
 
@@ -111,7 +112,7 @@ view Page() {
       <Stamps/><TimeLever/><Tools/>
       <div class="trial-controls"><TurningPointField/><Steps/><TakeBackButton/><Disturbances/></div>
     </footer>
-    <aside><LectureButton/><Chart/><Figures/><MarkSwitch/><KeyList/></aside>
+    <aside><LectureButton/><Chart/><Figures/><MarkSwitch/><Results/><KeyList/></aside>
     <Tooltips/>
     <ConfirmDialog/>
   </main>

@@ -9,6 +9,7 @@ import ./ink { Ink }
 import ./lecture { Lecture }
 import ./pictures { Picture }
 import ./plane
+import ./trials { Trials }
 import ./world { Lever, TurningPoint, World }
 
 pub table Tool | label: Str | tip: Str {
@@ -20,6 +21,7 @@ pub table Tool | label: Str | tip: Str {
 
 pub var apparatus = opening_world()
 pub var lecture: Lecture? = none
+pub var results = Trials()
 pub var marks_damage = true
 pub var tool = Tool.nudge
 pub var pen_ink = Ink.lime
@@ -44,9 +46,17 @@ pub fn advance(seconds: F64) {
   claim never uses Experiment.new except [opening_world, Lecture.follow]
   claim opening_world never called
 
+  (from, is_trip) = (@apparatus.experiment.time, @apparatus.destination is not none)
   @apparatus.advance(seconds)
+  if @lecture is none and not is_trip { note_arrival(from) }
   if edit @lecture is some(talk) { talk.advance(edit @apparatus, seconds) }
 }
+
+fn note_arrival(from: Int) {
+  if @apparatus.has_ended_trial(from) { @results.record(edit @apparatus) }
+}
+
+pub fn clear_trials() { @results = Trials() }
 
 // A drawing is kept nowhere but in the gas, so its owner is asked before that goes.
 fn may_replace_gas() -> Bool {
@@ -91,7 +101,9 @@ pub fn step(arrow: Arrow) {
   claim Experiment.new never called
 
   take_over()
+  from = @apparatus.experiment.time
   @apparatus.step(arrow)
+  note_arrival(from)
 }
 
 pub fn take_back() {

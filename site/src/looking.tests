@@ -92,3 +92,10 @@ pub fn readings(tab: BrowserTab) -> (Text, Text, Text) {
 }
 
 pub fn disturbances(tab: BrowserTab) -> Text { tab.texts(css(".disturbances span")).join(". ") }
+
+// An empty table has a single cell, with a sentence in it.
+pub fn trial_rows(tab: BrowserTab) -> List<Text> {
+  var rows = List<Text>()
+  for cells in tab.texts(css("tbody td:not([colspan])")).chunks(6) { rows.push(cells.join(" ")) }
+  rows
+}

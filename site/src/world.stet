@@ -37,6 +37,7 @@ pub type World {
   pub readonly clock: F64 = 0,
   pub readonly rings: List<Ring> = [],
   is_mid_wall: Bool = false,
+  pub readonly is_new_trial: Bool = false,
   pub readonly chosen_turning_point: TurningPoint,
   pub turning_point: Int,
   pub readonly lever: Lever = 0,
@@ -52,7 +53,7 @@ pub type World {
     identical(@experiment.disturbances, old @experiment.disturbances)
   }
   // The lever, a step and every tool cancel a trip.
-  claim every pub method except [take_back, advance, choose_turning_point, finish_wall] {
+  claim every pub method except [take_back, advance, choose_turning_point, finish_wall, close_trial] {
     @destination is none
   }
   // The last number typed outlasts whatever else moves the turning point.
@@ -60,7 +61,7 @@ pub type World {
     @chosen_turning_point == old @chosen_turning_point
   }
   // A tool that leaves the gas as it was leaves the run as it was. Those let off aren't tools.
-  claim every method except [advance, step, catch_up, turn_here, take_back, end_trip] {
+  claim every method except [advance, step, catch_up, begin_trial, take_back, end_trip] {
     if @experiment.gas == old @experiment.gas {
       identical((@experiment, @log, @clock), old (@experiment, @log, @clock))
     }
@@ -212,7 +213,7 @@ fn World.end_trip(edit self) {
   @finish_wall()
   @experiment.take_back()
   @log.record(@experiment, 0)
-  @turn_here()
+  @begin_trial()
 }
 
 spec fn has_taken_back(before: World, after: World) -> Bool {
@@ -256,7 +257,7 @@ pub fn World.nudge(edit self, place: Vec2) {
     prove in_reach.has(site) and can_nudge(before.gas, site)
     @rings.push(Ring { center: place_of(site) })
     @log.record(@experiment, 0)
-    @turn_here()
+    @begin_trial()
     return
   }
 }
@@ -285,15 +286,25 @@ pub fn World.build_wall(edit self, from: Vec2, to: Vec2) {
   if not @experiment.build_wall(sites, is_same_stroke: @is_mid_wall) { return }
   @is_mid_wall = true
   @log.record(@experiment, 0)
-  @turn_here()
+  @begin_trial()
 }
 
 pub fn World.finish_wall(edit self) { @is_mid_wall = false }
 
-fn World.turn_here(edit self) {
+// A disturbance has just been made or taken back.
+fn World.begin_trial(edit self) {
+  @is_new_trial = true
+
   // A replay will stop just as the damage has gathered back into the place where it began.
   if @experiment.time != 0 { @turning_point = @experiment.time }
 }
+
+// Whether time, which was at step `from`, has just arrived at the start with a result to record.
+pub fn World.has_ended_trial(self, from: Int) -> Bool {
+  from != 0 and @experiment.time == 0 and @experiment.is_touched() and @is_new_trial
+}
+
+pub fn World.close_trial(edit self) { @is_new_trial = false }
 
 // A new drawing is a new experiment, which starts from the gas as it is now.
 pub fn World.draw_line(edit self, from: Vec2, to: Vec2, ink: Ink) {

@@ -1,0 +1,69 @@
+// The results of the trials so far, which outlast any one run.
+import fields
+import ./lattice
+import ./world { World }
+
+const kept_rows = 20
+
+// `steps` is how far from the start the farthest disturbance was.
+pub data Trial {
+  number: Int,
+  picture: Text,
+  nudges: Int,
+  walls: Int,
+  steps: Int,
+  damaged_cells: Int,
+}
+
+pub Trial is fields.Fields
+
+fn Trial.new(number: Int, world: World) -> Trial {
+  proved require world.experiment.time == 0 and world.experiment.is_touched()
+  claim result.number == number and result.is_true_of(world)
+
+  made = world.experiment.disturbances
+  Trial {
+    number,
+    picture: if world.is_hand_drawn { "Drawing" } else { world.picture.label },
+    nudges: made.count(one => one.kind == :nudge),
+    walls: made.count(one => one.kind == :wall),
+    steps: made.map(one => one.time.abs()).max() else panic("one is required"),
+    damaged_cells: world.log.latest().damaged_cells,
+  }
+}
+
+// The damage is counted against the gas that the run began with, and not by the twin or the
+// logbook.
+spec fn Trial.is_true_of(self, world: World) -> Bool {
+  (cells, start) = (world.experiment.gas.cells, world.experiment.start.cells)
+  made = world.experiment.disturbances
+  @damaged_cells == range_list(0, lattice.size).count(site => cells[site] != start[site])
+    and @nudges == made.count(one => one.kind == :nudge)
+    and @nudges + @walls == made.size
+    and (every one in made { one.time.abs() <= @steps })
+    and (any one in made { one.time.abs() == @steps })
+}
+
+// `count` includes the rows that have been dropped for being too old.
+pub type Trials { pub readonly rows: List<Trial> = [], pub readonly count: Int = 0 }
+  // The rows are the newest 20, numbered in order.
+  claim @rows.size == min(@count, 20)
+  claim every place, row in @rows { row.number == @count - @rows.size + place + 1 }
+  // No row ever changes.
+  claim every method {
+    every row in @rows { row.number > old @count or (old @rows).has(row) }
+  }
+
+pub fn Trials.new() -> Trials { Trials {} }
+
+// Adds a row for a disturbed gas that has arrived at the start.
+pub fn Trials.record(edit self, edit world: World) {
+  proved require world.experiment.time == 0 and world.experiment.is_touched()
+  claim @count == old @count + 1 and @rows.last() is some(row) and row.is_true_of(world)
+  claim identical(world.experiment, old world.experiment) and not world.is_new_trial
+
+  @count += 1
+  @rows.push(Trial(@count, world))
+  if @rows.size > kept_rows { _ = @rows.remove(0) }
+  world.close_trial()
+}

@@ -1,0 +1,50 @@
+import shading { vec2 }
+
+// Goes by single steps, and adds rows as the page does.
+fn Trials.walk(edit self, edit world: World, time: Int) {
+  while world.experiment.time != time {
+    from = world.experiment.time
+    world.step(if time > from { :forward } else { :backward })
+    if world.has_ended_trial(from) { @record(edit world) }
+  }
+}
+
+test "a row counts the nudges, the walls, the steps to the farthest, and the damage" {
+  var world = World(:apple), trials = Trials()
+  trials.walk(edit world, -6)
+  world.nudge(vec2(100, 60))
+  trials.walk(edit world, -2)
+  world.nudge(vec2(200, 60))
+  world.build_wall(vec2(50, 90), vec2(60, 90))
+  trials.walk(edit world, 0)
+
+  (cells, start) = (world.experiment.gas.cells, world.picture.stamped().cells)
+  damaged_cells = List.filled_by(cells.size, site => cells[site] != start[site]).count(it => it)
+  expect damaged_cells > 10
+  expect trials.rows
+    == [Trial { number: 1, picture: "Apple", nudges: 2, walls: 1, steps: 6, damaged_cells }]
+}
+
+test "an arrival adds a row only if a disturbance is in place, and one was made or taken back" {
+  var world = World(:blank), trials = Trials(), counts = List<Int>()
+  for change in ["none", "nudge", "none", "nudge", "take back", "none", "take back"] {
+    if change == "nudge" { world.nudge(vec2(100, 60)) }
+    if change == "take back" { world.take_back() }
+    expect not world.has_ended_trial(0)
+    for time in [1, -1, 0] { trials.walk(edit world, time) }
+    counts.push(trials.rows.size)
+  }
+
+  expect counts == [0, 1, 1, 2, 3, 3, 3]
+  expect trials.rows.map(row => row.nudges) == [1, 2, 1]
+}
+
+test "the newest 20 rows are kept, with their numbers" {
+  var world = World(:blank), trials = Trials()
+  for _ in 0..23 {
+    world.nudge(vec2(100, 60))
+    for time in [1, 0] { trials.walk(edit world, time) }
+  }
+
+  expect trials.rows.map(row => (row.number, row.nudges)) == List.filled_by(20, k => (k + 4, k + 4))
+}
