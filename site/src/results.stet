@@ -1,16 +1,18 @@
 // The table of trials.
+import browser
 import extra/data_table { column }
 import ./bench
 
 pub view Results() {
+  live is_empty = bench.results.rows.is_empty()
+
+  fn download() { Files.download(File([bench.results.to_csv()], "trials.csv")) }
+
   <section aria-labelledby="trials">
     <header>
       <h2 id="trials">"Trials"</h2>
-      <button
-        class="ghost small"
-        disabled={bench.results.rows.is_empty()}
-        on.click={bench.clear_trials()}
-      >
+      <button class="ghost small" disabled={@is_empty} on.click={download()}>"Download CSV"</button>
+      <button class="ghost small" disabled={@is_empty} on.click={bench.clear_trials()}>
         "Clear"
       </button>
     </header>

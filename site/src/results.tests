@@ -19,3 +19,13 @@ test "rows are kept through a stamp and the lecture, until Clear or a reload res
   for key in ["n", ".", ","] { tab.press(key) }
   expect trial_rows(tab) == ["1 Butterfly 1 0 0 1"]
 }
+
+test "the rows can be downloaded" {
+  set_time_limit(120s)
+  tab = open_tab("/")
+  for key in ["n", ".", ","] { tab.press(key) }
+  tab.click("Download CSV")
+  [file] = tab.downloads() else panic("not one download")
+  expect file.name == "trials.csv"
+  expect file.text().lines()[1..] == ["1,Butterfly,1,0,0,1"]
+}

@@ -1,4 +1,5 @@
 // The results of the trials so far, which outlast any one run.
+import csv
 import fields
 import ./lattice
 import ./world { World }
@@ -66,4 +67,21 @@ pub fn Trials.record(edit self, edit world: World) {
   @rows.push(Trial(@count, world))
   if @rows.size > kept_rows { _ = @rows.remove(0) }
   world.close_trial()
+}
+
+pub fn Trials.to_csv(self) -> Text {
+  var writer = csv.Writer.for_people(',')
+  writer.write_row(["Trial", "Picture", "Nudges", "Walls", "Steps", "Damaged cells"])
+  for row in @rows {
+    writer.write_row([
+      "{row.number}",
+      row.picture,
+      "{row.nudges}",
+      "{row.walls}",
+      "{row.steps}",
+      "{row.damaged_cells}",
+    ])
+  }
+
+  writer.take_text()
 }

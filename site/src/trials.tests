@@ -48,3 +48,17 @@ test "the newest 20 rows are kept, with their numbers" {
 
   expect trials.rows.map(row => (row.number, row.nudges)) == List.filled_by(20, k => (k + 4, k + 4))
 }
+
+test "the CSV has a header, and plain digits" {
+  row = Trial {
+    number: 1,
+    picture: "Drawing",
+    nudges: 2,
+    walls: 3,
+    steps: 2000,
+    damaged_cells: 50_809,
+  }
+
+  expect Trials { rows: [row], count: 1 }.to_csv()
+    == "Trial,Picture,Nudges,Walls,Steps,Damaged cells\r\n1,Drawing,2,3,2000,50809\r\n"
+}
