@@ -19,7 +19,7 @@ main {
   padding: 1rem 1.25rem;
 }
 
-main > aside { grid-area: aside; display: flex; flex-direction: column; gap: 1rem; min-height: 0; overflow-y: auto; padding: 0 4px; }
+main > aside { grid-area: aside; display: flex; flex-direction: column; gap: 0.5rem; min-height: 0; overflow-y: auto; padding: 0 4px; }
 main > footer { grid-area: footer; display: flex; flex-wrap: wrap; gap: 0.75rem 1.1rem; align-items: center; justify-content: center; }
 .trial-controls { flex-basis: 100%; display: flex; flex-wrap: wrap; gap: inherit; align-items: center; justify-content: center; }
 h1 { grid-area: header; margin: 0; font-size: 1.55rem; font-weight: 400; }
@@ -40,6 +40,7 @@ canvas:focus-visible + .sight { visibility: visible; }
 
 @media (max-width: 56rem), (max-height: 30rem) {
   main { grid-template: "header" "stage" "caption" "footer" "aside" / minmax(0, 1fr); height: auto; padding: 0.75rem; }
+  main > aside { gap: 1rem; }
   .caption { min-height: 3lh; font-size: 1.05rem; text-align: center; }
   .stage { width: 100%; aspect-ratio: 1.6; max-height: 80dvh; }
 }

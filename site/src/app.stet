@@ -6,7 +6,9 @@ import shading { Vec2, vec2 }
 import widgets/dialog { ConfirmDialog }
 import widgets/tooltips { Tooltips }
 import ./bench
-import ./controls { LectureButton, MarkSwitch, Stamps, Steps, TakeBackButton, TimeLever, Tools, TurningPointField }
+import ./controls {
+  LectureButton, MarkSwitch, Stamps, Steps, TakeBackButton, TimeLever, Tools, TurningPointField,
+}
 import ./experiment { Experiment }
 import ./keys { KeyList }
 import ./lecture { Lecture }

@@ -28,6 +28,6 @@
 .turning-point { display: flex; gap: 0.5rem; align-items: center; }
 .turning-point label { display: flex; gap: 0.5rem; align-items: center; white-space: nowrap; }
 .turning-point input { width: 4.25rem; text-align: right; }
-.turning-point small { width: 7.75rem; line-height: 1.2; }
+.turning-point small { width: 9.5rem; margin: 0; line-height: 1.2; }
 
 .steps { display: flex; gap: 0.25rem; }

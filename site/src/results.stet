@@ -1,7 +1,8 @@
-// The table of trials.
+// The trials so far, as a plot and a table.
 import browser
 import extra/data_table { column }
 import ./bench
+import ./plot { Plot }
 
 pub view Results() {
   live is_empty = bench.results.rows.is_empty()
@@ -16,6 +17,7 @@ pub view Results() {
         "Clear"
       </button>
     </header>
+    <Plot trials={bench.results.rows}/>
     <TrialTable/>
   </section>
 }
@@ -36,5 +38,13 @@ view TrialTable() {
     label="Trials"
     empty="Disturb the gas and run back to step 0, and the result is kept here."
     cards={false}
-  />
+  >
+    view cell(trial, field) {
+      match field {
+        "steps" => "{trial.steps.with_commas()}"
+        "damaged_cells" => "{trial.damaged_cells.with_commas()}"
+        else => "{@table.cell_text(trial, field)}"
+      }
+    }
+  </data_table.Table>
 }

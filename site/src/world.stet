@@ -46,16 +46,20 @@ pub type World {
   // The figures and the hints read the logbook, so its counts are never out of date.
   claim @log.latest().is_true_of(@experiment)
   claim @destination is none or @destination == @experiment.disturbances.last()?.time
-  // Only the pen begins a new experiment, and only a nudge or a wall can disturb one. The last three
-  // that are let off can only take a disturbance back, as their own claims say.
+  // Only the pen begins a new experiment, and only a nudge or a wall can disturb one. The last
+  // three that are let off can only take a disturbance back, as their own claims say.
   claim every method except [draw_line] { @experiment.start == old @experiment.start }
   claim every method except [draw_line, nudge, build_wall, take_back, advance, end_trip] {
     identical(@experiment.disturbances, old @experiment.disturbances)
   }
   // The lever, a step and every tool cancel a trip.
-  claim every pub method except [take_back, advance, choose_turning_point, finish_wall, close_trial] {
-    @destination is none
-  }
+  claim every pub method except [
+    take_back,
+    advance,
+    choose_turning_point,
+    finish_wall,
+    close_trial,
+  ] { @destination is none }
   // The last number typed outlasts whatever else moves the turning point.
   claim every method except [choose_turning_point] {
     @chosen_turning_point == old @chosen_turning_point
@@ -106,7 +110,8 @@ pub fn World.set_lever(edit self, lever: Lever) { (@lever, @destination) = (leve
 pub fn World.advance(edit self, seconds: F64) {
   spec is_trip = old @destination is not none
 
-  // Time only steps the gas that's there, once for each step that the clock passes, until a trip ends.
+  // Time only steps the gas that's there, once for each step that the clock passes, until a trip
+  // ends.
   claim if @destination == old @destination {
     @experiment.gas == run(old @experiment.gas, @experiment.time - old @experiment.time)
       and identical(@experiment.disturbances, old @experiment.disturbances)
@@ -116,12 +121,18 @@ pub fn World.advance(edit self, seconds: F64) {
 
   claim @experiment.time == @clock.floor().to_int_clamped()
 
-  // Only a trip runs through the start, where the picture is. Otherwise the lever springs back there.
-  claim if not is_trip { not (old @clock < 0 < @clock) and not (@clock < 0 < old @clock) }
+  // Only a trip runs through the start, where the picture is. Otherwise the lever springs back
+  // there.
+  claim if not is_trip {
+    not (old @clock < 0 < @clock) and not (@clock < 0 < old @clock)
+  }
+
   claim if not is_trip and old @clock != 0 and @clock == 0 { @lever == 0 }
 
   // It springs back nowhere else, except at the turning point on either side.
-  claim if not is_trip { @lever == old @lever or @clock == 0 or @clock.abs() == F64(@turning_point.abs()) }
+  claim if not is_trip {
+    @lever == old @lever or @clock == 0 or @clock.abs() == F64(@turning_point.abs())
+  }
 
   // A trip waits at neither.
   claim if @destination is not none { @lever == old @lever }
@@ -197,7 +208,9 @@ pub fn World.take_back(edit self) {
   claim if old @disturbed_at() == old @experiment.time {
     has_taken_back(old self, self)
   } else {
-    identical(@experiment, old @experiment) and @destination == @disturbed_at() and @lever.abs() == 3
+    identical(@experiment, old @experiment)
+      and @destination == @disturbed_at()
+      and @lever.abs() == 3
   }
 
   step = @disturbed_at() else panic("one is required")

@@ -266,7 +266,9 @@ test "a trip runs through the lever's stops, and ends with the gas as it was bef
   if nudged_at != 0 { world.run_to(nudged_at) }
   before = copy world.experiment.gas
   world.nudge(vec2(100, 60))
-  while world.experiment.time != from { world.step(if from > nudged_at { :forward } else { :backward }) }
+  while world.experiment.time != from {
+    world.step(if from > nudged_at { :forward } else { :backward })
+  }
 
   world.choose_turning_point(5)
   traveled = world.log.latest().traveled
