@@ -1,0 +1,197 @@
+// Whole lessons at the page, with the figures that the owner gave for them.
+import test_tabs { BrowserTab, becomes_true, css, wait }
+import ./looking { click_at, disturbances, drag_across, open_page, point_at, readings, trial_rows }
+
+with test_tabs
+
+fn wait_for_lever(tab: BrowserTab) {
+  expect becomes_true(20s, () => tab.value("Time lever") == "0")
+}
+
+fn run_forward(tab: BrowserTab) {
+  tab.type("Time lever", "3")
+  wait_for_lever(tab)
+}
+
+fn run_backward(tab: BrowserTab) {
+  tab.type("Time lever", "-3")
+  wait_for_lever(tab)
+}
+
+fn take_back(tab: BrowserTab) {
+  tab.click("Take back")
+  wait_for_lever(tab)
+}
+
+// Runs out to the turning point, nudges the middle of the box, and runs back.
+fn run_trial(tab: BrowserTab) {
+  run_forward(tab)
+  tab.press("n")
+  run_backward(tab)
+}
+
+test "a trial gets one row, and once it's taken back the picture returns bit for bit" {
+  set_time_limit(1500s)
+  tab = open_page()
+  tab.type("Turning point", "2001")
+  run_trial(tab)
+  expect readings(tab).1 == "12,584" and trial_rows(tab) == ["1 Butterfly 1 0 80 12,584"]
+  run_forward(tab)
+  run_backward(tab)
+
+  tab.click("Take back")
+  wait(3s)
+  expect 1 < (readings(tab).1.replace(",", "").to_int() else 0) < 12_584
+  expect tab.is_disabled("Take back")
+  wait_for_lever(tab)
+  expect readings(tab) == ("80", "0", "c49bcd0d")
+  expect tab.has_text(css(".caption"), "your turning point")
+
+  run_backward(tab)
+  expect readings(tab) == ("0", "0", "8e1677e2") and tab.has_text(css(".caption"), "bit for bit")
+  expect trial_rows(tab) == ["1 Butterfly 1 0 80 12,584"]
+}
+
+test "the later the nudge, the larger the bite, in the table, the plot and the CSV" {
+  set_time_limit(1500s)
+  tab = open_page()
+  for steps in ["20", "40", "160"] {
+    tab.type("Turning point", steps)
+    run_trial(tab)
+    take_back(tab)
+  }
+
+  tab.click("Apple")
+  expect tab.value("Turning point") == "160"
+  expect trial_rows(tab)
+    == ["1 Butterfly 1 0 20 42", "2 Butterfly 1 0 40 2,486", "3 Butterfly 1 0 160 50,809"]
+
+  // The axes go to 200 steps and 60,000 cells.
+  for (number, x, y) in [(1, "82.2", "111.9"), (2, "102.4", "107.7"), (3, "223.6", "25.6")] {
+    point = css("section circle:nth-of-type({number})")
+    expect tab.attribute(point, "cx") == x and (tab.attribute(point, "cy") else "").starts_with(y)
+  }
+
+  tab.click("Download CSV")
+  lines = tab.downloads()[0].text().lines()
+  expect lines.size == 4 and lines[3] == "3,Butterfly,1,0,160,50809"
+}
+
+test "two nudges are taken back in turn, with a trial in between" {
+  set_time_limit(1500s)
+  tab = open_page()
+  run_forward(tab)
+  tab.press("n")
+  for _ in 0..40 { tab.press(",") }
+  expect readings(tab) == ("40", "2,275", "e9ecbcb7")
+  tab.press("n")
+  run_backward(tab)
+  take_back(tab)
+  expect readings(tab) == ("40", "2,275", "e9ecbcb7") and tab.value("Turning point") == "40"
+
+  run_backward(tab)
+  take_back(tab)
+  expect readings(tab) == ("80", "0", "c49bcd0d") and tab.is_disabled("Take back")
+  expect trial_rows(tab) == ["1 Butterfly 2 0 80 12,603", "2 Butterfly 1 0 80 12,584"]
+}
+
+test "a trip from the past runs through the start, and adds no row" {
+  set_time_limit(1500s)
+  tab = open_page()
+  run_trial(tab)
+  tab.type("Turning point", "30")
+  run_backward(tab)
+  expect readings(tab) == ("-30", "25,941", "9189c6a7")
+  tab.press("n")
+  expect readings(tab).2 == "0c9e843f"
+  tab.click("Take back")
+  expect readings(tab) == ("-30", "25,941", "9189c6a7")
+
+  take_back(tab)
+  expect readings(tab) == ("80", "0", "c49bcd0d") and trial_rows(tab).size == 1
+}
+
+test "two walls that cross are taken back in turn, and the drawing comes back whole" {
+  set_time_limit(1500s)
+  tab = open_page()
+  tab.click("Pen")
+  drag_across(tab, 40, 120, 100)
+  drawn = readings(tab)
+  run_forward(tab)
+
+  // The fingerprint leaves out the ground, so the first wall is known by what it does to the gas.
+  tab.click("Wall")
+  drag_across(tab, 140, 180, 100)
+  for _ in 0..8 { tab.press(",") }
+  with_one_wall = readings(tab)
+  run_forward(tab)
+
+  point_at(tab, 160, 80)
+  tab.pointer_down()
+  for y in [95.0, 105.0, 120.0] { point_at(tab, 160, y) }
+  tab.pointer_up()
+  expect disturbances(tab) == "2 disturbances in place. Last: a wall at step 80"
+  run_backward(tab)
+  expect trial_rows(tab) == ["1 Drawing 0 2 80 {readings(tab).1}"]
+
+  take_back(tab)
+  for _ in 0..8 { tab.press(",") }
+  expect readings(tab) == with_one_wall
+  take_back(tab)
+  run_backward(tab)
+  expect readings(tab) == drawn and tab.texts(css("dd"))[3] == drawn.2
+}
+
+test "Hold cancels a trip, and the nudge can still be taken back" {
+  set_time_limit(1500s)
+  tab = open_page()
+  run_trial(tab)
+
+  // The key has to work though the button that had the focus is now disabled.
+  for is_by_key in [true, false] {
+    tab.click("Take back")
+    wait(1s)
+    if is_by_key { tab.press("k") } else { tab.click("Hold") }
+    held = readings(tab)
+    wait(500ms)
+    expect readings(tab) == held and held.0 != "0"
+    expect disturbances(tab) == "1 disturbance in place. Last: a nudge at step 80"
+  }
+
+  run_forward(tab)
+  expect readings(tab) == ("80", "1", "523e0adb")
+  tab.click("Take back")
+  expect readings(tab) == ("80", "0", "c49bcd0d")
+}
+
+test "a nudge at the start gets its row on the return, and leaves the turning point alone" {
+  set_time_limit(1500s)
+  tab = open_page()
+  tab.press("n")
+  wait(500ms)
+  expect trial_rows(tab).is_empty()
+  run_forward(tab)
+  run_backward(tab)
+  expect trial_rows(tab) == ["1 Butterfly 1 0 0 1"]
+
+  // Nor does a trip that ends at the start add a row, though the first nudge is still in place.
+  for key in ["n", "."] { tab.press(key) }
+  for _ in 0..2 { take_back(tab) }
+  expect readings(tab) == ("0", "0", "8e1677e2") and tab.value("Turning point") == "80"
+  expect trial_rows(tab).size == 1
+
+  tab.click("Wall")
+  for _ in 0..2 { click_at(tab, 100, 100) }
+  expect disturbances(tab) == "1 disturbance in place. Last: a wall at step 0"
+}
+
+test "the whole lecture adds no row, and Take back takes over from the lecturer" {
+  set_time_limit(1500s)
+  tab = open_page(has_lecture: true)
+  expect becomes_true(200s, () => tab.has_text(css(".caption"), "try it yourself"))
+  expect trial_rows(tab).is_empty()
+
+  take_back(tab)
+  expect (readings(tab).0, readings(tab).1) == ("200", "0") and tab.is_visible("Play the lecture")
+  expect trial_rows(tab).is_empty()
+}
