@@ -28,6 +28,12 @@ pub type Experiment {
   claim every ink: Slot {
     total_inked(@gas.cells, ink) == total_inked(@start.cells, ink)
   }
+  // Nor will taking a disturbance back.
+  claim every made in @disturbances {
+    made.before.cells.sum(count) == @start.cells.sum(count) and every ink: Slot {
+      total_inked(made.before.cells, ink) == total_inked(@start.cells, ink)
+    }
+  }
 
 // The gas that many steps after the start, or before it if the time is negative.
 pub spec fn run(start: Gas, time: Int) -> Gas {
@@ -63,8 +69,9 @@ pub fn Experiment.step(edit self, arrow: Arrow) {
 
   @time += if arrow == :forward { 1 } else { -1 }
   proof step_reverses(run(@start, @time), opposite(arrow))
+  proof step_reverses(course(@start, @disturbances, @time), opposite(arrow))
   @gas = @gas.stepped(arrow)
-  @undisturbed = if @is_touched() { @undisturbed.stepped(arrow) } else { @gas }
+  @undisturbed = if @disturbances.is_empty() { @gas } else { @undisturbed.stepped(arrow) }
 }
 
 // Turns one particle at this site. Returns false, and does nothing, if none there can turn.
