@@ -144,6 +144,10 @@ pub fn Experiment.take_back(edit self) {
   require @disturbances.last()?.time == @time
   claim has_one_fewer(old self, self) and @start == old @start
 
+  // A copy of the twin could equal the gas that's wanted, so only a claim on calls asks for an
+  // undo.
+  claim Disturbance.undo called
+
   last = @disturbances.pop() else panic("one is required")
   last.undo(edit @gas)
 }

@@ -1,7 +1,7 @@
 // The apparatus: an experiment, and the lever that drives it through time.
 import shading { Vec2 }
 import ./cell { Arrow }
-import ./experiment { Experiment, has_one_fewer, is_one_nudge, run }
+import ./experiment { Experiment, has_longer_wall, has_one_fewer, has_one_more, is_one_nudge, run }
 import ./gas { Gas, differ_only_in_ink, is_tinted_at }
 import ./ink { Ink }
 import ./instruments { Logbook }
@@ -210,7 +210,7 @@ pub fn World.take_back(edit self) {
   } else {
     identical(@experiment, old @experiment)
       and @destination == @disturbed_at()
-      and @lever.abs() == 3
+      and @lever == (if @destination is some(end) and end > @experiment.time { 3 } else { -3 })
   }
 
   step = @disturbed_at() else panic("one is required")
@@ -254,6 +254,8 @@ pub fn World.nudge(edit self, place: Vec2) {
     @experiment.gas == before.gas and @experiment.is_touched() == before.is_touched()
   }
 
+  claim identical(@experiment, before) or has_one_more(before, @experiment, :nudge)
+
   @cancel_trip()
   nearby =
     sites_along(place, place, nudge_reach).filter(site => @experiment.gas.ground[site] != :wall)
@@ -264,7 +266,7 @@ pub fn World.nudge(edit self, place: Vec2) {
 
   for tried, site in nearest_first {
     invariant every earlier in nearest_first[..tried] { not can_nudge(before.gas, earlier) }
-    invariant @experiment.gas == before.gas and @experiment.is_touched() == before.is_touched()
+    invariant identical(@experiment, before)
 
     if not @experiment.nudge(site) { continue }
     prove in_reach.has(site) and can_nudge(before.gas, site)
@@ -293,6 +295,14 @@ pub fn World.build_wall(edit self, from: Vec2, to: Vec2) {
   }
 
   claim if @experiment.gas == before.gas and old @destination is none { identical(self, old self) }
+
+  claim if @experiment.gas != before.gas {
+    if old @is_mid_wall and before.is_at_last_wall() {
+      has_longer_wall(before, @experiment)
+    } else {
+      has_one_more(before, @experiment, :wall)
+    }
+  }
 
   @cancel_trip()
   sites = sites_along(from, to, wall_radius)
