@@ -50,7 +50,7 @@ A lecture plays by itself until you take over. It waits to be asked if your devi
 
 ## The rules
 
-Each cell has room for one particle in each of six headings. In a step, every particle hops to the next cell. Where the momenta in a cell cancel, its particles all swerve left, swerve right or go straight on, which was settled for each cell when the box was filled. A wall sends particles back the way they came. A twin box that nobody touches runs alongside, and neither box keeps any earlier state.
+Each cell has room for one particle in each of six headings. In a step, every particle hops to the next cell. Where the momenta in a cell cancel, its particles all swerve left, swerve right or go straight on, which was settled for each cell when the box was filled. A wall sends particles back the way they came. A twin box that nobody touches runs alongside, and neither box keeps any earlier state. A disturbance remembers only its kind, its step, and what was in the cells that it changed.
 
 ### What's proved, and where each proof stops
 
@@ -58,8 +58,8 @@ Each cell has room for one particle in each of six headings. In a step, every pa
 
 - Whenever it's back at step 0, by any sequence of steps, the gas equals the gas that it started with. The starting gas in that claim exists only in the proof, and isn't in the built page (experiment.stet).
 - Any step of any gas is undone by a step the other way, whatever walls it has (gas.stet).
-- Running time only steps the gas that's there, once for each step that the clock passes. It never stamps afresh, and never counts as a touch (world.stet). A new run can only come from the code that opens the page, stamps or draws, which the compiler checks (app.stet). Setting the lever calls none of that, and a frame only does through the lecturer (bench.stet). Of the lecturer's cues, only a stamp begins one, and those to speak, pause or set the lever leave the gas alone (lecture.stet).
-- No frame carries time through the start. The lever springs back there, and nowhere else but at a turning point (world.stet).
+- Running time only steps the gas that's there, once for each step that the clock passes, apart from the undo that ends a take-back trip. It never stamps afresh, and never counts as a touch. A single step is exactly one, and holds the lever (world.stet). A new run can only come from the code that opens the page, stamps or draws, which the compiler checks (app.stet). The lever, the steps and Take back call none of that, and a frame only does through the lecturer (bench.stet). Of the lecturer's cues, only a stamp begins one, and those to speak, pause or set the lever leave the gas alone (lecture.stet).
+- Except on a trip, no frame carries time through the start. The lever springs back there, and nowhere else but at a turning point (world.stet).
 - *Only tested:* that the lever moves the clock at all, how fast and which way, that it does stop at the turning point, which control calls what, and the order of the lecturer's cues.
 - *Neither proved nor tested:* that the page saves no frame. It has just one World, but no claim would stop bench.stet from keeping a copy and swapping it in.
 
@@ -68,7 +68,7 @@ Each cell has room for one particle in each of six headings. In a step, every pa
 - A collision turns its particles just as the rule above says, each with its own ink. A bounce off a wall reverses their momentum (cell.stet).
 - A step is one hop and one collision in each cell, and nothing else (gas.stet). Inside the rim, a hop goes to the neighbor that the particle's momentum points at (lattice.stet).
 - A step changes the whole box's momentum only at walls, by twice that of the particles that bounce. Ink never affects where a particle goes (gas.stet).
-- No step, nudge or wall changes how many particles there are, or how many have each ink (experiment.stet).
+- No step, nudge, wall or take-back changes how many particles there are, or how many have each ink (experiment.stet).
 - A new box has walls all along its rim, and nowhere else (gas.stet).
 - *Only tested:* that a new box is about a quarter full, and that a dragged wall doesn't leak.
 
@@ -87,7 +87,21 @@ Each cell has room for one particle in each of six headings. In a step, every pa
 - A tool that leaves the gas as it was leaves the clock, the damage and the logbook as they were too.
 - *Only tested:* which cells a stroke or a nudge reaches, and that the nudged particle is close to the pointer.
 
-The rest is only tested too: that pictures dissolve and damage does spread, the entropy, the fingerprint's formula, the words of the lecturer and the hints, the keys, asking before a drawing is erased, and all else that's drawn or shown. The proofs are about calls that return, so they don't rule out a panic, and they trust the browser and its GPU. Any index, sum or `require` that the compiler hasn't proved safe is checked at run time.
+**Taking a disturbance back leaves every particle and every cell as it was just before it was made,** wherever time has been since.
+
+- That holds for any number, last first, and for a wall that grew over a whole stroke. With none left the gas is the untouched run's, so the picture returns bit for bit. The earlier gases in those claims exist only in the proof (experiment.stet).
+- A disturbance remembers what was in each cell that it changed, and nothing of any other. The undo is given only that and the gas, so it can't copy from the twin (disturbance.stet).
+- Take back undoes it at once if it was made at this step, and otherwise sets the lever to the fastest notch toward it. The lever doesn't spring back on the way. At the undo it holds, and the step, unless it's 0, becomes the turning point (world.stet).
+- The lever, a step, a nudge, a wall and the pen each cancel a trip. Only the pen's new run loses a disturbance by that (world.stet).
+- *Only tested:* that a trip does arrive, where a stroke begins and ends, and when the button is disabled.
+
+**A row's damage is the true count, and the row never changes** (trials.stet).
+
+- A row can only be added at step 0, with a disturbance in place. It counts the cells that then differ from the gas that the run began with. Its nudges, walls and steps are right too.
+- The rows are the newest 20, numbered in order, and adding one changes no other.
+- *Only tested:* which arrivals add a row, and so that the lecture and a trip add none. So are the picture's name, that only Clear and a reload empty the table, and what the table, the plot and the CSV show.
+
+The rest is only tested too: what the turning point's field takes and what resets it, that pictures dissolve and damage does spread, the entropy, the fingerprint's formula, the words of the lecturer and the hints, the keys, asking before a drawing is erased, and all else that's drawn or shown. The proofs are about calls that return, so they don't rule out a panic, and they trust the browser and its GPU. Any index, sum or `require` that the compiler hasn't proved safe is checked at run time.
 
 The page has only been run on Chromium's software GPU, so its frame rate on a real one hasn't been measured.
 
@@ -97,10 +111,10 @@ It's all in site/src. The gas moves on the CPU, by the very code that's proved, 
 
 | For | Read |
 |-|-|
-| The rules | cell, lattice, gas and experiment, in that order |
-| The apparatus | world, instruments, plane, and pictures with its drawings |
+| The rules | cell, lattice, gas, disturbance and experiment, in that order |
+| The apparatus | world, instruments, trials, plane, and pictures with its drawings |
 | The words | script, lecture and hints |
 | The shaders | scene, snapshot, damage, lens and rings |
-| The page | app, bench, controls, readouts and keys |
+| The page | app, bench, controls, readouts, results, plot and keys |
 
-The page uses Stet's look, icons, dialog, tooltips and shortcuts. It leaves out extra/zoomable, which would enlarge the canvas's pixels and take over dragging. The lens draws the cells afresh, and dragging is for walls and the pen.
+The page uses Stet's look, icons, dialog, tooltips, shortcuts and extra/data_table. Stet has no part for plots here, so that's SVG. The page leaves out extra/undo, which keeps whole earlier values, and those would be saved frames. It also leaves out extra/zoomable, which would enlarge the canvas's pixels and take over dragging. The lens draws the cells afresh, and dragging is for walls and the pen.
