@@ -13,6 +13,7 @@ A lecture plays by itself until you take over. It waits to be asked if your devi
 - **Work the lever,** which has three speeds each way. It stops at the start and, on the way out to either side, at the turning point. You can push on past either. The later you disturb the gas, the larger the bite.
 - **Choose the step.** Type a turning point, or go one step back or forward, which holds the lever. The keys are `,` and `.`.
 - **Nudge** one particle, or drag out a **wall**. If that changed anything, the moment becomes the turning point. Go back to see the bite, and then forward again to watch the damage shrink into the place where it began.
+- Rub out a wall, or part of one, with the **eraser**.
 - **Take back** the last disturbance, by its button or `Z`, and try another on the same picture. Each trial gets a row in a table and a point on a plot.
 - **Stamp** a picture, or draw your own with the **pen**. Drawing starts a new run from the gas as it is, so if you draw on a haze, the old picture is waiting in the past. A drawing isn't saved, so the page asks before a stamp, the lecture or leaving erases it.
 - Hold the **lens** over the gas to watch single particles collide.
@@ -39,6 +40,15 @@ A lecture plays by itself until you take over. It waits to be asked if your devi
 - The lecture and a take-back trip add no rows. Once you've taken over, the lecturer's disturbances count as yours.
 - A row has its number, the picture ("Drawing" once the pen has changed it), its nudges and walls, how many steps from the start the farthest was, and the damaged cells on that arrival. It never changes.
 - The newest 20 are kept, through stamps and the lecture, until "Clear" or a reload, which restart the numbering. They can be downloaded as CSV.
+
+### The eraser
+
+- A click or a drag opens every wall cell along a stroke as wide as the pen's, whoever built it, but never the rim. An opened cell has the ground that it had when the box was filled.
+- A stroke that opens a cell moves the turning point and begins a new trial, as a disturbance does. One that opens none only takes over from the lecturer and cancels a trip.
+- **At the step where a wall was built,** the eraser only trims it, unless a disturbance at another step has come between. What's left is still one wall, even in two pieces, and Take back removes that. The trimming itself can't be taken back.
+- **Anywhere else, or on an inherited wall,** particles have already bounced off those cells, or still do in the twin. So the stroke is a disturbance of its own, an *erasure*, which begins and ends as a wall does. Taking it back closes the cells again, and the wall's own turn comes after that.
+- A wall with no cell left isn't counted, in place or in later rows. If it went by an erasure, it counts again once that's taken back.
+- An erasure is neither a nudge nor a wall, so a row may have 0 of each. A row's steps do go by erasures, and by the walls that they removed, since the damage began there.
 
 ### Limits
 
