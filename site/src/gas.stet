@@ -6,8 +6,12 @@ import ./cell {
 }
 import ./lattice { Site, hop, size, total_inked }
 
-pub type Gas { pub readonly cells: List<Cell>, pub readonly ground: List<Ground> }
-  where cells.size == size and ground.size == size
+// `bare_ground` is the ground as it was when the box was filled, before any wall was built on it.
+pub type Gas {
+  pub readonly cells: List<Cell>,
+  pub readonly ground: List<Ground>,
+  pub readonly bare_ground: List<Ground>,
+} where cells.size == size and ground.size == size and bare_ground.size == size
 
 // A walled box in which about one slot in four holds a particle with no ink.
 pub fn Gas.new(seed: u64) -> Gas {
@@ -26,7 +30,7 @@ pub fn Gas.new(seed: u64) -> Gas {
     }
   }
 
-  Gas { cells, ground }
+  Gas { cells, ground, bare_ground: ground }
 }
 
 // All that there is at one site.
@@ -75,7 +79,7 @@ pub fn Gas.stepped(take self, arrow: Arrow) -> Gas {
   }
 
   proof lattice.hop_keeps_count(@cells, arrow)
-  Gas { cells, ground: @ground }
+  Gas { cells, ground: @ground, bare_ground: @bare_ground }
 }
 
 fn collide_all(cells: [Cell], ground: [Ground], arrow: Arrow) -> List<Cell> {
@@ -109,6 +113,13 @@ pub fn Gas.build_wall(edit self, site: Site) {
 
   @ground[site] = :wall
 }
+
+// The rim was there when the box was filled, so it isn't a built wall.
+pub fn Gas.has_built_wall(self, site: Site) -> Bool {
+  @ground[site] == :wall and @bare_ground[site] != :wall
+}
+
+pub fn Gas.open(edit self, site: Site) { @ground[site] = @bare_ground[site] }
 
 pub fn Gas.tint(edit self, site: Site, ink: Slot) {
   require ink != 0
