@@ -172,7 +172,7 @@ pub fn move_by_key(offset: Vec2, is_dragging: Bool) {
 
 pub fn release() {
   @is_pressed = false
-  @apparatus.finish_wall()
+  @apparatus.finish_stroke()
 }
 
 pub fn leave() {

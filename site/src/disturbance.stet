@@ -1,9 +1,13 @@
-// A nudge or a wall, with just enough remembered to undo it.
+// A nudge, a wall or an erasure, with just enough remembered to undo it.
 import ./cell { count }
 import ./gas { Gas, Spot }
 import ./lattice { Site, size }
 
-pub type Kind = nudge | wall
+pub table Kind | phrase: Str {
+  nudge | "a nudge"
+  wall | "a wall"
+  erasure | "an erasure"
+}
 
 // `before` and `after` are the whole gas on either side of it, and exist only in the proofs.
 pub type Disturbance {
@@ -18,8 +22,10 @@ pub type Disturbance {
     @replaced.get(site)
       == (if @after.at(site) == @before.at(site) { none } else { some(@before.at(site)) })
   }
-  // A wall that grows never changes a cell twice.
-  claim @kind == :nudge or every site, _ in @replaced { @after.ground[site] == :wall }
+  // A stroke that grows never changes a cell twice.
+  claim @kind == :nudge or every site, _ in @replaced {
+    (@after.ground[site] == :wall) == (@kind == :wall)
+  }
 
 // One that hasn't changed anything yet.
 pub fn Disturbance.new(kind: Kind, time: Int, gas: Gas) -> Disturbance {
@@ -54,6 +60,17 @@ pub fn Disturbance.build_wall(edit self, edit gas: Gas, sites: [Site]) {
 pub spec fn is_walled_at(before: Gas, after: Gas, sites: [Site]) -> Bool {
   after.cells == before.cells and every site in 0..size {
     after.ground[site] == (if sites.has(site) { :wall } else { before.ground[site] })
+  }
+}
+
+pub fn Disturbance.erase(edit self, edit gas: Gas, sites: [Site]) {
+  proved require @kind == :erasure and gas == @after
+
+  for site in sites {
+    if not gas.has_built_wall(site) { continue }
+    @replaced[site] = gas.at(site)
+    gas.open(site)
+    @after = proof_only(gas)
   }
 }
 

@@ -112,30 +112,42 @@ pub fn Experiment.build_wall(edit self, sites: [Site], is_same_stroke: Bool = fa
   claim result == (@gas != old @gas)
   claim if not result {
     identical(self, old self)
-  } else if is_same_stroke and old @is_at_last_wall() {
-    has_longer_wall(old self, self)
+  } else if is_same_stroke and old @is_at_last(:wall) {
+    has_longer_stroke(old self, self, :wall)
   } else {
     has_one_more(old self, self, :wall)
   }
 
   if sites.all(site => @gas.ground[site] == :wall) { return false }
-  growing = if is_same_stroke and @is_at_last_wall() { @disturbances.pop() } else { none }
+  growing = if is_same_stroke and @is_at_last(:wall) { @disturbances.pop() } else { none }
   var wall = growing else Disturbance(:wall, @time, @gas)
   wall.build_wall(edit @gas, sites)
   @disturbances.push(wall)
   true
 }
 
-pub fn Experiment.is_at_last_wall(self) -> Bool {
-  @disturbances.last() is some(last) and last.kind == :wall and last.time == @time
+// Opens the walls at these sites by an erasure, which grows over a stroke as a wall does. Returns
+// false, and does nothing, if there's none to open.
+pub fn Experiment.erase(edit self, sites: [Site], is_same_stroke: Bool = false) -> Bool {
+  if not sites.any(site => @gas.has_built_wall(site)) { return false }
+  growing = if is_same_stroke and @is_at_last(:erasure) { @disturbances.pop() } else { none }
+  var erasure = growing else Disturbance(:erasure, @time, @gas)
+  erasure.erase(edit @gas, sites)
+  @disturbances.push(erasure)
+  true
+}
+
+// Whether the last disturbance is of this kind, and was made at this step.
+pub fn Experiment.is_at_last(self, kind: Kind) -> Bool {
+  @disturbances.last() is some(last) and last.kind == kind and last.time == @time
 }
 
 // There are no more disturbances, and the last still goes back to the gas before its stroke began.
-pub spec fn has_longer_wall(before: Experiment, after: Experiment) -> Bool {
+pub spec fn has_longer_stroke(before: Experiment, after: Experiment, kind: Kind) -> Bool {
   (some(short), some(long)) =
     (before.disturbances.last(), after.disturbances.last()) else return false
   identical(after.disturbances, before.disturbances[..before.disturbances.size - 1] + [long])
-    and after.is_at_last_wall()
+    and after.is_at_last(kind)
     and long.before == short.before
 }
 

@@ -82,6 +82,7 @@ test "each take-back gives the gas that was saved just before" (meddlings: [Medd
     is_made = match meddling.kind {
       :nudge => experiment.nudge(middle + meddling.offset)
       :wall => experiment.build_wall(row_from(middle + meddling.offset))
+      :erasure => experiment.erase(row_from(middle + 3 * meddling.offset))
     }
 
     if is_made { saved.push(before) }

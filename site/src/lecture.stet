@@ -35,7 +35,7 @@ fn Lecture.follow(edit self, cue: Cue, edit world: World) {
     :nudge(place) => world.nudge(place)
     :build_wall(from, to) => {
       world.build_wall(from, to)
-      world.finish_wall()
+      world.finish_stroke()
     }
     :run(lever, until) => {
       world.set_lever(lever)

@@ -30,7 +30,7 @@ pub view Disturbances() {
   <small class="disturbances" aria-live="polite">
     <span>"{@count.with_noun("disturbance", "disturbances")} in place"</span>
     if bench.apparatus.experiment.disturbances.last() is some(last) {
-      <span>"Last: a {last.kind.name} at step {last.time.with_commas()}"</span>
+      <span>"Last: {last.kind.phrase} at step {last.time.with_commas()}"</span>
     }
   </small>
 }

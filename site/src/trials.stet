@@ -40,7 +40,7 @@ spec fn Trial.is_true_of(self, world: World) -> Bool {
   made = world.experiment.disturbances
   @damaged_cells == range_list(0, lattice.size).count(site => cells[site] != start[site])
     and @nudges == made.count(one => one.kind == :nudge)
-    and @nudges + @walls == made.size
+    and @walls == made.count(one => one.kind == :wall)
     and (every one in made { one.time.abs() <= @steps })
     and (any one in made { one.time.abs() == @steps })
 }

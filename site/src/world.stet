@@ -1,7 +1,9 @@
 // The apparatus: an experiment, and the lever that drives it through time.
 import shading { Vec2 }
 import ./cell { Arrow }
-import ./experiment { Experiment, has_longer_wall, has_one_fewer, has_one_more, is_one_nudge, run }
+import ./experiment {
+  Experiment, has_longer_stroke, has_one_fewer, has_one_more, is_one_nudge, run,
+}
 import ./gas { Gas, differ_only_in_ink, is_tinted_at }
 import ./ink { Ink }
 import ./instruments { Logbook }
@@ -23,6 +25,7 @@ pub type TurningPoint = Int where 1 <= it <= 2000
 
 const nudge_reach = 3
 const pen_radius = 5
+const eraser_radius = pen_radius
 
 // A wall this thick has no gap that a particle could hop through, whatever its slope.
 const wall_radius = 1.3
@@ -36,7 +39,7 @@ pub type World {
   pub readonly log: Logbook,
   pub readonly clock: F64 = 0,
   pub readonly rings: List<Ring> = [],
-  is_mid_wall: Bool = false,
+  is_mid_stroke: Bool = false,
   pub readonly is_new_trial: Bool = false,
   pub readonly chosen_turning_point: TurningPoint,
   pub turning_point: Int,
@@ -46,10 +49,10 @@ pub type World {
   // The figures and the hints read the logbook, so its counts are never out of date.
   claim @log.latest().is_true_of(@experiment)
   claim @destination is none or @destination == @experiment.disturbances.last()?.time
-  // Only the pen begins a new experiment, and only a nudge or a wall can disturb one. The last
-  // three that are let off can only take a disturbance back, as their own claims say.
+  // Only the pen begins a new experiment, and only a nudge, a wall or the eraser can disturb one.
+  // The last three that are let off can only take a disturbance back, as their own claims say.
   claim every method except [draw_line] { @experiment.start == old @experiment.start }
-  claim every method except [draw_line, nudge, build_wall, take_back, advance, end_trip] {
+  claim every method except [draw_line, nudge, build_wall, erase, take_back, advance, end_trip] {
     identical(@experiment.disturbances, old @experiment.disturbances)
   }
   // The lever, a step and every tool cancel a trip.
@@ -57,7 +60,7 @@ pub type World {
     take_back,
     advance,
     choose_turning_point,
-    finish_wall,
+    finish_stroke,
     close_trial,
   ] { @destination is none }
   // The last number typed outlasts whatever else moves the turning point.
@@ -223,7 +226,7 @@ fn World.end_trip(edit self) {
   claim has_taken_back(old self, self)
 
   @set_lever(0)
-  @finish_wall()
+  @finish_stroke()
   @experiment.take_back()
   @log.record(@experiment, 0)
   @begin_trial()
@@ -281,7 +284,7 @@ spec fn can_nudge(gas: Gas, site: Site) -> Bool {
   gas.ground[site] != :wall and 0 < cell.count(gas.cells[site]) < 6
 }
 
-// Builds one piece of a stroke, which lasts until `finish_wall`.
+// Builds one piece of a stroke, which lasts until `finish_stroke`.
 pub fn World.build_wall(edit self, from: Vec2, to: Vec2) {
   spec before = old @experiment
   claim @experiment.gas.cells == before.gas.cells and @experiment.time == before.time
@@ -297,8 +300,8 @@ pub fn World.build_wall(edit self, from: Vec2, to: Vec2) {
   claim if @experiment.gas == before.gas and old @destination is none { identical(self, old self) }
 
   claim if @experiment.gas != before.gas {
-    if old @is_mid_wall and before.is_at_last_wall() {
-      has_longer_wall(before, @experiment)
+    if old @is_mid_stroke and before.is_at_last(:wall) {
+      has_longer_stroke(before, @experiment, :wall)
     } else {
       has_one_more(before, @experiment, :wall)
     }
@@ -306,13 +309,23 @@ pub fn World.build_wall(edit self, from: Vec2, to: Vec2) {
 
   @cancel_trip()
   sites = sites_along(from, to, wall_radius)
-  if not @experiment.build_wall(sites, is_same_stroke: @is_mid_wall) { return }
-  @is_mid_wall = true
+  if not @experiment.build_wall(sites, is_same_stroke: @is_mid_stroke) { return }
+  @is_mid_stroke = true
   @log.record(@experiment, 0)
   @begin_trial()
 }
 
-pub fn World.finish_wall(edit self) { @is_mid_wall = false }
+// Erases along one piece of a stroke, which lasts until `finish_stroke`.
+pub fn World.erase(edit self, from: Vec2, to: Vec2) {
+  @cancel_trip()
+  sites = sites_along(from, to, eraser_radius)
+  if not @experiment.erase(sites, is_same_stroke: @is_mid_stroke) { return }
+  @is_mid_stroke = true
+  @log.record(@experiment, 0)
+  @begin_trial()
+}
+
+pub fn World.finish_stroke(edit self) { @is_mid_stroke = false }
 
 // A disturbance has just been made or taken back.
 fn World.begin_trial(edit self) {

@@ -242,7 +242,7 @@ test "a stroke is one wall for each step at which it grew" {
   expect world.experiment.disturbances.map(wall => wall.time) == [0, 2]
 
   // The next stroke begins on that wall, where it changes nothing.
-  world.finish_wall()
+  world.finish_stroke()
   for y in [F32(60), 70] { world.build_wall(vec2(80, 60), vec2(80, y)) }
   expect world.experiment.disturbances.map(wall => wall.time) == [0, 2, 2]
 }
@@ -296,11 +296,12 @@ test "the lever, a step or a tool cancels a trip, even if the tool changes nothi
   world.run_to(5)
   world.take_back()
   outside = vec2(-50, 60)
-  match each(0..5) {
+  match each(0..6) {
     0 => world.set_lever(0)
     1 => world.step(:forward)
     2 => world.nudge(outside)
     3 => world.build_wall(outside, outside)
+    4 => world.erase(outside, outside)
     else => world.draw_line(outside, outside, :lime)
   }
 
@@ -311,7 +312,7 @@ test "the lever, a step or a tool cancels a trip, even if the tool changes nothi
 test "a stroke that goes on after it's taken back doesn't join the wall before it" {
   var world = World(:blank)
   world.build_wall(vec2(50, 60), vec2(60, 60))
-  world.finish_wall()
+  world.finish_stroke()
   first = copy world.experiment.gas
   for x in [F32(50), 60] {
     world.build_wall(vec2(x, 90), vec2(x + 10, 90))
@@ -329,4 +330,82 @@ test "a new drawing has nothing to take back, and keeps the walls that it inheri
   world.build_wall(vec2(60, 50), vec2(60, 70))
   world.take_back()
   expect world.experiment.gas == drawn and not world.can_take_back()
+}
+
+// Each of these is a whole stroke, along a level line.
+fn World.drag_wall(edit self, left: F32, right: F32, y: F32) {
+  @build_wall(vec2(left, y), vec2(right, y))
+  @finish_stroke()
+}
+
+fn World.drag_eraser(edit self, left: F32, right: F32, y: F32) {
+  @erase(vec2(left, y), vec2(right, y))
+  @finish_stroke()
+}
+
+fn World.history(self) -> Text {
+  @experiment.disturbances.map(made => "{made.kind.name} {made.time}").join(", ")
+}
+
+test "a wall that particles have bounced off is opened by an erasure, which is taken back first" {
+  var world = World(:blank)
+  world.run_to(9)
+  world.drag_wall(50, 90, 60)
+  for _ in 0..5 { world.step(:backward) }
+  walled = copy world.experiment.gas
+  world.choose_turning_point(7)
+  world.drag_eraser(each(50, 70), 90, 60)
+  expect world.history() == "wall 9, erasure 4" and world.turning_point == 4
+  expect world.experiment.gas.cells == walled.cells and world.experiment.gas.ground != walled.ground
+
+  world.run_to(0)
+  world.take_back_and_wait()
+  expect world.experiment.gas == walled
+  world.take_back_and_wait()
+  world.run_to(0)
+  expect world.experiment.gas == Picture.blank.stamped()
+}
+
+test "an inherited wall opens onto the ground that it was built on, and comes back" {
+  var world = World(:cat)
+  world.drag_wall(50, 90, 60)
+  world.draw_line(vec2(20, 100), vec2(40, 100), :lime)
+  drawn = copy world.experiment.gas
+  world.run_to(5)
+  world.drag_eraser(50, 90, 60)
+  expect world.experiment.gas.ground == Picture.cat.stamped().ground
+  expect world.history() == "erasure 5"
+
+  world.run_to(0)
+  expect world.experiment.damaged_cells() > 0
+  world.take_back_and_wait()
+  world.run_to(0)
+  expect world.experiment.gas == drawn
+}
+
+test "a stroke is one erasure for each step at which it opened a cell" {
+  var world = World(:blank)
+  world.drag_wall(50, 150, 60)
+  for pieces in [[F32(50), 60], [F32(60), 50], [F32(70), 80]] {
+    world.step(:forward)
+    for x in pieces { world.erase(vec2(x, 60), vec2(x + 10, 60)) }
+  }
+
+  world.finish_stroke()
+  world.drag_eraser(120, 120, 60)
+  expect world.history() == "wall 0, erasure 1, erasure 3, erasure 3"
+}
+
+test "the eraser leaves the rim whole, and a stroke that opens nothing isn't a disturbance" {
+  var world = World(:blank)
+  world.step(:forward)
+  before = copy world.experiment.gas
+  corners = [vec2(0, 0), vec2(plane.extent.x, 0), plane.extent, vec2(0, plane.extent.y)]
+  for from in corners {
+    for to in corners { world.erase(from, to) }
+  }
+
+  world.drag_eraser(-90, -50, 900)
+  expect world.experiment.gas == before and not world.experiment.is_touched()
+  expect world.turning_point == 80 and not world.is_new_trial
 }
