@@ -32,6 +32,10 @@ pub fn Disturbance.new(kind: Kind, time: Int, gas: Gas) -> Disturbance {
   Disturbance { kind, time, before: proof_only(gas), after: proof_only(gas) }
 }
 
+pub fn Disturbance.has_changed(self, site: Site) -> Bool { @replaced.has(site) }
+
+pub fn Disturbance.is_empty(self) -> Bool { @replaced.is_empty() }
+
 // Returns false, and does nothing, if no particle at this site can turn.
 pub fn Disturbance.nudge(edit self, edit gas: Gas, site: Site) -> Bool {
   proved require @kind == :nudge and gas == @before and gas == @after
@@ -72,6 +76,14 @@ pub fn Disturbance.erase(edit self, edit gas: Gas, sites: [Site]) {
     gas.open(site)
     @after = proof_only(gas)
   }
+}
+
+// Makes it as if the wall at this site had never been built, either by this or just before it.
+pub fn Disturbance.forget_wall_at(edit self, site: Site) {
+  proved require @kind == :wall or not @has_changed(site)
+
+  if @replaced.swap_remove(site) is none { @before = proof_only(@before.opened(site)) }
+  @after = proof_only(@after.opened(site))
 }
 
 // The gas has to have been stepped back to just how this left it.

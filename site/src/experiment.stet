@@ -126,6 +126,23 @@ pub fn Experiment.build_wall(edit self, sites: [Site], is_same_stroke: Bool = fa
   true
 }
 
+// Takes these sites out of any walls that no particle has bounced off yet. That leaves no trace, so
+// it isn't a disturbance, and a wall that loses its last cell is gone.
+pub fn Experiment.trim_walls(edit self, sites: [Site]) {
+  for site in sites { @trim_at(site) }
+}
+
+fn Experiment.trim_at(edit self, site: Site) {
+  // The gas has been stepped with any wall that's older than a disturbance at another step.
+  builder =
+    @disturbances.find_last_where(made => made.time != @time or made.has_changed(site)) else return
+  if @disturbances[builder].time != @time or @disturbances[builder].kind != :wall { return }
+
+  for since in builder..@disturbances.size { @disturbances[since].forget_wall_at(site) }
+  @gas.open(site)
+  if @disturbances[builder].is_empty() { _ = @disturbances.remove(builder) }
+}
+
 // Opens the walls at these sites by an erasure, which grows over a stroke as a wall does. Returns
 // false, and does nothing, if there's none to open.
 pub fn Experiment.erase(edit self, sites: [Site], is_same_stroke: Bool = false) -> Bool {

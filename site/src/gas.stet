@@ -121,6 +121,10 @@ pub fn Gas.has_built_wall(self, site: Site) -> Bool {
 
 pub fn Gas.open(edit self, site: Site) { @ground[site] = @bare_ground[site] }
 
+pub spec fn Gas.opened(self, site: Site) -> Gas {
+  Gas { ..self, ground: @ground.with_item_at(site, @bare_ground[site]) }
+}
+
 pub fn Gas.tint(edit self, site: Site, ink: Slot) {
   require ink != 0
   claim @cells == (old @cells).with_item_at(site, cell.tinted(old @cells[site], ink))

@@ -318,9 +318,12 @@ pub fn World.build_wall(edit self, from: Vec2, to: Vec2) {
 // Erases along one piece of a stroke, which lasts until `finish_stroke`.
 pub fn World.erase(edit self, from: Vec2, to: Vec2) {
   @cancel_trip()
-  sites = sites_along(from, to, eraser_radius)
-  if not @experiment.erase(sites, is_same_stroke: @is_mid_stroke) { return }
-  @is_mid_stroke = true
+  sites = sites_along(from, to, eraser_radius).filter(site => @experiment.gas.has_built_wall(site))
+  if sites.is_empty() { return }
+
+  // Only what can't be trimmed away takes an erasure.
+  @experiment.trim_walls(sites)
+  if @experiment.erase(sites, is_same_stroke: @is_mid_stroke) { @is_mid_stroke = true }
   @log.record(@experiment, 0)
   @begin_trial()
 }

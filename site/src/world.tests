@@ -409,3 +409,61 @@ test "the eraser leaves the rim whole, and a stroke that opens nothing isn't a d
   expect world.experiment.gas == before and not world.experiment.is_touched()
   expect world.turning_point == 80 and not world.is_new_trial
 }
+
+test "a wall that's trimmed at its own step is still one wall, until none of it is left" {
+  var world = World(:blank)
+  world.run_to(5)
+  before = copy world.experiment.gas
+  world.drag_wall(50, 90, 60)
+
+  // A round trip undoes every bounce.
+  for time in [0, 5] { world.run_to(time) }
+  world.close_trial()
+  world.choose_turning_point(7)
+  world.drag_eraser(70, 70, 60)
+  expect world.history() == "wall 5" and world.turning_point == 5 and world.is_new_trial
+
+  if each(true, false) { world.take_back() } else { world.drag_eraser(50, 90, 60) }
+  expect world.experiment.gas == before and not world.experiment.is_touched()
+}
+
+test "a wall can be trimmed under later disturbances of the same step, which keep their turns" {
+  var world = World(:blank), expected = World(:blank)
+  world.drag_wall(50, 90, 60)
+  expected.drag_wall(50, 90, 60)
+  expected.drag_eraser(68, 72, 60)
+  world.drag_wall(68, 72, 63)
+  world.nudge(vec2(200, 60))
+  world.drag_wall(50, 90, 57)
+  world.drag_eraser(68, 72, 60)
+  expect world.history() == "wall 0, nudge 0, wall 0"
+
+  for _ in 0..2 { world.take_back() }
+  expect world.experiment.gas == expected.experiment.gas
+  world.take_back()
+  expect world.experiment.gas == Picture.blank.stamped()
+}
+
+test "a wall isn't trimmed at its own step once a disturbance at another has come between" {
+  var world = World(:blank)
+  world.drag_wall(50, 90, 60)
+  world.step(:forward)
+  world.nudge(vec2(70, 60))
+  world.step(:backward)
+  world.drag_eraser(50, 90, 60)
+  expect world.history() == "wall 0, nudge 1, erasure 0"
+
+  for _ in 0..3 { world.take_back_and_wait() }
+  expect world.experiment.gas == Picture.blank.stamped()
+}
+
+test "a stroke that trims a new wall and then opens an old one makes an erasure of its own" {
+  var world = World(:blank)
+  world.drag_wall(50, 150, 60)
+  world.step(:forward)
+  world.drag_wall(50, 60, 90)
+  world.drag_eraser(150, 150, 60)
+  world.erase(vec2(50, 90), vec2(60, 90))
+  world.erase(vec2(60, 90), vec2(60, 60))
+  expect world.history() == "wall 0, erasure 1, erasure 1"
+}
