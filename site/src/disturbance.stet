@@ -93,3 +93,17 @@ pub fn Disturbance.undo(self, edit gas: Gas) {
 
   for site, spot in @replaced { gas.put(site, spot) }
 }
+
+// How many of these are walls with a cell that no later erasure has opened.
+pub fn count_standing_walls(disturbances: [Disturbance]) -> Int {
+  var is_erased = List.filled(size, false), standing = 0
+  for made in reverse disturbances {
+    if made.kind == :erasure {
+      for site, _ in made.replaced { is_erased[site] = true }
+    } else if made.kind == :wall and made.replaced.any((site, _) => not is_erased[site]) {
+      standing += 1
+    }
+  }
+
+  standing
+}

@@ -1,7 +1,7 @@
 // An experiment runs two boxes side by side: the one that people see and may disturb, and a twin
 // that nobody touches. Each keeps only its present state, so the past has to be worked out.
 import ./cell { Arrow, Slot, count, opposite }
-import ./disturbance { Disturbance, Kind, is_walled_at }
+import ./disturbance { Disturbance, Kind, count_standing_walls, is_walled_at }
 import ./gas { Gas, step_reverses }
 import ./lattice { Site, size, total_inked }
 
@@ -60,6 +60,11 @@ pub fn Experiment.new(start: Gas) -> Experiment {
 }
 
 pub fn Experiment.is_touched(self) -> Bool { not @disturbances.is_empty() }
+
+// A wall that erasures have removed isn't counted, though it's kept until they're taken back.
+pub fn Experiment.count_in_place(self) -> Int {
+  @disturbances.count(made => made.kind != :wall) + count_standing_walls(@disturbances)
+}
 
 pub fn Experiment.step(edit self, arrow: Arrow) {
   claim @gas == (old @gas).stepped(arrow)

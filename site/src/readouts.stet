@@ -25,7 +25,7 @@ pub view Figures() {
 }
 
 pub view Disturbances() {
-  live count = bench.apparatus.experiment.disturbances.size
+  live count = bench.apparatus.experiment.count_in_place()
 
   <small class="disturbances" aria-live="polite">
     <span>"{@count.with_noun("disturbance", "disturbances")} in place"</span>

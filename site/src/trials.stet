@@ -1,6 +1,7 @@
 // The results of the trials so far, which outlast any one run.
 import csv
 import fields
+import ./disturbance { count_standing_walls }
 import ./lattice
 import ./world { World }
 
@@ -27,7 +28,7 @@ fn Trial.new(number: Int, world: World) -> Trial {
     number,
     picture: if world.is_hand_drawn { "Drawing" } else { world.picture.label },
     nudges: made.count(one => one.kind == :nudge),
-    walls: made.count(one => one.kind == :wall),
+    walls: count_standing_walls(made),
     steps: made.map(one => one.time.abs()).max() else panic("one is required"),
     damaged_cells: world.log.latest().damaged_cells,
   }
@@ -40,7 +41,7 @@ spec fn Trial.is_true_of(self, world: World) -> Bool {
   made = world.experiment.disturbances
   @damaged_cells == range_list(0, lattice.size).count(site => cells[site] != start[site])
     and @nudges == made.count(one => one.kind == :nudge)
-    and @walls == made.count(one => one.kind == :wall)
+    and @walls == count_standing_walls(made)
     and (every one in made { one.time.abs() <= @steps })
     and (any one in made { one.time.abs() == @steps })
 }

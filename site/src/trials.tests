@@ -39,6 +39,30 @@ test "an arrival adds a row only if a disturbance is in place, and one was made 
   expect trials.rows.map(row => row.nudges) == [1, 2, 1]
 }
 
+test "a wall is counted while it has a cell left, and again when its erasure is taken back" {
+  var world = World(:blank), trials = Trials(), in_place = List<Int>()
+  (left, middle, right) = (vec2(50, 90), vec2(70, 90), vec2(90, 90))
+  trials.walk(edit world, 3)
+  world.build_wall(left, right)
+  for change in ["left", "right", "rebuild", "take back", "take back"] {
+    trials.walk(edit world, 1)
+    world.finish_stroke()
+    match change {
+      "left" => world.erase(left, middle)
+      "right" => world.erase(middle, right)
+      "rebuild" => world.build_wall(left, right)
+      else => world.take_back()
+    }
+
+    in_place.push(world.experiment.count_in_place())
+    trials.walk(edit world, 0)
+  }
+
+  expect in_place == [2, 2, 3, 2, 2]
+  expect trials.rows.map(row => row.walls) == [1, 0, 1, 0, 1]
+  expect trials.rows.all(row => row.nudges == 0 and row.steps == 3 and row.damaged_cells > 0)
+}
+
 test "the newest 20 rows are kept, with their numbers" {
   var world = World(:blank), trials = Trials()
   for _ in 0..23 {
