@@ -1,7 +1,7 @@
 import math { tau }
 import test_tabs { BrowserTab, css, open_tab, wait }
 import ./looking {
-  click_at, color_at, color_near, colors_across, drag_across, open_page, point_at, run_for,
+  click_at, color_at, color_near, colors_across, disturbances, drag_across, open_page, point_at, run_for,
 }
 import ./cell
 import ./lattice
@@ -74,6 +74,25 @@ test "a wall is drawn where it's dragged, and damages the gas beside it" {
   expect colors_across(tab, 70, 80, 60).all(color => color.is_wall())
   expect not colors_across(tab, 110, 115, 60).any(color => color.is_wall())
   expect color_near(tab, 70, 55).is_charred() and shows_butterfly(tab)
+}
+
+test "a finger rubs a gap in a wall while time runs, and time runs on" {
+  set_time_limit(480s)
+  tab = open_page()
+  tab.click("Wall")
+  drag_across(tab, 40, 120, 60)
+  tab.click("Eraser")
+  tab.click("Forward")
+  wait(1s)
+  tab.finger_down(css("canvas"), 140, 120)
+  tab.finger_move(css("canvas"), 180, 120)
+  tab.finger_up()
+  run_for(tab, 0s)
+  expect tab.value("Time lever") == "2" and disturbances(tab).contains("Last: an erasure")
+  expect not colors_across(tab, 66, 94, 60).any(color => color.is_wall())
+  for left in [54.0, 96.0] {
+    expect colors_across(tab, left, left + 10, 60).all(color => color.is_wall())
+  }
 }
 
 test "a line that's drawn with the pen dissolves and comes back too" {

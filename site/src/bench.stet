@@ -15,6 +15,7 @@ import ./world { Lever, TurningPoint, World }
 pub table Tool | label: Str | tip: Str {
   nudge        | "Nudge"    | "Click to turn one particle"
   wall         | "Wall"     | "Drag to build a wall"
+  eraser       | "Eraser"   | "Click or drag to rub out a wall"
   pen          | "Pen"      | "Drag to ink the gas, which starts a new run"
   lens         | "Lens"     | "Point to watch single particles"
 }
@@ -149,6 +150,7 @@ fn put_tool_down(place: Vec2) {
 pub fn move_to(place: Vec2) {
   from = @pointer else place
   if @is_pressed and @tool == :wall { @apparatus.build_wall(from, place) }
+  if @is_pressed and @tool == :eraser { @apparatus.erase(from, place) }
   if @is_pressed and @tool == :pen { @apparatus.draw_line(from, place, @pen_ink) }
   @pointer = place
 }
@@ -163,7 +165,7 @@ pub fn click_by_key() {
   release()
 }
 
-// A wall that's dragged by the keys goes on from one arrow to the next, until Shift is released.
+// A stroke that's dragged by the keys goes on from one arrow to the next, until Shift is released.
 pub fn move_by_key(offset: Vec2, is_dragging: Bool) {
   if is_dragging and @tool != :nudge { put_tool_down(@aim) } else { release() }
   move_to((@aim + offset).max(Vec2.zero()).min(plane.extent))

@@ -1,6 +1,9 @@
 // Whole lessons at the page, with the figures that the owner gave for them.
 import test_tabs { BrowserTab, becomes_true, css, wait }
-import ./looking { click_at, disturbances, drag_across, open_page, point_at, readings, trial_rows }
+import ./looking {
+  click_at, colors_across, disturbances, drag_across, open_page, point_at, readings, run_for,
+  trial_rows,
+}
 
 with test_tabs
 
@@ -194,4 +197,115 @@ test "the whole lecture adds no row, and Take back takes over from the lecturer"
   take_back(tab)
   expect (readings(tab).0, readings(tab).1) == ("200", "0") and tab.is_visible("Play the lecture")
   expect trial_rows(tab).is_empty()
+}
+
+fn open_at_step_80() -> BrowserTab {
+  tab = open_page()
+  run_forward(tab)
+  expect readings(tab) == ("80", "0", "c49bcd0d")
+  tab
+}
+
+fn build_the_wall(tab: BrowserTab) {
+  tab.click("Wall")
+  drag_across(tab, 100, 200, 97)
+}
+
+fn erase_across(tab: BrowserTab, left: F64, right: F64) {
+  tab.click("Eraser")
+  drag_across(tab, left, right, 97)
+}
+
+fn shows_any_of_the_wall(tab: BrowserTab) -> Bool {
+  run_for(tab, 0s)
+  colors_across(tab, 97, 203, 97).any(color => color.is_wall())
+}
+
+test "a wall that's erased whole leaves the run untouched" {
+  set_time_limit(1500s)
+  tab = open_at_step_80()
+  build_the_wall(tab)
+  expect shows_any_of_the_wall(tab)
+  erase_across(tab, 100, 200)
+  expect not shows_any_of_the_wall(tab) and disturbances(tab) == "0 disturbances in place"
+  expect tab.is_disabled("Take back") and readings(tab).2 == "c49bcd0d"
+
+  run_backward(tab)
+  expect readings(tab) == ("0", "0", "8e1677e2") and trial_rows(tab).is_empty()
+}
+
+test "a wall with a gap is still one wall" {
+  set_time_limit(1500s)
+  tab = open_at_step_80()
+  build_the_wall(tab)
+  tab.click("Eraser")
+  click_at(tab, 150.5, 97)
+  expect disturbances(tab) == "1 disturbance in place. Last: a wall at step 80"
+
+  run_backward(tab)
+  expect readings(tab).2 == "e97de5c9" and trial_rows(tab) == ["1 Butterfly 0 1 80 30,055"]
+}
+
+test "Take back removes what's left of a wall that was shortened" {
+  set_time_limit(1500s)
+  tab = open_at_step_80()
+  build_the_wall(tab)
+  erase_across(tab, 150.5, 210)
+  run_backward(tab)
+  expect readings(tab) == ("0", "22,151", "2118ea9f")
+
+  take_back(tab)
+  expect readings(tab) == ("80", "0", "c49bcd0d") and not shows_any_of_the_wall(tab)
+}
+
+test "once a wall is erased, the nudge before it is the last disturbance" {
+  set_time_limit(1500s)
+  tab = open_at_step_80()
+  tab.press("n")
+  expect readings(tab).2 == "523e0adb"
+  build_the_wall(tab)
+  erase_across(tab, 100, 200)
+  expect disturbances(tab) == "1 disturbance in place. Last: a nudge at step 80"
+
+  run_backward(tab)
+  expect trial_rows(tab) == ["1 Butterfly 1 0 80 12,584"]
+}
+
+test "a wall that's erased and built again does just what it would have done" {
+  set_time_limit(1500s)
+  tab = open_at_step_80()
+  build_the_wall(tab)
+  erase_across(tab, 100, 200)
+  build_the_wall(tab)
+  expect disturbances(tab) == "1 disturbance in place. Last: a wall at step 80"
+
+  run_backward(tab)
+  expect readings(tab) == ("0", "30,057", "0e450f1a")
+}
+
+test "the eraser does nothing to the open gas or the rim" {
+  set_time_limit(1500s)
+  tab = open_page()
+  for _ in 0..40 { tab.press(".") }
+  expect readings(tab) == ("40", "0", "62e3703a")
+  erase_across(tab, 100, 200)
+  drag_across(tab, 0.5, 319.5, 0.5)
+  expect disturbances(tab) == "0 disturbances in place" and tab.value("Turning point") == "80"
+
+  run_forward(tab)
+  expect readings(tab) == ("80", "0", "c49bcd0d")
+}
+
+test "the eraser takes over from the lecturer, and rubs out the lecturer's wall" {
+  set_time_limit(1500s)
+  tab = open_page(has_lecture: true)
+  tab.click("Eraser")
+  expect becomes_true(200s, () => tab.has_text(css(".caption"), "put up a wall"))
+  expect disturbances(tab) == "1 disturbance in place. Last: a wall at step 56"
+
+  point_at(tab, 76, 96)
+  tab.pointer_down()
+  point_at(tab, 104, 140)
+  tab.pointer_up()
+  expect disturbances(tab) == "0 disturbances in place" and tab.is_visible("Play the lecture")
 }

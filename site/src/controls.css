@@ -1,4 +1,4 @@
-.lever { display: grid; grid-template-columns: repeat(3, 1fr); gap: 0.25rem; flex: 1 1 18rem; max-width: 24rem; }
+.lever { display: grid; grid-template-columns: repeat(3, 1fr); gap: 0.25rem; flex: 1 1 16.5rem; max-width: 24rem; }
 
 .lever input {
   grid-column: 1 / -1;
@@ -20,6 +20,13 @@
 .lever input::-moz-range-thumb { border: 0; width: 1.25rem; height: 2.25rem; border-radius: 6px; background: var(--handle); }
 
 .tools { display: grid; gap: 0.6rem; justify-items: center; }
+
+/* The tools are snug, so that all five share a row with the stamps and the lever, and fit a phone. */
+[aria-label="Tool"] button { padding-inline: 0.35rem; gap: 0.2rem; }
+@media (max-width: 24rem) {
+  [aria-label="Tool"] button { flex-direction: column; gap: 0; min-width: 3.75rem; height: auto; padding-block: 0.25rem; }
+}
+
 .inks { display: flex; gap: 0.4rem; }
 .inks button { width: 1.5rem; height: 1.5rem; min-height: 0; border: 1px solid #fff3; border-radius: 50%; }
 .inks button[aria-pressed="true"] { box-shadow: 0 0 0 2px #070911, 0 0 0 4px white; }

@@ -102,6 +102,7 @@ pub view Tools() {
           match tool {
             :nudge => <Icon name={icons.pointer}/>
             :wall => <Icon name={icons.brick_wall}/>
+            :eraser => <Icon name={icons.eraser}/>
             :pen => <Icon name={icons.pencil}/>
             :lens => <Icon name={icons.search}/>
           }

@@ -1,4 +1,4 @@
-import test_tabs { BrowserTab, css, open_tab }
+import test_tabs { BrowserTab, css, open_blank_tab, open_tab }
 import ./looking { disturbances, readings }
 
 with test_tabs
@@ -90,4 +90,25 @@ test "Take back undoes one at a time, and is disabled on the way and when none i
   tab.press("z")
   expect readings(tab) == ("0", "0", "8e1677e2") and tab.is_disabled("Take back")
   expect tab.has_text(css(".caption"), "bit for bit")
+}
+
+test "all five tools are in sight, on a laptop and on a phone" {
+  set_time_limit(480s)
+  (width, is_phone) = each((1280, false), (360, true))
+  tab = open_blank_tab()
+  if is_phone { tab.add_touch_screen() }
+  tab.resize(width, 760)
+  tab.visit("/")
+  labels = tab.texts(css("[aria-label=Tool] button"))
+  expect labels == ["Nudge", "Wall", "Eraser", "Pen", "Lens"]
+  expect tab.attribute("Eraser", "data-tip") == "Click or drag to rub out a wall"
+
+  var right_edge = 0.0
+  for label in labels {
+    shown = tab.bounding_box(label)
+    expect right_edge <= shown.x and shown.y + shown.height <= 760
+    right_edge = shown.x + shown.width
+  }
+
+  expect right_edge <= F64(width) and not tab.overflows_horizontally(css("html"))
 }

@@ -4,9 +4,9 @@ import ./gas { Gas, Spot }
 import ./lattice { Site, size }
 
 pub table Kind | phrase: Str {
-  nudge | "a nudge"
-  wall | "a wall"
-  erasure | "an erasure"
+  nudge        | "a nudge"
+  wall         | "a wall"
+  erasure      | "an erasure"
 }
 
 // `before` and `after` are the whole gas on either side of it, and exist only in the proofs.
@@ -23,9 +23,8 @@ pub type Disturbance {
       == (if @after.at(site) == @before.at(site) { none } else { some(@before.at(site)) })
   }
   // A stroke that grows never changes a cell twice.
-  claim @kind == :nudge or every site, _ in @replaced {
-    (@after.ground[site] == :wall) == (@kind == :wall)
-  }
+  claim @kind == :nudge
+    or every site, _ in @replaced { (@after.ground[site] == :wall) == (@kind == :wall) }
 
 // One that hasn't changed anything yet.
 pub fn Disturbance.new(kind: Kind, time: Int, gas: Gas) -> Disturbance {

@@ -107,3 +107,25 @@ test "a wall that's dragged by the keys is one disturbance for as long as Shift 
   tab.click("Cat")
   expect disturbances(tab) == "0 disturbances in place"
 }
+
+test "the keys erase too, and that's one erasure for as long as Shift is held" {
+  set_time_limit(120s)
+  tab = open_tab("/")
+  tab.click("Wall")
+  tab.focus(css("canvas"))
+  tab.key_down("shift")
+  for _ in 0..12 { tab.press("right") }
+  tab.key_up("shift")
+  tab.press(".")
+
+  // Leaving the box puts the aim back in its middle, where the wall begins.
+  tab.press_in("Eraser", "enter")
+  tab.press_in(css("canvas"), "enter")
+  expect disturbances(tab) == "2 disturbances in place. Last: an erasure at step 1"
+  tab.key_down("shift")
+  for _ in 0..3 { tab.press("right") }
+  tab.key_up("shift")
+  expect disturbances(tab) == "3 disturbances in place. Last: an erasure at step 1"
+  tab.press("z")
+  expect disturbances(tab) == "2 disturbances in place. Last: an erasure at step 1"
+}

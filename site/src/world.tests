@@ -467,3 +467,13 @@ test "a stroke that trims a new wall and then opens an old one makes an erasure 
   world.erase(vec2(60, 90), vec2(60, 60))
   expect world.history() == "wall 0, erasure 1, erasure 1"
 }
+
+test "the eraser's stroke is as wide as the pen's" {
+  (right, opened) = each((F32(150.5), 28), (F32(210), 166))
+  var world = World(:butterfly)
+  rim = world.experiment.gas.ground.count(ground => ground == :wall)
+  world.drag_wall(100, 200, 97)
+  expect world.experiment.gas.ground.count(ground => ground == :wall) - rim == 307
+  world.drag_eraser(150.5, right, 97)
+  expect world.experiment.gas.ground.count(ground => ground == :wall) - rim == 307 - opened
+}
