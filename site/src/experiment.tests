@@ -98,3 +98,53 @@ test "each take-back gives the gas that was saved just before" (meddlings: [Medd
   experiment.run_to(0)
   expect experiment.gas == Gas.new(1) and not experiment.is_touched()
 }
+
+type Soon = Int where 0 <= it <= 1
+data Stroke { time: Soon, offset: Nearby, kind: Kind }
+
+// The model notes who built each wall cell, and knows nothing of trimming or of erasures.
+test "any mix of strokes is counted as a plain model says, and can all be taken back" (
+  strokes: [Stroke; 8],
+) {
+  set_time_limit(240s)
+  bare = Gas.new(1)
+  var start = copy bare, builders = Map<Site, Int?>()
+  for site in row_from(middle - 15) {
+    start.build_wall(site)
+    builders[site] = none
+  }
+
+  var experiment = Experiment(start)
+  for number, stroke in strokes {
+    experiment.run_to(stroke.time)
+    sites = row_from(middle + 5 * stroke.offset)
+    match stroke.kind {
+      :nudge => if not builders.has(sites[0]) { _ = experiment.nudge(sites[0]) }
+      :wall => {
+        _ = experiment.build_wall(sites)
+        for site in sites { _ = builders.get_or_insert(site, number) }
+      }
+      :erasure => {
+        experiment.trim_walls(sites)
+        _ = experiment.erase(sites)
+        for site in sites { builders.swap_remove(site) }
+      }
+    }
+
+    for site in middle - 30..middle + 50 {
+      expect experiment.gas.ground[site]
+        == (if builders.has(site) { :wall } else { bare.ground[site] })
+    }
+
+    standing = Set.of(builders.filter_map((_, builder) => builder))
+    expect count_standing_walls(experiment.disturbances) == standing.size
+  }
+
+  while experiment.count_in_place() > 0 {
+    experiment.run_to(experiment.disturbances.last()?.time else 0)
+    experiment.take_back()
+  }
+
+  experiment.run_to(0)
+  expect experiment.gas == start
+}
