@@ -1,7 +1,8 @@
 import math { tau }
 import test_tabs { BrowserTab, css, open_tab, wait }
 import ./looking {
-  click_at, color_at, color_near, colors_across, disturbances, drag_across, open_page, point_at, run_for,
+  click_at, color_at, color_near, colors_across, disturbances, drag_across, open_page, point_at,
+  run_for,
 }
 import ./cell
 import ./lattice

@@ -22,6 +22,8 @@ pub type Disturbance {
     @replaced.get(site)
       == (if @after.at(site) == @before.at(site) { none } else { some(@before.at(site)) })
   }
+  claim @after.bare_ground == @before.bare_ground
+  claim @kind == :nudge or @after.cells == @before.cells
   // A stroke that grows never changes a cell twice.
   claim @kind == :nudge
     or every site, _ in @replaced { (@after.ground[site] == :wall) == (@kind == :wall) }
@@ -33,7 +35,11 @@ pub fn Disturbance.new(kind: Kind, time: Int, gas: Gas) -> Disturbance {
 
 pub fn Disturbance.has_changed(self, site: Site) -> Bool { @replaced.has(site) }
 
-pub fn Disturbance.is_empty(self) -> Bool { @replaced.is_empty() }
+pub fn Disturbance.is_empty(self) -> Bool {
+  claim result == (@after == @before)
+
+  @replaced.is_empty()
+}
 
 // Returns false, and does nothing, if no particle at this site can turn.
 pub fn Disturbance.nudge(edit self, edit gas: Gas, site: Site) -> Bool {
@@ -68,6 +74,8 @@ pub spec fn is_walled_at(before: Gas, after: Gas, sites: [Site]) -> Bool {
 
 pub fn Disturbance.erase(edit self, edit gas: Gas, sites: [Site]) {
   proved require @kind == :erasure and gas == @after
+  claim gas == @after and (@kind, @time, @before) == old (@kind, @time, @before)
+  claim is_opened_at(old gas, gas, sites)
 
   for site in sites {
     if not gas.has_built_wall(site) { continue }
@@ -77,12 +85,30 @@ pub fn Disturbance.erase(edit self, edit gas: Gas, sites: [Site]) {
   }
 }
 
+// These sites have their bare ground, and every particle and all the other ground is as it was.
+pub spec fn is_opened_at(before: Gas, after: Gas, sites: [Site]) -> Bool {
+  after.cells == before.cells
+    and after.bare_ground == before.bare_ground
+    and every site in 0..size {
+      after.ground[site]
+        == (if sites.has(site) { before.bare_ground[site] } else { before.ground[site] })
+    }
+}
+
 // Makes it as if the wall at this site had never been built, either by this or just before it.
 pub fn Disturbance.forget_wall_at(edit self, site: Site) {
   proved require @kind == :wall or not @has_changed(site)
+  claim @is_without_wall_at(old self, site)
 
   if @replaced.swap_remove(site) is none { @before = proof_only(@before.opened(site)) }
   @after = proof_only(@after.opened(site))
+}
+
+pub spec fn Disturbance.is_without_wall_at(self, was: Disturbance, site: Site) -> Bool {
+  (@kind, @time) == (was.kind, was.time)
+    and @before == was.before.opened(site)
+    and @after == was.after.opened(site)
+    and (was.has_changed(site) or @is_empty() == was.is_empty())
 }
 
 // The gas has to have been stepped back to just how this left it.
@@ -95,8 +121,14 @@ pub fn Disturbance.undo(self, edit gas: Gas) {
 
 // How many of these are walls with a cell that no later erasure has opened.
 pub fn count_standing_walls(disturbances: [Disturbance]) -> Int {
+  claim result == standing_walls(disturbances)
+
   var is_erased = List.filled(size, false), standing = 0
-  for made in reverse disturbances {
+  for at, made in reverse disturbances {
+    invariant standing == standing_walls(disturbances[at..])
+    invariant is_erased.size == size
+    invariant every site: Site { is_erased[site] == is_erased_by(disturbances[at..], site) }
+
     if made.kind == :erasure {
       for site, _ in made.replaced { is_erased[site] = true }
     } else if made.kind == :wall and made.replaced.any((site, _) => not is_erased[site]) {
@@ -105,4 +137,20 @@ pub fn count_standing_walls(disturbances: [Disturbance]) -> Int {
   }
 
   standing
+}
+
+pub spec fn standing_walls(disturbances: [Disturbance]) -> Int {
+  claim result >= 0
+  claim if disturbances.last() is some(last) and last.kind == :wall and last.after != last.before {
+    result > 0
+  }
+
+  first = disturbances.first() else return 0
+  later = disturbances[1..]
+  has_cell_left = any site: Site { first.has_changed(site) and not is_erased_by(later, site) }
+  standing_walls(later) + (if first.kind == :wall and has_cell_left { 1 } else { 0 })
+}
+
+spec fn is_erased_by(disturbances: [Disturbance], site: Site) -> Bool {
+  any made in disturbances { made.kind == :erasure and made.has_changed(site) }
 }

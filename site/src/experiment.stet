@@ -1,7 +1,7 @@
 // An experiment runs two boxes side by side: the one that people see and may disturb, and a twin
 // that nobody touches. Each keeps only its present state, so the past has to be worked out.
 import ./cell { Arrow, Slot, count, opposite }
-import ./disturbance { Disturbance, Kind, count_standing_walls, is_walled_at }
+import ./disturbance { Disturbance, Kind, count_standing_walls, is_opened_at, is_walled_at }
 import ./gas { Gas, step_reverses }
 import ./lattice { Site, size, total_inked }
 
@@ -21,6 +21,8 @@ pub type Experiment {
     next.before == course(@start, @disturbances[..made], next.time)
   }
   claim @gas == course(@start, @disturbances, @time)
+  // Each changed something, so a wall that has been trimmed to nothing isn't among them.
+  claim every made in @disturbances { made.after != made.before }
   // An untouched run comes back bit for bit.
   claim if @time == 0 and not @is_touched() { @gas == @start }
   // Nothing that anyone does can make or destroy a particle, or change how many have each ink.
@@ -63,6 +65,9 @@ pub fn Experiment.is_touched(self) -> Bool { not @disturbances.is_empty() }
 
 // A wall that erasures have removed isn't counted, though it's kept until they're taken back.
 pub fn Experiment.count_in_place(self) -> Int {
+  // A disturbed run is never shown as having none in place.
+  claim (result == 0) == not @is_touched()
+
   @disturbances.count(made => made.kind != :wall) + count_standing_walls(@disturbances)
 }
 
@@ -134,23 +139,107 @@ pub fn Experiment.build_wall(edit self, sites: [Site], is_same_stroke: Bool = fa
 // Takes these sites out of any walls that no particle has bounced off yet. That leaves no trace, so
 // it isn't a disturbance, and a wall that loses its last cell is gone.
 pub fn Experiment.trim_walls(edit self, sites: [Site]) {
-  for site in sites { @trim_at(site) }
+  claim @start == old @start and @time == old @time
+  claim is_trimmed_within(old @gas, @gas, sites)
+  claim are_trimmed_within(old @disturbances, @disturbances, sites)
+
+  for site in sites {
+    invariant @start == old @start and @time == old @time
+    invariant is_trimmed_within(old @gas, @gas, sites)
+    invariant are_trimmed_within(old @disturbances, @disturbances, sites)
+
+    @trim_at(site)
+  }
+}
+
+// Some of these sites may have been opened, and nothing else has changed.
+pub spec fn is_trimmed_within(before: Gas, after: Gas, sites: [Site]) -> Bool {
+  after.cells == before.cells
+    and after.bare_ground == before.bare_ground
+    and every site in 0..size {
+      after.ground[site] == before.ground[site] or (sites.has(site) and after.ground[site] != :wall)
+    }
+}
+
+// None is new, and each still goes back to the gas before it was made, apart from the trimming.
+pub spec fn are_trimmed_within(before: [Disturbance], after: [Disturbance], sites: [Site]) -> Bool {
+  after.size <= before.size and every made in after {
+    any was in before { is_trim_of(was, made, sites) }
+  }
+}
+
+pub spec fn is_trim_of(was: Disturbance, made: Disturbance, sites: [Site]) -> Bool {
+  made.kind == was.kind
+    and made.time == was.time
+    and is_trimmed_within(was.before, made.before, sites)
 }
 
 fn Experiment.trim_at(edit self, site: Site) {
+  claim @start == old @start and @time == old @time
+  claim is_trimmed_within(old @gas, @gas, [site])
+  claim are_trimmed_within(old @disturbances, @disturbances, [site])
+
   // The gas has been stepped with any wall that's older than a disturbance at another step.
   builder =
     @disturbances.find_last_where(made => made.time != @time or made.has_changed(site)) else return
   if @disturbances[builder].time != @time or @disturbances[builder].kind != :wall { return }
 
-  for since in builder..@disturbances.size { @disturbances[since].forget_wall_at(site) }
+  spec untrimmed = @disturbances
+  prove every at in builder..untrimmed.size { untrimmed[at].time == @time }
+  prove every at in builder + 1..untrimmed.size { untrimmed[at].before == untrimmed[at - 1].after }
+  prove @gas == untrimmed[untrimmed.size - 1].after
+  prove untrimmed[builder].before.ground[site] != :wall
+  prove untrimmed[builder].before.opened(site) == untrimmed[builder].before
+  for since in builder..@disturbances.size {
+    invariant @disturbances.size == untrimmed.size
+    invariant every at, made in @disturbances {
+      if builder <= at < since {
+        made.is_without_wall_at(untrimmed[at], site)
+      } else {
+        identical(made, untrimmed[at])
+      }
+    }
+
+    @disturbances[since].forget_wall_at(site)
+  }
+
+  prove every at, made in @disturbances { is_trim_of(untrimmed[at], made, [site]) }
+  prove are_trimmed_within(untrimmed, @disturbances, [site])
+  prove every at in builder + 1..@disturbances.size {
+    @disturbances[at].before == @disturbances[at - 1].after
+  }
+
+  prove every at in 0..=builder { @disturbances[at].before == untrimmed[at].before }
+  prove every at in 0..=builder {
+    course(@start, @disturbances[..at], untrimmed[at].time)
+      == course(@start, untrimmed[..at], untrimmed[at].time)
+  }
+
+  prove every at, next in @disturbances {
+    next.before == course(@start, @disturbances[..at], next.time)
+  } by {
+    cases at <= builder
+  }
+
   @gas.open(site)
+  prove @gas == @disturbances[@disturbances.size - 1].after
   if @disturbances[builder].is_empty() { _ = @disturbances.remove(builder) }
 }
 
 // Opens the walls at these sites by an erasure, which grows over a stroke as a wall does. Returns
 // false, and does nothing, if there's none to open.
 pub fn Experiment.erase(edit self, sites: [Site], is_same_stroke: Bool = false) -> Bool {
+  claim @start == old @start and @time == old @time
+  claim is_opened_at(old @gas, @gas, sites)
+  claim result == (@gas != old @gas)
+  claim if not result {
+    identical(self, old self)
+  } else if is_same_stroke and old @is_at_last(:erasure) {
+    has_longer_stroke(old self, self, :erasure)
+  } else {
+    has_one_more(old self, self, :erasure)
+  }
+
   if not sites.any(site => @gas.has_built_wall(site)) { return false }
   growing = if is_same_stroke and @is_at_last(:erasure) { @disturbances.pop() } else { none }
   var erasure = growing else Disturbance(:erasure, @time, @gas)

@@ -12,11 +12,17 @@ pub type Gas {
   pub readonly ground: List<Ground>,
   pub readonly bare_ground: List<Ground>,
 } where cells.size == size and ground.size == size and bare_ground.size == size
+  // Building only ever covers the bare ground with a wall, and the rim is always whole.
+  claim every site in 0..size {
+    @ground[site] == :wall or @ground[site] == @bare_ground[site]
+  }
+  claim every site in 0..size { (@bare_ground[site] == :wall) == lattice.is_on_rim(site) }
 
 // A walled box in which about one slot in four holds a particle with no ink.
 pub fn Gas.new(seed: u64) -> Gas {
   // Walls alone change momentum, and the rim is where the lattice wraps around.
   claim every site in 0..size { (result.ground[site] == :wall) == lattice.is_on_rim(site) }
+  claim result.bare_ground == result.ground
 
   var rng = random.new(seed)
   var cells = List.filled(size, Cell(0)), ground = List.filled(size, Ground.wall)
@@ -39,6 +45,8 @@ pub data Spot { particles: Cell, ground: Ground }
 pub fn Gas.at(self, site: Site) -> Spot { Spot { particles: @cells[site], ground: @ground[site] } }
 
 pub fn Gas.put(edit self, site: Site, spot: Spot) {
+  proved require spot.ground == :wall or spot.ground == @bare_ground[site]
+
   @cells[site] = spot.particles
   @ground[site] = spot.ground
 }
@@ -47,7 +55,7 @@ pub fn Gas.particles(self) -> Int { @cells.sum(count) }
 
 // The two boxes have the same ground, and particles in the same places with the same headings.
 pub spec fn differ_only_in_ink(a: Gas, b: Gas) -> Bool {
-  a.ground == b.ground and are_alike(a.cells, b.cells)
+  a.ground == b.ground and a.bare_ground == b.bare_ground and are_alike(a.cells, b.cells)
 }
 
 spec fn are_alike(a: [Cell], b: [Cell]) -> Bool {
@@ -65,7 +73,7 @@ pub fn Gas.stepped(take self, arrow: Arrow) -> Gas {
     result.cells == hop(collide_all(@cells, @ground, arrow), arrow)
   }
 
-  claim result.ground == @ground
+  claim result.ground == @ground and result.bare_ground == @bare_ground
 
   claim result.cells.sum(count) == @cells.sum(count)
   claim every ink: Slot { total_inked(result.cells, ink) == total_inked(@cells, ink) } by {
@@ -97,7 +105,7 @@ pub fn Gas.nudge(edit self, site: Site) -> Bool {
   claim result == (0 < count(old @cells[site]) < 6)
   claim @cells[site] == cell.nudged(old @cells[site])
   claim every other in 0..size { other == site or @cells[other] == old @cells[other] }
-  claim @ground == old @ground
+  claim @ground == old @ground and @bare_ground == old @bare_ground
   claim @cells.sum(count) == old @cells.sum(count)
   claim every ink: Slot { total_inked(@cells, ink) == total_inked(old @cells, ink) }
 
@@ -110,6 +118,7 @@ pub fn Gas.nudge(edit self, site: Site) -> Bool {
 // Any particles at the site stay, and bounce about inside the wall or out of it.
 pub fn Gas.build_wall(edit self, site: Site) {
   claim @ground == (old @ground).with_item_at(site, :wall) and @cells == old @cells
+  claim @bare_ground == old @bare_ground
 
   @ground[site] = :wall
 }

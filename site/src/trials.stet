@@ -1,7 +1,7 @@
 // The results of the trials so far, which outlast any one run.
 import csv
 import fields
-import ./disturbance { count_standing_walls }
+import ./disturbance { count_standing_walls, standing_walls }
 import ./lattice
 import ./world { World }
 
@@ -41,7 +41,7 @@ spec fn Trial.is_true_of(self, world: World) -> Bool {
   made = world.experiment.disturbances
   @damaged_cells == range_list(0, lattice.size).count(site => cells[site] != start[site])
     and @nudges == made.count(one => one.kind == :nudge)
-    and @walls == count_standing_walls(made)
+    and @walls == standing_walls(made)
     and (every one in made { one.time.abs() <= @steps })
     and (any one in made { one.time.abs() == @steps })
 }

@@ -2,7 +2,7 @@
 import shading { Vec2 }
 import ./cell { Arrow }
 import ./experiment {
-  Experiment, has_longer_stroke, has_one_fewer, has_one_more, is_one_nudge, run,
+  Experiment, has_longer_stroke, has_one_fewer, has_one_more, is_one_nudge, is_trim_of, run,
 }
 import ./gas { Gas, differ_only_in_ink, is_tinted_at }
 import ./ink { Ink }
@@ -54,6 +54,10 @@ pub type World {
   claim every method except [draw_line] { @experiment.start == old @experiment.start }
   claim every method except [draw_line, nudge, build_wall, erase, take_back, advance, end_trip] {
     identical(@experiment.disturbances, old @experiment.disturbances)
+  }
+  // The ground under the walls is never lost, even to a new drawing.
+  claim every method {
+    @experiment.gas.bare_ground == old @experiment.gas.bare_ground
   }
   // The lever, a step and every tool cancel a trip.
   claim every pub method except [
@@ -317,6 +321,36 @@ pub fn World.build_wall(edit self, from: Vec2, to: Vec2) {
 
 // Erases along one piece of a stroke, which lasts until `finish_stroke`.
 pub fn World.erase(edit self, from: Vec2, to: Vec2) {
+  spec before = old @experiment.gas
+  spec stroke = sites_along(from, to, pen_radius)
+
+  // It moves, turns and re-inks no particle.
+  claim @experiment.gas.cells == before.cells and @experiment.time == old @experiment.time
+
+  // It opens each wall cell under a stroke as wide as the pen's, but no other, and never the rim.
+  claim every site, ground in @experiment.gas.ground {
+    if stroke.has(site) and before.ground[site] == :wall and not lattice.is_on_rim(site) {
+      ground == before.bare_ground[site] and ground != :wall
+    } else {
+      ground == before.ground[site]
+    }
+  }
+
+  // Apart from an erasure, it adds no disturbance, and only trims those that there are.
+  claim every made in @experiment.disturbances {
+    made.kind == :erasure
+      or any was in old @experiment.disturbances { is_trim_of(was, made, stroke) }
+  }
+
+  claim @lever == (if old @destination is none { old @lever } else { 0 })
+  claim if @experiment.gas == before {
+    identical(self, World { ..old self, lever: @lever, destination: none })
+  } else {
+    @is_new_trial
+      and @turning_point
+        == (if @experiment.time == 0 { old @turning_point } else { @experiment.time })
+  }
+
   @cancel_trip()
   sites = sites_along(from, to, eraser_radius).filter(site => @experiment.gas.has_built_wall(site))
   if sites.is_empty() { return }
