@@ -144,8 +144,6 @@ pub fn Experiment.trim_walls(edit self, sites: [Site]) {
   claim are_trimmed_within(old @disturbances, @disturbances, sites)
 
   for site in sites {
-    invariant @start == old @start and @time == old @time
-    invariant is_trimmed_within(old @gas, @gas, sites)
     invariant are_trimmed_within(old @disturbances, @disturbances, sites)
 
     @trim_at(site)
@@ -184,6 +182,7 @@ fn Experiment.trim_at(edit self, site: Site) {
     @disturbances.find_last_where(made => made.time != @time or made.has_changed(site)) else return
   if @disturbances[builder].time != @time or @disturbances[builder].kind != :wall { return }
 
+  // No time has passed since the wall was built, so each disturbance began where the last ended.
   spec untrimmed = @disturbances
   prove every at in builder..untrimmed.size { untrimmed[at].time == @time }
   prove every at in builder + 1..untrimmed.size { untrimmed[at].before == untrimmed[at - 1].after }
@@ -191,7 +190,6 @@ fn Experiment.trim_at(edit self, site: Site) {
   prove untrimmed[builder].before.ground[site] != :wall
   prove untrimmed[builder].before.opened(site) == untrimmed[builder].before
   for since in builder..@disturbances.size {
-    invariant @disturbances.size == untrimmed.size
     invariant every at, made in @disturbances {
       if builder <= at < since {
         made.is_without_wall_at(untrimmed[at], site)
@@ -205,6 +203,8 @@ fn Experiment.trim_at(edit self, site: Site) {
 
   prove every at, made in @disturbances { is_trim_of(untrimmed[at], made, [site]) }
   prove are_trimmed_within(untrimmed, @disturbances, [site])
+
+  // They've all lost the same cell, so they still join up, and the wall begins where it did.
   prove every at in builder + 1..@disturbances.size {
     @disturbances[at].before == @disturbances[at - 1].after
   }
@@ -217,8 +217,6 @@ fn Experiment.trim_at(edit self, site: Site) {
 
   prove every at, next in @disturbances {
     next.before == course(@start, @disturbances[..at], next.time)
-  } by {
-    cases at <= builder
   }
 
   @gas.open(site)
