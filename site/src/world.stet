@@ -154,6 +154,7 @@ pub fn World.advance(edit self, seconds: F64) {
 
   @clock = next
   @catch_up()
+  prove @experiment.gas == run(old @experiment.gas, @experiment.time - old @experiment.time)
   if @destination is not none and @lever == 0 { @end_trip() }
 
   for edit ring in @rings { ring.age += F32(seconds) }
