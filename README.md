@@ -28,7 +28,7 @@ A lecture plays by itself until you take over. It waits to be asked if your devi
 
 ### Taking back
 
-- A disturbance is one nudge, or one wall from press to release, that changed something. By keyboard, a wall lasts while Shift is held. A wall dragged while time runs is one for each step at which it grew.
+- A disturbance is one nudge, or one wall from press to release, that changed something. An erasure (below) is one too. By keyboard, a wall lasts while Shift is held. A wall dragged while time runs is one for each step at which it grew.
 - They're undone last first. So if another is made or taken back in the middle of a drag, the rest of that wall is a new one.
 - The gas runs to the disturbance's step on the fastest notch, which slows near the start as ever, but stops nowhere. There the disturbance is undone, the lever holds, and the step, unless it's 0, becomes the turning point.
 - The lever, a single step, or using any tool but the lens cancels the trip, and the disturbance stays. A tool does so even if it changes nothing, and holds the lever. Typing a turning point doesn't cancel it.
@@ -60,7 +60,7 @@ A lecture plays by itself until you take over. It waits to be asked if your devi
 
 ## The rules
 
-Each cell has room for one particle in each of six headings. In a step, every particle hops to the next cell. Where the momenta in a cell cancel, its particles all swerve left, swerve right or go straight on, which was settled for each cell when the box was filled. A wall sends particles back the way they came. A twin box that nobody touches runs alongside, and neither box keeps any earlier state. A disturbance remembers only its kind, its step, and what was in the cells that it changed.
+Each cell has room for one particle in each of six headings. In a step, every particle hops to the next cell. Where the momenta in a cell cancel, its particles all swerve left, swerve right or go straight on, which was settled for each cell when the box was filled. A wall covers that, and sends particles back the way they came. A twin box that nobody touches runs alongside, and neither box keeps any earlier state. A disturbance remembers only its kind, its step, and what was in the cells that it changed.
 
 ### What's proved, and where each proof stops
 
@@ -78,14 +78,14 @@ Each cell has room for one particle in each of six headings. In a step, every pa
 - A collision turns its particles just as the rule above says, each with its own ink. A bounce off a wall reverses their momentum (cell.stet).
 - A step is one hop and one collision in each cell, and nothing else (gas.stet). Inside the rim, a hop goes to the neighbor that the particle's momentum points at (lattice.stet).
 - A step changes the whole box's momentum only at walls, by twice that of the particles that bounce. Ink never affects where a particle goes (gas.stet).
-- No step, nudge, wall or take-back changes how many particles there are, or how many have each ink (experiment.stet).
-- A new box has walls all along its rim, and nowhere else (gas.stet).
+- No step, nudge, wall, erasing or take-back changes how many particles there are, or how many have each ink (experiment.stet).
+- A new box has walls all along its rim, and nowhere else. No gas ever has a gap in its rim (gas.stet).
 - *Only tested:* that a new box is about a quarter full, and that a dragged wall doesn't leak.
 
 **A cell is marked as damaged exactly where it differs from the undisturbed run** at the same step, in heading or in ink.
 
 - That holds for every cell of the snapshot that's sent to the GPU, as the shaders' own functions read it. Its particles and walls are the gas's too. Nothing is marked in an untouched run, or while the marks are off (snapshot.stet).
-- The first nudge of an untouched run damages exactly one cell (experiment.stet). In a step, damage can only reach a cell from a neighbor, or begin at a new wall or beside it (gas.stet).
+- The first nudge of an untouched run damages exactly one cell (experiment.stet). In a step, damage can only reach a cell from a neighbor, or begin at or beside a cell that's been walled or opened (gas.stet).
 - The logbook's latest counts of particles and of damaged cells are right, and its fingerprint is of the gas as it is now (world.stet).
 - *Only tested:* that the page draws the current snapshot, and which cell each pixel shows. The tests compare 400 cells across a front, and some 150 under the lens, with two gases that they step themselves. Showing the marks leaves each sound cell of the 400 exactly as it was. A wall hides the marks under it.
 
@@ -93,21 +93,24 @@ Each cell has room for one particle in each of six headings. In a step, every pa
 
 - A nudge turns one particle within its reach, if there's any outside a wall that can turn, and otherwise leaves the gas alone.
 - A wall covers the cells along its stroke, and leaves the particles and the rest of the ground as they were.
+- The eraser moves, turns and re-inks no particle. It opens each wall cell along a stroke as wide as the pen's, but no other and never the rim. That cell gets the ground that it had when the box was filled, which no tool or step loses.
+- If the eraser opens a cell, the step, unless it's 0, becomes the turning point. If not, it changes nothing but to cancel a trip. It only holds the lever on a trip.
 - The pen inks the particles along its stroke and no others. Neither the pen nor a stamp's ink moves or turns a particle (pictures.stet).
 - A tool that leaves the gas as it was leaves the clock, the damage and the logbook as they were too.
 - *Only tested:* which cells a stroke or a nudge reaches, and that the nudged particle is close to the pointer.
 
-**Taking a disturbance back leaves every particle and every cell as it was just before it was made,** wherever time has been since.
+**Taking a disturbance back leaves every particle and every cell as it was just before it was made,** wherever time has been since, except that a cell trimmed from an earlier wall stays open.
 
-- That holds for any number, last first, and for a wall that grew over a whole stroke. With none left the gas is the untouched run's, so the picture returns bit for bit. The earlier gases in those claims exist only in the proof (experiment.stet).
+- That holds for any number, last first, and for a wall or an erasure that grew over a whole stroke. With none left the gas is the untouched run's, so the picture returns bit for bit. The earlier gases in those claims exist only in the proof (experiment.stet).
+- Trimming adds no disturbance, and changes nothing that a take-back restores but the wall cells under the stroke. A wall that's trimmed to nothing is gone, and the count of those in place is 0 only for an untouched run (experiment.stet).
 - A disturbance remembers what was in each cell that it changed, and nothing of any other. The undo is given only that and the gas, so it can't copy from the twin (disturbance.stet).
 - Take back undoes it at once if it was made at this step, and otherwise sets the lever to the fastest notch toward it. The lever doesn't spring back on the way. At the undo it holds, and the step, unless it's 0, becomes the turning point (world.stet).
-- The lever, a step, a nudge, a wall and the pen each cancel a trip. Only the pen's new run loses a disturbance by that (world.stet).
-- *Only tested:* that a trip does arrive, where a stroke begins and ends, and when the button is disabled.
+- The lever, a step, a nudge, a wall, the eraser and the pen each cancel a trip. That loses no disturbance, though the pen's new run has none, and the eraser may trim a wall away (world.stet).
+- *Only tested:* that a trip does arrive, where a stroke begins and ends, which cells are trimmed and which take an erasure, and when the button is disabled.
 
 **A row's damage is the true count, and the row never changes** (trials.stet).
 
-- A row can only be added at step 0, with a disturbance in place. It counts the cells that then differ from the gas that the run began with. Its nudges, walls and steps are right too.
+- A row can only be added at step 0, with a disturbance in place. It counts the cells that then differ from the gas that the run began with. Its nudges and steps are right too, and its walls are those with a cell that no erasure has opened.
 - The rows are the newest 20, numbered in order, and adding one changes no other.
 - *Only tested:* which arrivals add a row, and so that the lecture and a trip add none. So are the picture's name, that only Clear and a reload empty the table, and what the table, the plot and the CSV show.
 
