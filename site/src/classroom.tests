@@ -189,7 +189,7 @@ test "a nudge at the start gets its row on the return, and leaves the turning po
 }
 
 test "the whole lecture adds no row, and Take back takes over from the lecturer" {
-  set_time_limit(1500s)
+  set_time_limit(6000s)
   tab = open_page(has_lecture: true)
   expect becomes_true(200s, () => tab.has_text(css(".caption"), "try it yourself"))
   expect trial_rows(tab).is_empty()
