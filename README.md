@@ -64,19 +64,25 @@ Each cell has room for one particle in each of six headings. In a step, every pa
 
 ### What's proved, and where each proof stops
 
+Opening the page, stamping or drawing begins a *run*, which is *untouched* while it has no disturbance. A *trip* is the gas running to a disturbance's step, to take it back.
+
+The proofs say what each action does by itself. **How the page's controls set off those actions is only tested,** and that includes taking over from the lecturer. Any tool but the lens takes over first, which holds the lever and may reset the turning point, even where a rule below says that the tool changes neither.
+
 **An untouched run reverses bit for bit, by stepping backward.**
 
-- Whenever it's back at step 0, by any sequence of steps, the gas equals the gas that it started with. The starting gas in that claim exists only in the proof, and isn't in the built page (experiment.stet).
+- Whenever it's back at step 0, by any sequence of steps, the gas equals the gas that it started with. The copy that it's compared with exists only in the proof, and isn't in the built page (experiment.stet).
 - Any step of any gas is undone by a step the other way, whatever walls it has (gas.stet).
-- Running time only steps the gas that's there, once for each step that the clock passes, apart from the undo that ends a take-back trip. It never stamps afresh, and never counts as a touch. A single step is exactly one, and holds the lever (world.stet). A new run can only come from the code that opens the page, stamps or draws, which the compiler checks (app.stet). The lever, the steps and Take back call none of that, and a frame only does through the lecturer (bench.stet). Of the lecturer's cues, only a stamp begins one, and those to speak, pause or set the lever leave the gas alone (lecture.stet).
-- Except on a trip, no frame carries time through the start. The lever springs back there, and nowhere else but at a turning point (world.stet).
-- *Only tested:* that the lever moves the clock at all, how fast and which way, that it does stop at the turning point, which control calls what, and the order of the lecturer's cues.
-- *Neither proved nor tested:* that the page saves no frame. It has just one World, but no claim would stop bench.stet from keeping a copy and swapping it in.
+- Running time does nothing to the gas but step it, once for each step that passes, apart from the undo that ends a trip. Step back and Step forward go exactly one step, and hold the lever (world.stet).
+- The picture doesn't come back by being stamped again. Only opening the page, a stamp or the pen can begin a run (app.stet). The lever, the steps and Take back never do (bench.stet).
+- The lecturer only begins a run by stamping, and leaves the gas alone when speaking, pausing or setting the lever (lecture.stet).
+- Except on a trip, the lever springs back whenever time reaches the start. It springs back nowhere else but at the turning point, on either side (world.stet).
+- *Only tested:* that the lever moves time at all, how fast and which way, that it does stop at the turning point, and the order of the lecture.
+- *Neither proved nor tested:* that the page saves no frame. Its code saves none, but no claim would stop bench.stet from keeping a copy of the gas and swapping it in.
 
 **Collisions keep the number of particles, their momentum, and each one's ink.**
 
 - A collision turns its particles just as the rule above says, each with its own ink. A bounce off a wall reverses their momentum (cell.stet).
-- A step is one hop and one collision in each cell, and nothing else (gas.stet). Inside the rim, a hop goes to the neighbor that the particle's momentum points at (lattice.stet).
+- A step is one hop and one collision in each cell, and nothing else (gas.stet). Inside the rim, a hop goes to the next cell in the particle's heading (lattice.stet).
 - A step changes the whole box's momentum only at walls, by twice that of the particles that bounce. Ink never affects where a particle goes (gas.stet).
 - No step, nudge, wall, erasing or take-back changes how many particles there are, or how many have each ink (experiment.stet).
 - A new box has walls all along its rim, and nowhere else. No gas ever has a gap in its rim (gas.stet).
@@ -84,37 +90,38 @@ Each cell has room for one particle in each of six headings. In a step, every pa
 
 **A cell is marked as damaged exactly where it differs from the undisturbed run** at the same step, in heading or in ink.
 
-- That holds for every cell of the snapshot that's sent to the GPU, as the shaders' own functions read it. Its particles and walls are the gas's too. Nothing is marked in an untouched run, or while the marks are off (snapshot.stet).
+- That holds for every cell that's sent to the GPU to be drawn, and the particles and walls that are sent are the gas's own. Nothing is marked in an untouched run, or while the marks are off (snapshot.stet).
+- The comparison is with this run alone. The pen begins a new one, so any earlier damage stays in the gas, but is no longer marked or counted.
 - The first nudge of an untouched run damages exactly one cell (experiment.stet). In a step, damage can only reach a cell from a neighbor, or begin at or beside a cell that's been walled or opened (gas.stet).
-- The logbook's latest counts of particles and of damaged cells are right, and its fingerprint is of the gas as it is now (world.stet).
-- *Only tested:* that the page draws the current snapshot, and which cell each pixel shows. The tests compare 400 cells across a front, and some 150 under the lens, with two gases that they step themselves. Showing the marks leaves each sound cell of the 400 exactly as it was. A wall hides the marks under it.
+- The counts of particles and of damaged cells are right, and they and the fingerprint are never out of date. The fingerprint is of the particles alone, and leaves out the walls (world.stet).
+- *Only tested:* that the screen shows those marks and counts, each in its right place. The tests check 400 cells across a front and some 150 under the lens, and that the marks don't color a sound cell among the 400. A wall hides the marks under it.
 
 **Each tool changes only what it should** (world.stet).
 
-- A nudge turns one particle within its reach, if there's any outside a wall that can turn, and otherwise leaves the gas alone.
+- A nudge turns one particle within its reach, and never one in a wall. It leaves the gas alone only if none there can turn.
 - A wall covers the cells along its stroke, and leaves the particles and the rest of the ground as they were.
 - The eraser moves, turns and re-inks no particle. It opens each wall cell along a stroke as wide as the pen's, but no other and never the rim. That cell gets the ground that it had when the box was filled, which no tool or step loses.
-- If the eraser opens a cell, the step, unless it's 0, becomes the turning point. If not, it changes nothing but to cancel a trip. It only holds the lever on a trip.
+- If the eraser opens a cell, that step becomes the turning point, unless it's step 0. If it opens none, it only cancels any trip. Except on a trip, it leaves the lever alone.
 - The pen inks the particles along its stroke and no others. Neither the pen nor a stamp's ink moves or turns a particle (pictures.stet).
-- A tool that leaves the gas as it was leaves the clock, the damage and the logbook as they were too.
-- *Only tested:* which cells a stroke or a nudge reaches, and that the nudged particle is close to the pointer.
+- A tool that changes no particle and no wall leaves the step, the damage, the figures and the chart as they were too.
+- *Only tested:* which cells a stroke or a nudge reaches, that the nudged particle is close to the pointer, and that a nudge or a wall moves the turning point.
 
 **Taking a disturbance back leaves every particle and every cell as it was just before it was made,** wherever time has been since, except that a cell trimmed from an earlier wall stays open.
 
-- That holds for any number, last first, and for a wall or an erasure that grew over a whole stroke. With none left the gas is the untouched run's, so the picture returns bit for bit. The earlier gases in those claims exist only in the proof (experiment.stet).
-- Trimming adds no disturbance, and changes nothing that a take-back restores but the wall cells under the stroke. A wall that's trimmed to nothing is gone, and the count of those in place is 0 only for an untouched run (experiment.stet).
+- That holds for any number of disturbances, last first, and for the whole stroke of a wall or an erasure. With none left the gas is the untouched run's, so the picture returns bit for bit. The earlier gases in those claims exist only in the proof (experiment.stet).
+- Trimming adds no disturbance, and a wall that's trimmed to nothing is gone. The count of disturbances in place is 0 exactly when the run is untouched (experiment.stet).
 - A disturbance remembers what was in each cell that it changed, and nothing of any other. The undo is given only that and the gas, so it can't copy from the twin (disturbance.stet).
-- Take back undoes it at once if it was made at this step, and otherwise sets the lever to the fastest notch toward it. The lever doesn't spring back on the way. At the undo it holds, and the step, unless it's 0, becomes the turning point (world.stet).
+- Take back undoes the last disturbance at once if it was made at this step, and otherwise sets the lever to the fastest notch toward it. The lever doesn't spring back on the way. At the undo it holds, and the step, unless it's 0, becomes the turning point (world.stet).
 - The lever, a step, a nudge, a wall, the eraser and the pen each cancel a trip. That loses no disturbance, though the pen's new run has none, and the eraser may trim a wall away (world.stet).
-- *Only tested:* that a trip does arrive, where a stroke begins and ends, which cells are trimmed and which take an erasure, and when the button is disabled.
+- *Only tested:* that a trip does arrive, where a stroke begins and ends, which cells are trimmed and which take an erasure, how many are counted as in place when there are any, and when the button is disabled.
 
 **A row's damage is the true count, and the row never changes** (trials.stet).
 
-- A row can only be added at step 0, with a disturbance in place. It counts the cells that then differ from the gas that the run began with. Its nudges and steps are right too, and its walls are those with a cell that no erasure has opened.
+- A row can only be added at step 0, with a disturbance in place. It counts the cells that then differ from the gas that the run began with. Its nudges and steps are right too, and it counts each wall that has a cell left.
 - The rows are the newest 20, numbered in order, and adding one changes no other.
 - *Only tested:* which arrivals add a row, and so that the lecture and a trip add none. So are the picture's name, that only Clear and a reload empty the table, and what the table, the plot and the CSV show.
 
-The rest is only tested too: what the turning point's field takes and what resets it, that pictures dissolve and damage does spread, the entropy, the fingerprint's formula, the words of the lecturer and the hints, the keys, asking before a drawing is erased, and all else that's drawn or shown. The proofs are about calls that return, so they don't rule out a panic, and they trust the browser and its GPU. Any index, sum or `require` that the compiler hasn't proved safe is checked at run time.
+The rest is only tested too: what the turning point's field takes and what resets it, that pictures dissolve and damage does spread, the entropy, the fingerprint's formula, the words of the lecturer and the hints, the keys, asking before a drawing is erased, and all else that's drawn or shown. The proofs don't rule out an action stopping with an error, and they trust the browser and its GPU. Whatever the compiler hasn't proved safe, such as an index or a sum, is checked as the page runs.
 
 The page has only been run on Chromium's software GPU, so its frame rate on a real one hasn't been measured.
 
