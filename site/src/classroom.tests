@@ -1,8 +1,8 @@
 // Whole lessons at the page, with the figures that the owner gave for them.
 import test_tabs { BrowserTab, becomes_true, css, wait }
 import ./looking {
-  click_at, colors_across, disturbances, drag_across, open_page, point_at, readings, run_for,
-  trial_rows,
+  click_at, color_near, colors_across, disturbances, drag_across, open_page, point_at, readings,
+  run_for, trial_rows,
 }
 
 with test_tabs
@@ -308,4 +308,54 @@ test "the eraser takes over from the lecturer, and rubs out the lecturer's wall"
   point_at(tab, 104, 140)
   tab.pointer_up()
   expect disturbances(tab) == "0 disturbances in place" and tab.is_visible("Play the lecture")
+}
+
+fn open_drawing() -> BrowserTab {
+  tab = open_page()
+  tab.click("Blank")
+  drag_across(tab, 100, 200, 97)
+  tab
+}
+
+test "a stray click of the pen asks first, and once that's declined the drawing can be had whole" {
+  set_time_limit(1500s)
+  tab = open_drawing()
+  drawn = readings(tab)
+  run_trial(tab)
+  (bitten, rows) = (readings(tab), trial_rows(tab))
+  expect bitten.1 != "0" and rows.size == 1
+
+  click_at(tab, 30, 30)
+  expect tab.has_text(css("dialog"), "could no longer be taken back")
+  tab.click("Don't draw")
+  for x in [30.0, 60.0] { point_at(tab, x, 30) }
+  expect readings(tab) == bitten and trial_rows(tab) == rows
+  expect disturbances(tab) == "1 disturbance in place. Last: a nudge at step 80"
+
+  take_back(tab)
+  run_backward(tab)
+  expect readings(tab) == drawn
+}
+
+test "once it's agreed the pen inks the spot that was pressed, and it never asks about a stamp" {
+  set_time_limit(1500s)
+  tab = open_drawing()
+  run_trial(tab)
+  click_at(tab, 30, 30)
+  tab.click("Draw anyway")
+  point_at(tab, 60, 30)
+  run_for(tab, 0s)
+  expect color_near(tab, 30, 30).g > 100 and color_near(tab, 45, 30).is_dark()
+  expect (readings(tab).0, readings(tab).1) == ("0", "0")
+  expect disturbances(tab) == "0 disturbances in place"
+
+  inked = readings(tab)
+  drag_across(tab, 60, 90, 30)
+  expect not tab.is_visible("Draw anyway") and readings(tab) != inked
+
+  tab.click("Butterfly")
+  tab.click("Erase it")
+  run_trial(tab)
+  click_at(tab, 30, 30)
+  expect not tab.is_visible("Draw anyway") and disturbances(tab) == "0 disturbances in place"
 }
