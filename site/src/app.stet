@@ -26,6 +26,12 @@ claim never uses Experiment.new except [
   World.draw_line,
 ]
 
+// The pen's new run has nothing to take back, and no stamp could make a drawing again. So damage to
+// a drawing only becomes permanent if someone has agreed.
+claim before World.draw_line(drawn_on, _, _, _) {
+  not (drawn_on.is_hand_drawn and drawn_on.experiment.is_touched()) or dialog.confirm returned true
+}
+
 var screen: HTMLCanvasElement? = none
 var has_gpu: Bool? = none
 
