@@ -20,6 +20,12 @@ A lecture plays by itself until you take over. It waits to be asked if your devi
 - With the **keyboard,** tab to the box and aim with the arrow keys. Enter uses the tool, and Shift with an arrow drags it.
 - Follow the entropy and the damage on the chart, or turn off the marks to see the bare bite.
 
+### The pen's question
+
+- If the picture is a drawing and a disturbance is in place, the pen asks first, since its new run would leave nothing to take back. It asks in no other state, and so not on a stamp or an undisturbed haze.
+- The question ends the stroke and cancels any trip. A no changes nothing else, and a yes inks the spot that was pressed.
+- If a key disturbs a drawing while the pen is down, the pen asks as soon as it moves.
+
 ### The turning point
 
 - The field takes a whole number from 1 to 2,000, with or without its comma, when you press Enter or leave it. Anything else is refused with a message, and doesn't even interrupt the lecturer.
@@ -114,6 +120,11 @@ The proofs say what each action does by itself. **How the page's controls set of
 - Take back undoes the last disturbance at once if it was made at this step, and otherwise sets the lever to the fastest notch toward it. The lever doesn't spring back on the way. At the undo it holds, and the step, unless it's 0, becomes the turning point (world.stet).
 - The lever, a step, a nudge, a wall, the eraser and the pen each cancel a trip. That loses no disturbance, though the pen's new run has none, and the eraser may trim a wall away (world.stet).
 - *Only tested:* that a trip does arrive, where a stroke begins and ends, which cells are trimmed and which take an erasure, how many are counted as in place when there are any, and when the button is disabled.
+
+**The pen never makes damage to a drawing permanent unless someone has just said yes to a question** (app.stet).
+
+- That holds wherever the page uses the pen, by mouse, finger or keyboard.
+- *Only tested:* what the question says, that a yes does draw, that the press can't answer its own question, and that the pen asks in no other state. So is that a picture counts as a drawing once the pen has changed it.
 
 **A row's damage is the true count, and the row never changes** (trials.stet).
 

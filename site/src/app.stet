@@ -88,6 +88,9 @@ view GasBox() {
     bench.release()
   }
 
+  // The pen's question opens in the middle of a press. What's left of that press would take the
+  // focus from it, or click whichever answer had appeared under the finger. And the keys keep their
+  // aim while it's open.
   <canvas
     role="application"
     tabindex="0"
@@ -98,10 +101,12 @@ view GasBox() {
     on.pointermove={if @finger is none or @finger == event.id { bench.move_to(place_of(event)) }}
     on.pointerup={release(event)}
     on.pointercancel={release(event)}
+    on.mousedown={if bench.is_pen_asking { event.prevent_default() }}
+    on.touchend={if bench.is_pen_asking { event.prevent_default() }}
     on.pointerleave={if @finger is none { bench.leave() }}
     on.keydown={if @finger is none { keys.press_in_box(event) }}
     on.keyup={if @finger is none and event.key == "Shift" { bench.release() }}
-    on.blur={if @finger is none { bench.leave() }}
+    on.blur={if @finger is none and not bench.is_pen_asking { bench.leave() }}
   ></canvas>
   <div class="sight">
     <div class="crosshair" style.left="{@aim_percent.x}%" style.top="{@aim_percent.y}%"></div>

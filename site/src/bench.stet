@@ -33,6 +33,8 @@ var is_pressed = false
 // Where the keys use a tool. With no pointer in the box, that's its middle.
 pub live aim: Vec2 = @pointer else (plane.extent / 2)
 
+pub live is_pen_asking = ask_to_draw.running
+
 pub live caption: Text = @lecture?.words else hint(@apparatus)
 
 // The lens also helps to aim a nudge, but would hide the damage once the gas is moving.
@@ -151,8 +153,33 @@ pub fn move_to(place: Vec2) {
   from = @pointer else place
   if @is_pressed and @tool == :wall { @apparatus.build_wall(from, place) }
   if @is_pressed and @tool == :eraser { @apparatus.erase(from, place) }
-  if @is_pressed and @tool == :pen { @apparatus.draw_line(from, place, @pen_ink) }
+  if @is_pressed and @tool == :pen { draw(from, place) }
   @pointer = place
+}
+
+// Each piece of a stroke is checked, since a key can disturb the gas while the pen is down.
+fn draw(from: Vec2, to: Vec2) {
+  if @apparatus.is_hand_drawn and @apparatus.experiment.is_touched() {
+    release()
+    @apparatus.cancel_trip()
+    ask_to_draw(from, to)
+  } else {
+    @apparatus.draw_line(from, to, @pen_ink)
+  }
+}
+
+action ask_to_draw(from: Vec2, to: Vec2) {
+  skip if running
+
+  is_agreed = await dialog.confirm(
+    "Draw on your disturbed drawing?",
+    detail: "The pen begins a new run, so what's been done to the gas could no longer be taken back.",
+    accept: "Draw anyway",
+    decline: "Don't draw",
+    is_destructive: true,
+  )
+
+  if is_agreed { @apparatus.draw_line(from, to, @pen_ink) }
 }
 
 pub fn nudge_by_key() {

@@ -1,4 +1,5 @@
-import test_tabs { BrowserTab, css, open_tab }
+import test_tabs { BrowserTab, css, open_blank_tab, open_tab, wait }
+import ./looking { disturbances, readings }
 
 with test_tabs
 
@@ -49,4 +50,94 @@ test "a drawing is erased once its owner agrees, and nothing more is asked" {
 
   tab.reload()
   expect tab.browser_messages().is_empty() and fingerprint(tab) == erased
+}
+
+const one_nudge = "1 disturbance in place. Last: a nudge at step 0"
+
+test "however a press that asks is made or ended, it answers nothing, and the box still works" {
+  set_time_limit(480s)
+  tab = open_blank_tab()
+  tab.add_touch_screen()
+  tab.resize(1280, 760)
+  tab.visit("/")
+  tab.click("Blank")
+  for key in ["enter", "n", "enter"] { tab.press_in(css("canvas"), key) }
+  nudged = readings(tab)
+
+  // Each press is just where the answer that agrees will appear.
+  (box, yes) = (tab.bounding_box(css("canvas")), tab.bounding_box("Draw anyway"))
+  (x, y) = (yes.x + 10 - box.x, yes.y + 10 - box.y)
+  tab.press("escape")
+  for (is_finger, is_dragged) in [
+    (true, false), (true, true), (false, false), (false, true), (true, false),
+  ] {
+    if is_finger {
+      tab.finger_down(css("canvas"), x, y)
+      if is_dragged { tab.finger_move("Draw anyway", 60, 10) }
+      tab.finger_up()
+    } else {
+      tab.point_at(css("canvas"), x, y)
+      tab.pointer_down()
+      if is_dragged { tab.point_at("Draw anyway", 60, 10) }
+      tab.pointer_up()
+    }
+
+    wait(1s)
+    expect tab.is_focused("Don't draw")
+    tab.click("Don't draw")
+    expect readings(tab) == nudged and disturbances(tab) == one_nudge
+  }
+}
+
+test "the keys ask too, and keep their aim through a no, for the yes that follows" {
+  set_time_limit(120s)
+  key = each("enter", "space", "shift+right")
+  tab = open_drawing()
+  for move in ["n", "up", "up"] { tab.press(move) }
+  nudged = readings(tab)
+  tab.press(key)
+  tab.press("escape")
+  expect readings(tab) == nudged and disturbances(tab) == one_nudge
+  expect (tab.attribute(css(".crosshair"), "style") else "").contains("top: 49.0")
+
+  tab.press(key)
+  tab.press_in("Draw anyway", "enter")
+  expect fingerprint(tab) != nudged.2 and disturbances(tab) == "0 disturbances in place"
+}
+
+test "a nudge in the middle of the pen's stroke is asked about, and the stroke ends there" {
+  set_time_limit(120s)
+  tab = open_drawing()
+  tab.point_at(css("canvas"), 20, 20)
+  tab.pointer_down()
+  tab.press("n")
+  nudged = readings(tab)
+  tab.point_at(css("canvas"), 60, 20)
+  expect tab.is_visible("Draw anyway")
+  tab.press("escape")
+  tab.point_at(css("canvas"), 90, 20)
+  tab.pointer_up()
+  expect readings(tab) == nudged and disturbances(tab) == one_nudge
+  expect not tab.is_visible("Draw anyway")
+}
+
+test "a press that asks cancels a trip, though it's declined" {
+  set_time_limit(120s)
+  tab = open_drawing()
+  for key in ["n", ".", "z"] { tab.press(key) }
+  expect tab.value("Time lever") == "-3"
+  tab.press("enter")
+  tab.click("Don't draw")
+  expect tab.value("Time lever") == "0" and tab.is_enabled("Take back")
+  expect disturbances(tab) == one_nudge
+}
+
+test "the pen doesn't ask on an undisturbed haze, or once the last disturbance is taken back" {
+  set_time_limit(120s)
+  tab = open_drawing()
+  for key in each([".", "."], ["n", "z"]) { tab.press(key) }
+  before = fingerprint(tab)
+  tab.click("Cyan")
+  tab.press_in(css("canvas"), "enter")
+  expect not tab.is_visible("Draw anyway") and readings(tab).0 == "0" and fingerprint(tab) != before
 }

@@ -245,7 +245,7 @@ spec fn has_taken_back(before: World, after: World) -> Bool {
     and after.turning_point == (if step == 0 { before.turning_point } else { step })
 }
 
-fn World.cancel_trip(edit self) {
+pub fn World.cancel_trip(edit self) {
   if @destination is not none { @set_lever(0) }
 }
 
