@@ -359,3 +359,18 @@ test "once it's agreed the pen inks the spot that was pressed, and it never asks
   click_at(tab, 30, 30)
   expect not tab.is_visible("Draw anyway") and disturbances(tab) == "0 disturbances in place"
 }
+
+test "Let me try leaves the gas as it is, though a turning point has just been typed" {
+  set_time_limit(1500s)
+  is_tap = each(false, true)
+  tab = open_page(has_lecture: true)
+  expect becomes_true(200s, () => tab.has_text(css(".caption"), "a bite out of the apple"))
+  tab.type("Turning point", "40")
+  if is_tap { tab.tap("Let me try") } else { tab.click("Let me try") }
+  for pause in [0s, 10s] {
+    wait(pause)
+    expect tab.is_visible("Play the lecture") and tab.value("Turning point") == "40"
+    expect readings(tab) == ("0", "10,186", "e466fcfc")
+    expect disturbances(tab) == "1 disturbance in place. Last: a nudge at step 72"
+  }
+}
