@@ -112,3 +112,37 @@ test "all five tools are in sight, on a laptop and on a phone" {
 
   expect right_edge <= F64(width) and not tab.overflows_horizontally(css("html"))
 }
+
+// The lecturer is speaking, and the turning point has been typed but not entered.
+fn open_with_typing(typed: Str) -> BrowserTab {
+  tab = open_tab("/")
+  tab.type("Turning point", typed)
+  tab
+}
+
+fn outcome(tab: BrowserTab) -> (Text, Text, Text) {
+  seen = (tab.screen(), tab.value("Turning point"), tab.value("Time lever"))
+  tab.close()
+  seen
+}
+
+test "after typing, every button does what it read, and otherwise as if Enter had come first" {
+  set_time_limit(1500s)
+  (typed, is_tap) = each(("40", false), ("40", true), ("abc", false))
+  tab = open_tab("/")
+  labels = tab.texts(css("button:enabled")).filter(label => not label.is_empty())
+  tab.close()
+  expect labels.has("Let me try")
+
+  for label in labels + ["Cyan", "Mark the damage"] {
+    unentered = open_with_typing(typed)
+    if is_tap { unentered.tap(label) } else { unentered.click(label) }
+    seen = outcome(unentered)
+
+    // If Enter has stopped the lecturer, that leaves Let me try with nothing more to do.
+    entered = open_with_typing(typed)
+    entered.press("enter")
+    if entered.is_visible(label) { entered.click(label) }
+    expect (label, seen) == (label, outcome(entered))
+  }
+}
