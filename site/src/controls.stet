@@ -150,9 +150,20 @@ pub view MarkSwitch() {
 }
 
 pub view LectureButton() {
+  // A press enters what's been typed, which can stop the lecturer before its click arrives.
+  var was_pressed_in_lecture = false
+
+  fn click(event: PointerEvent) {
+    is_by_pointer = event.click_count > 0
+    means_stop = bench.lecture is not none or (is_by_pointer and @was_pressed_in_lecture)
+    @was_pressed_in_lecture = false
+    if means_stop { bench.take_over() } else { bench.begin_lecture() }
+  }
+
   <button
     class="primary"
-    on.click={if bench.lecture is none { bench.begin_lecture() } else { bench.take_over() }}
+    on.pointerdown={@was_pressed_in_lecture = bench.lecture is not none}
+    on.click={click(event)}
   >
     if bench.lecture is none { "Play the lecture" } else { "Let me try" }
   </button>

@@ -146,3 +146,14 @@ test "after typing, every button does what it read, and otherwise as if Enter ha
     expect (label, seen) == (label, outcome(entered))
   }
 }
+
+test "a press of Let me try that's abandoned doesn't keep the keys from playing the lecture" {
+  set_time_limit(480s)
+  tab = open_with_typing("40")
+  tab.hover("Let me try")
+  tab.pointer_down()
+  tab.point_at(css("h1"), 5, 5)
+  tab.pointer_up()
+  tab.press_in("Play the lecture", "enter")
+  expect tab.is_visible("Let me try")
+}
