@@ -374,3 +374,18 @@ test "Let me try leaves the gas as it is, though a turning point has just been t
     expect disturbances(tab) == "1 disturbance in place. Last: a nudge at step 72"
   }
 }
+
+test "a nudge becomes the turning point, though another has just been typed" {
+  set_time_limit(1500s)
+  tab = open_at_step_80()
+  tab.type("Turning point", "40")
+  click_at(tab, 160, 100)
+  expect tab.value("Turning point") == "80" and readings(tab) == ("80", "1", "523e0adb")
+
+  run_backward(tab)
+  expect readings(tab).1 == "12,584"
+  run_forward(tab)
+  expect readings(tab) == ("80", "1", "523e0adb")
+  tab.click("Cat")
+  expect tab.value("Turning point") == "40"
+}
