@@ -157,3 +157,49 @@ test "a press of Let me try that's abandoned doesn't keep the keys from playing 
   tab.press_in("Play the lecture", "enter")
   expect tab.is_visible("Let me try")
 }
+
+type Gesture = click | tap | finger_drag
+
+fn make(tab: BrowserTab, gesture: Gesture, target: Str) {
+  match gesture {
+    :click => tab.click(target)
+    :tap => tab.tap(target)
+    :finger_drag => {
+      size = tab.bounding_box(target)
+      tab.finger_down(target, size.width / 2, size.height / 2)
+      tab.finger_move(target, size.width - 20, size.height / 2)
+      tab.finger_up()
+    }
+  }
+}
+
+// The gas is at step 2, with a wall to erase in the middle of the box, and 01 has been typed. The
+// field drops that 0 once it's entered.
+fn open_to_use(tool: Tool) -> BrowserTab {
+  tab = open_blank_tab()
+  tab.add_touch_screen()
+  tab.resize(1280, 1100)
+  tab.visit("/")
+  tab.click("Wall")
+  for key in ["up", "up", "up", "enter", ".", "."] { tab.press_in(css("canvas"), key) }
+  tab.click(tool.label)
+  tab.type("Turning point", "01")
+  tab
+}
+
+// The box and the lever act before the field loses the focus, and a dragged finger never takes it.
+test "after typing, a press on anything but a button does as if Enter had come first" {
+  set_time_limit(1500s)
+  gesture = Gesture.all[each(0..Gesture.all.size)]
+  elsewhere: List<(Text, Tool)> = [("Time lever", :nudge), (css(".caption"), :nudge)]
+  for (target, tool) in Tool.all.map(tool => (css("canvas"), tool)) + elsewhere {
+    unentered = open_to_use(tool)
+    make(unentered, gesture, target)
+    seen = outcome(unentered)
+
+    entered = open_to_use(tool)
+    entered.press("enter")
+    make(entered, gesture, target)
+    expect (target, tool, seen) == (target, tool, outcome(entered))
+  }
+}
