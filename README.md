@@ -29,6 +29,7 @@ A lecture plays by itself until you take over. It waits to be asked if your devi
 ### The turning point
 
 - The field takes a whole number from 1 to 2,000, with or without its comma, when you press Enter or leave it. Anything else is refused with a message, and doesn't even interrupt the lecturer.
+- A click or a touch anywhere else enters what's typed first, just as Enter would. A button then does what it read when it was pressed, so "Let me try" never plays the lecture.
 - A disturbance, a take-back and the lecture move the turning point, though never to step 0. A stamp, the pen, and taking over an untouched run from the lecturer put it back to the last number typed.
 - The caption calls a step "your turning point" only if it's that far from the start.
 
@@ -132,7 +133,7 @@ The proofs say what each action does by itself. **How the page's controls set of
 - The rows are the newest 20, numbered in order, and adding one changes no other.
 - *Only tested:* which arrivals add a row, and so that the lecture and a trip add none. So are the picture's name, that only Clear and a reload empty the table, and what the table, the plot and the CSV show.
 
-The rest is only tested too: what the turning point's field takes and what resets it, that pictures dissolve and damage does spread, the entropy, the fingerprint's formula, the words of the lecturer and the hints, the keys, asking before a drawing is erased, and all else that's drawn or shown. The proofs don't rule out an action stopping with an error, and they trust the browser and its GPU. Whatever the compiler hasn't proved safe, such as an index or a sum, is checked as the page runs.
+The rest is only tested too: what the turning point's field takes, when it's entered and what resets it, that pictures dissolve and damage does spread, the entropy, the fingerprint's formula, the words of the lecturer and the hints, the keys, asking before a drawing is erased, and all else that's drawn or shown. The proofs don't rule out an action stopping with an error, and they trust the browser and its GPU. Whatever the compiler hasn't proved safe, such as an index or a sum, is checked as the page runs.
 
 The page has only been run on Chromium's software GPU, so its frame rate on a real one hasn't been measured.
 

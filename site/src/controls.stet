@@ -51,17 +51,20 @@ pub view TakeBackButton() {
   </button>
 }
 
-pub view TurningPointField() {
-  // What's half typed is kept apart, so that the lecturer can't write over it.
-  var draft: Text? = none
-  var is_refused = false
-  live steps = bench.apparatus.turning_point.abs()
+// What's half typed is kept apart, so that the lecturer can't write over it.
+var draft: Text? = none
+var is_refused = false
 
-  fn enter() {
-    chosen = parse_turning_point(@draft.take() else return)
-    @is_refused = chosen is none
-    bench.choose_turning_point(chosen else return)
-  }
+// The field's blur comes after a press elsewhere, and never if that's a dragged finger. So the page
+// calls this for every press, and a control that acts as it's pressed has to call it first.
+pub fn enter_typing() {
+  chosen = parse_turning_point(@draft.take() else return)
+  @is_refused = chosen is none
+  bench.choose_turning_point(chosen else return)
+}
+
+pub view TurningPointField() {
+  live steps = bench.apparatus.turning_point.abs()
 
   task forget_refusal {
     restart on @steps
@@ -79,9 +82,10 @@ pub view TurningPointField() {
         aria-describedby="refusal"
         value={@draft else "{@steps}"}
         on.input={(@draft, @is_refused) = (value, false)}
-        on.change={enter()}
-        on.keydown.enter={enter()}
-        on.blur={enter()}
+        on.change={enter_typing()}
+        on.keydown.enter={enter_typing()}
+        on.blur={enter_typing()}
+        on.pointerdown={event.stop_propagation()}
       />
     </label>
     <small id="refusal" class="danger" role="alert">

@@ -166,7 +166,7 @@ fn make(tab: BrowserTab, gesture: Gesture, target: Str) {
     :tap => tab.tap(target)
     :finger_drag => {
       size = tab.bounding_box(target)
-      tab.finger_down(target, size.width / 2, size.height / 2)
+      tab.finger_down(target, size.width / 4, size.height / 2)
       tab.finger_move(target, size.width - 20, size.height / 2)
       tab.finger_up()
     }
@@ -202,4 +202,11 @@ test "after typing, a press on anything but a button does as if Enter had come f
     make(entered, gesture, target)
     expect (target, tool, seen) == (target, tool, outcome(entered))
   }
+}
+
+test "a click in the field itself doesn't enter what's half typed" {
+  set_time_limit(120s)
+  tab = open_with_typing("2001")
+  tab.click("Turning point")
+  expect tab.value("Turning point") == "2001" and not tab.is_visible(refusal)
 }
