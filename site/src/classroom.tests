@@ -1,8 +1,8 @@
 // Whole lessons at the page, with the figures that the owner gave for them.
 import test_tabs { BrowserTab, becomes_true, css, wait }
 import ./looking {
-  click_at, color_near, colors_across, disturbances, drag_across, open_page, point_at, readings,
-  run_for, trial_rows,
+  Hand, click_at, color_near, colors_across, disturbances, drag_across, open_page, point_at,
+  readings, run_for, trial_rows,
 }
 
 with test_tabs
@@ -388,4 +388,48 @@ test "a nudge becomes the turning point, though another has just been typed" {
   expect readings(tab) == ("80", "1", "523e0adb")
   tab.click("Cat")
   expect tab.value("Turning point") == "40"
+}
+
+fn hold_until_stop(hand: Hand, notch: Int, step: Str) {
+  hand.grab(0)
+  hand.move_to(notch)
+  expect becomes_true(20s, () => readings(hand.tab).0 == step)
+  wait(1s)
+}
+
+fn slide_through(hand: Hand, notches: [Int]) {
+  for notch in notches {
+    hand.move_to(notch)
+    wait(250ms)
+  }
+}
+
+test "easing the handle back to the middle leaves time where it stopped" {
+  set_time_limit(1500s)
+  tab = open_page()
+  hand = Hand { tab, is_finger: each(false, true) }
+  for (side, stop) in [(1, ("80", "0", "c49bcd0d")), (-1, ("0", "0", "8e1677e2"))] {
+    hold_until_stop(hand, 3 * side, stop.0)
+    slide_through(hand, [2 * side, side, 0])
+    hand.let_go()
+    expect readings(tab) == stop and tab.value("Time lever") == "0"
+  }
+}
+
+test "a handle that's slid from its stop through the middle runs time back, and no farther out" {
+  set_time_limit(1500s)
+  tab = open_page()
+  hand = Hand { tab, is_finger: false }
+  hold_until_stop(hand, 3, "80")
+  for notch in [2, 1, 0] {
+    slide_through(hand, [notch])
+    expect readings(tab).0 == "80"
+  }
+
+  slide_through(hand, [-1, -2, -3])
+  wait(6s)
+  hand.let_go()
+  expect readings(tab) == ("0", "0", "8e1677e2") and tab.value("Time lever") == "0"
+  tab.click("Backward")
+  expect becomes_true(5s, () => readings(tab).0.starts_with("-"))
 }

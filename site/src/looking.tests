@@ -99,3 +99,28 @@ pub fn trial_rows(tab: BrowserTab) -> List<Text> {
   for cells in tab.texts(css("tbody td:not([colspan])")).chunks(6) { rows.push(cells.join(" ")) }
   rows
 }
+
+// A hand on the lever's handle, by the mouse or by a finger.
+pub data Hand { tab: BrowserTab, is_finger: Bool }
+
+// The handle is 20 pixels wide, and stays within the track.
+fn Hand.place_of(self, notch: Int) -> (F64, F64) {
+  track = @tab.bounding_box("Time lever")
+  (10.0 + (track.width - 20) * F64(notch + 3) / 6, track.height / 2)
+}
+
+pub fn Hand.grab(self, notch: Int) {
+  (x, y) = @place_of(notch)
+  if @is_finger { return @tab.finger_down("Time lever", x, y) }
+  @tab.point_at("Time lever", x, y)
+  @tab.pointer_down()
+}
+
+pub fn Hand.move_to(self, notch: Int) {
+  (x, y) = @place_of(notch)
+  if @is_finger { @tab.finger_move("Time lever", x, y) } else { @tab.point_at("Time lever", x, y) }
+}
+
+pub fn Hand.let_go(self) {
+  if @is_finger { @tab.finger_up() } else { @tab.pointer_up() }
+}
