@@ -1,5 +1,5 @@
-import test_tabs { BrowserTab, css, open_blank_tab, open_tab }
-import ./looking { disturbances, readings }
+import test_tabs { BrowserTab, css, open_blank_tab, open_tab, wait }
+import ./looking { Hand, disturbances, open_page, readings }
 
 with test_tabs
 
@@ -209,4 +209,30 @@ test "a click in the field itself doesn't enter what's half typed" {
   tab = open_with_typing("2001")
   tab.click("Turning point")
   expect tab.value("Turning point") == "2001" and not tab.is_visible(refusal)
+}
+
+fn step_shown(tab: BrowserTab) -> Int { readings(tab).0.to_int() else panic("not a step") }
+
+test "wherever a held handle has stopped, time only starts when it's moved away from Hold" {
+  set_time_limit(1500s)
+  tab = open_page()
+  hand = Hand { tab, is_finger: each(false, true) }
+  enter_turning_point(tab, "1")
+  for held in [-3, -2, -1, 1, 2, 3] {
+    for notch in -3..=3 {
+      tab.click("Blank")
+      hand.grab(0)
+      hand.move_to(held)
+      wait(500ms)
+      stop = step_shown(tab)
+      expect stop == held.clamp(-1, 1)
+
+      hand.move_to(notch)
+      wait(500ms)
+      is_on_the_way_in = min(held, 0) <= notch <= max(held, 0)
+      way = if is_on_the_way_in { 0 } else { notch.clamp(-1, 1) }
+      expect (held, notch, (step_shown(tab) - stop).clamp(-1, 1)) == (held, notch, way)
+      hand.let_go()
+    }
+  }
 }
