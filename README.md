@@ -20,6 +20,11 @@ A lecture plays by itself until you take over. It waits to be asked if your devi
 - With the **keyboard,** tab to the box and aim with the arrow keys. Enter uses the tool, and Shift with an arrow drags it.
 - Follow the entropy and the damage on the chart, or turn off the marks to see the bare bite.
 
+### The lever's handle
+
+- A handle that's held stays where it is when time stops, and springs back once it's let go.
+- Moving it toward Hold slows time if it's running, and otherwise leaves it still. Moving it away from Hold, to either side, is a push, and runs time at that notch.
+
 ### The pen's question
 
 - If the picture is a drawing and a disturbance is in place, the pen asks first, since its new run would leave nothing to take back. It asks in no other state, and so not on a stamp or an undisturbed haze.
@@ -83,7 +88,8 @@ The proofs say what each action does by itself. **How the page's controls set of
 - The picture doesn't come back by being stamped again. Only opening the page, a stamp or the pen can begin a run (app.stet). The lever, the steps and Take back never do (bench.stet).
 - The lecturer only begins a run by stamping, and leaves the gas alone when speaking, pausing or setting the lever (lecture.stet).
 - Except on a trip, the lever springs back whenever time reaches the start. It springs back nowhere else but at the turning point, on either side (world.stet).
-- *Only tested:* that the lever moves time at all, how fast and which way, that it does stop at the turning point, and the order of the lecture.
+- Moving the handle toward Hold never starts time, speeds it up or turns it around. Any other move sets the lever to the handle's notch (world.stet).
+- *Only tested:* that the page knows where a held handle was, that the lever moves time at all, how fast and which way, that it does stop at the turning point, and the order of the lecture.
 - *Neither proved nor tested:* that the page saves no frame. Its code saves none, but no claim would stop bench.stet from keeping a copy of the gas and swapping it in.
 
 **Collisions keep the number of particles, their momentum, and each one's ink.**

@@ -3,7 +3,7 @@ import icons { Icon }
 import ./bench { Tool }
 import ./ink { Ink }
 import ./pictures { Picture }
-import ./world { parse_turning_point }
+import ./world { Lever, notch_after_slide, parse_turning_point }
 
 // A held key would push time through the lever's stops, or go on taking back.
 fn ignore_repeat(event: KeyEvent) {
@@ -11,7 +11,21 @@ fn ignore_repeat(event: KeyEvent) {
 }
 
 pub view TimeLever() {
+  // Where the handle is, while a pointer has hold of it.
+  var held: Lever? = none
   live lever = bench.apparatus.lever
+  live handle = @held else @lever
+
+  fn grab(event: PointerEvent) {
+    if event.button != 0 { return }
+    enter_typing()
+    @held = @lever
+  }
+
+  fn slide(notch: Lever) {
+    bench.set_lever(notch_after_slide(@lever, @handle, notch))
+    if @held is not none { @held = notch }
+  }
 
   <div class="lever" role="group" aria-label="Time" on.keydown={ignore_repeat(event)}>
     <input
@@ -19,8 +33,11 @@ pub view TimeLever() {
       aria-label="Time lever"
       min="-3"
       max="3"
-      value={@lever}
-      on.input={bench.set_lever(value)}
+      value={@handle}
+      on.input={slide(value)}
+      on.pointerdown={grab(event)}
+      on.pointerup={@held = none}
+      on.pointercancel={@held = none}
     />
     <button class="ghost small" aria-pressed={@lever < 0} on.click={bench.set_lever(-2)}>
       <Icon name={icons.rewind}/>"Backward"

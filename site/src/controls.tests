@@ -1,4 +1,4 @@
-import test_tabs { BrowserTab, css, open_blank_tab, open_tab, wait }
+import test_tabs { BrowserTab, becomes_true, css, open_blank_tab, open_tab, wait }
 import ./looking { Hand, disturbances, open_page, readings }
 
 with test_tabs
@@ -235,4 +235,78 @@ test "wherever a held handle has stopped, time only starts when it's moved away 
       hand.let_go()
     }
   }
+}
+
+test "easing off before the stop slows time, and a push after easing off starts it again" {
+  set_time_limit(1500s)
+  tab = open_page()
+  hand = Hand { tab, is_finger: each(false, true) }
+  enter_turning_point(tab, "20")
+
+  // The handle is caught where the button left it.
+  tab.click("Forward")
+  hand.grab(2)
+  wait(1s)
+  hand.move_to(1)
+  eased_at = step_shown(tab)
+  wait(1s)
+  expect step_shown(tab) == eased_at + 3
+
+  hand.move_to(3)
+  wait(2s)
+  hand.move_to(1)
+  wait(1s)
+  expect step_shown(tab) == 20
+  hand.move_to(2)
+  wait(1s)
+  expect step_shown(tab) > 30
+}
+
+test "a handle that's let go at a stop springs back, wherever the pointer is, and pushes afresh" {
+  set_time_limit(1500s)
+  tab = open_page()
+  enter_turning_point(tab, "1")
+  hand = Hand { tab, is_finger: false }
+  hand.grab(0)
+  hand.move_to(3)
+  wait(1s)
+  tab.point_at(css("canvas"), 630, 100)
+  hand.let_go()
+  expect step_shown(tab) == 1 and tab.value("Time lever") == "0"
+
+  if each(true, false) {
+    tab.press("right")
+  } else {
+    hand.grab(1)
+    hand.let_go()
+  }
+
+  wait(1s)
+  expect step_shown(tab) > 1 and tab.value("Time lever") == "1"
+}
+
+test "after typing, a press on the lecturer's lever is a push, as it is after Enter" {
+  set_time_limit(1500s)
+  (notch, is_finger) = (each(1, 2), each(false, true))
+  tab = open_page(has_lecture: true)
+  expect becomes_true(10s, () => tab.value("Time lever") == "2")
+  tab.type("Turning point", "40")
+  hand = Hand { tab, is_finger }
+  hand.grab(notch)
+  hand.let_go()
+  expect tab.value("Time lever") == "{notch}" and tab.is_visible("Play the lecture")
+}
+
+test "the arrow keys push the lever from where it has sprung back to" {
+  set_time_limit(1500s)
+  tab = open_page()
+  enter_turning_point(tab, "1")
+  tab.focus("Time lever")
+  for key in ["right", "right"] { tab.press(key) }
+  tab.key_down("right")
+  wait(1s)
+  tab.key_up("right")
+  tab.press("left")
+  wait(1s)
+  expect step_shown(tab) == 0
 }

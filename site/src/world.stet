@@ -114,6 +114,20 @@ pub fn World.phase(self) -> F32 { F32(@clock - @clock.floor()) }
 
 pub fn World.set_lever(edit self, lever: Lever) { (@lever, @destination) = (lever, none) }
 
+// The lever's notch once its handle has been moved. A handle that's held stays out when the lever
+// springs back, so the two may have parted.
+pub fn notch_after_slide(lever: Lever, from: Lever, to: Lever) -> Lever {
+  spec is_toward_hold = to * from >= 0 and to.abs() <= from.abs()
+
+  // Easing off never starts time, speeds it up or turns it around.
+  claim if is_toward_hold { result.abs() <= lever.abs() and result * lever >= 0 }
+
+  // The lever follows a push, and follows any move until it has parted from the handle.
+  claim if not is_toward_hold or lever == from { result == to }
+
+  if min(from, 0) <= to <= max(from, 0) { to.clamp(min(lever, 0), max(lever, 0)) } else { to }
+}
+
 pub fn World.advance(edit self, seconds: F64) {
   spec is_trip = old @destination is not none
 
