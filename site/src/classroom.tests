@@ -310,6 +310,8 @@ test "the eraser takes over from the lecturer, and rubs out the lecturer's wall"
   expect disturbances(tab) == "0 disturbances in place" and tab.is_visible("Play the lecture")
 }
 
+fn caption(tab: BrowserTab) -> Text { tab.texts(css(".caption"))[0] }
+
 fn open_drawing() -> BrowserTab {
   tab = open_page()
   tab.click("Blank")
@@ -321,6 +323,7 @@ test "a stray click of the pen asks first, and once that's declined the drawing 
   set_time_limit(1500s)
   tab = open_drawing()
   drawn = readings(tab)
+  expect caption(tab).starts_with("The picture is only ink")
   run_trial(tab)
   (bitten, rows) = (readings(tab), trial_rows(tab))
   expect bitten.1 != "0" and rows.size == 1
@@ -432,4 +435,40 @@ test "a handle that's slid from its stop through the middle runs time back, and 
   expect readings(tab) == ("0", "0", "8e1677e2") and tab.value("Time lever") == "0"
   tab.click("Backward")
   expect becomes_true(5s, () => readings(tab).0.starts_with("-"))
+}
+
+test "all are said to be back after a round trip with a wall at the start, but not with a nudge" {
+  set_time_limit(1500s)
+  is_wall = each(true, false)
+  tab = open_page()
+  if is_wall { build_the_wall(tab) } else { tab.press("n") }
+  expect caption(tab).starts_with("You've disturbed the start itself")
+  run_forward(tab)
+  if is_wall { expect readings(tab) == ("80", "29,453", "c53aaa30") }
+
+  run_backward(tab)
+  if is_wall {
+    expect readings(tab) == ("0", "0", "8e1677e2")
+    expect caption(tab) == "All 110,111 particles are back where they began, bit for bit."
+  } else {
+    expect readings(tab).1 == "1" and not caption(tab).contains("are back")
+  }
+}
+
+test "after a late nudge the caption advises Take back, and that restores the picture" {
+  set_time_limit(1500s)
+  tab = open_page()
+  tab.type("Turning point", "200")
+  tab.press("enter")
+  run_forward(tab)
+  expect readings(tab) == ("200", "0", "c0a2c9c8")
+  tab.press_in("Hold", "n")
+  run_backward(tab)
+  expect readings(tab) == ("0", "67,075", "bb001e54")
+  expect caption(tab).contains("Take back") and not caption(tab).lower_ascii().contains("stamp")
+
+  take_back(tab)
+  expect readings(tab) == ("200", "0", "c0a2c9c8")
+  run_backward(tab)
+  expect readings(tab) == ("0", "0", "8e1677e2")
 }
