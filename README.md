@@ -62,6 +62,12 @@ A lecture plays by itself until you take over. It waits to be asked if your devi
 - A wall with no cell left isn't counted, in place or in later rows. If it went by an erasure, it counts again once that's taken back.
 - An erasure is neither a nudge nor a wall, so a row may have 0 of each. A row's steps do go by erasures, and by the walls that they removed, since the damage began there.
 
+### The caption at step 0
+
+- It asks for a drawing only on a Blank that the pen hasn't changed.
+- If the last disturbance in place was made at step 0, it says that the start is disturbed, unless time has run since and no cell is damaged. Then it says that all the particles are back. Trimming a wall isn't a disturbance here either.
+- If a later disturbance has damaged over 85% of the cells, it advises taking back and turning around sooner.
+
 ### Limits
 
 - A drawing is only in the gas. It's gone after a reload, and there's no sixth stamp for it.
@@ -72,7 +78,7 @@ A lecture plays by itself until you take over. It waits to be asked if your devi
 
 ## The rules
 
-Each cell has room for one particle in each of six headings. In a step, every particle hops to the next cell. Where the momenta in a cell cancel, its particles all swerve left, swerve right or go straight on, which was settled for each cell when the box was filled. A wall covers that, and sends particles back the way they came. A twin box that nobody touches runs alongside, and neither box keeps any earlier state. A disturbance remembers only its kind, its step, and what was in the cells that it changed.
+Each cell has room for one particle in each of six headings. In a step, every particle hops to the next cell. Where the momenta in a cell cancel, its particles all swerve left, swerve right or go straight on, which was settled for each cell when the box was filled. A wall covers that, and sends particles back the way they came. A twin box that nobody touches runs alongside, and neither box keeps any earlier state. A disturbance remembers only its kind, its step, how far time had run, and what was in the cells that it changed.
 
 ### What's proved, and where each proof stops
 

@@ -9,10 +9,12 @@ pub table Kind | phrase: Str {
   erasure      | "an erasure"
 }
 
+// `steps_taken` is the experiment's own count, as it stood when this was made or last grew.
 // `before` and `after` are the whole gas on either side of it, and exist only in the proofs.
 pub type Disturbance {
   pub readonly kind: Kind,
   pub readonly time: Int,
+  pub steps_taken: Int = 0,
   replaced: Map<Site, Spot> = Map(),
   pub readonly before: ProofOnly<Gas>,
   pub readonly after: ProofOnly<Gas>,

@@ -5,11 +5,13 @@ import ./disturbance { Disturbance, Kind, count_standing_walls, is_opened_at, is
 import ./gas { Gas, step_reverses }
 import ./lattice { Site, size, total_inked }
 
+// `steps_taken` counts forward and backward steps alike.
 // `start` exists only in the proofs. A build leaves it out, so no code could restore it.
 pub type Experiment {
   pub readonly gas: Gas,
   pub readonly undisturbed: Gas,
   pub readonly time: Int = 0,
+  steps_taken: Int = 0,
   pub readonly disturbances: List<Disturbance> = [],
   pub readonly start: ProofOnly<Gas>,
 }
@@ -63,6 +65,11 @@ pub fn Experiment.new(start: Gas) -> Experiment {
 
 pub fn Experiment.is_touched(self) -> Bool { not @disturbances.is_empty() }
 
+// Whether the gas has been stepped since the last disturbance that's in place was made.
+pub fn Experiment.has_run_since_disturbed(self) -> Bool {
+  @disturbances.last() is some(last) and last.steps_taken < @steps_taken
+}
+
 // A wall that erasures have removed isn't counted, though it's kept until they're taken back.
 pub fn Experiment.count_in_place(self) -> Int {
   // A disturbed run is never shown as having none in place.
@@ -80,6 +87,7 @@ pub fn Experiment.step(edit self, arrow: Arrow) {
   @time += if arrow == :forward { 1 } else { -1 }
   proof step_reverses(run(@start, @time), opposite(arrow))
   proof step_reverses(course(@start, @disturbances, @time), opposite(arrow))
+  @steps_taken += 1
   @gas = @gas.stepped(arrow)
   @undisturbed = if @disturbances.is_empty() { @gas } else { @undisturbed.stepped(arrow) }
 }
@@ -96,6 +104,7 @@ pub fn Experiment.nudge(edit self, site: Site) -> Bool {
 
   var nudge = Disturbance(:nudge, @time, @gas)
   if not nudge.nudge(edit @gas, site) { return false }
+  nudge.steps_taken = @steps_taken
   @disturbances.push(nudge)
   true
 }
@@ -132,6 +141,7 @@ pub fn Experiment.build_wall(edit self, sites: [Site], is_same_stroke: Bool = fa
   growing = if is_same_stroke and @is_at_last(:wall) { @disturbances.pop() } else { none }
   var wall = growing else Disturbance(:wall, @time, @gas)
   wall.build_wall(edit @gas, sites)
+  wall.steps_taken = @steps_taken
   @disturbances.push(wall)
   true
 }
@@ -242,6 +252,7 @@ pub fn Experiment.erase(edit self, sites: [Site], is_same_stroke: Bool = false) 
   growing = if is_same_stroke and @is_at_last(:erasure) { @disturbances.pop() } else { none }
   var erasure = growing else Disturbance(:erasure, @time, @gas)
   erasure.erase(edit @gas, sites)
+  erasure.steps_taken = @steps_taken
   @disturbances.push(erasure)
   true
 }

@@ -146,3 +146,13 @@ test "however much of a drawing is damaged, the hint advises nothing that would 
     expect (word, hint(world).lower_ascii().contains(word)) == (word, false)
   }
 }
+
+test "an inherited wall that's erased at the start has all back, once time has run" {
+  var world = World(:cat)
+  world.build_wall(vec2(50, 60), vec2(90, 60))
+  world.draw_line(vec2(20, 100), vec2(40, 100), :lime)
+  world.erase(vec2(50, 60), vec2(90, 60))
+  expect hint(world).starts_with("You've disturbed the start itself.")
+  for lever in [3, -3] { run_to_stop(edit world, lever) }
+  expect hint(world).ends_with("bit for bit.")
+}
