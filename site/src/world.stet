@@ -260,6 +260,9 @@ spec fn has_taken_back(before: World, after: World) -> Bool {
 }
 
 pub fn World.cancel_trip(edit self) {
+  claim @lever == (if old @destination is none { old @lever } else { 0 })
+  claim identical(self, World { ..old self, lever: @lever, destination: none })
+
   if @destination is not none { @set_lever(0) }
 }
 
@@ -373,6 +376,7 @@ pub fn World.erase(edit self, from: Vec2, to: Vec2) {
   // Only what can't be trimmed away takes an erasure.
   @experiment.trim_walls(sites)
   if @experiment.erase(sites, is_same_stroke: @is_mid_stroke) { @is_mid_stroke = true }
+  prove @experiment.gas.ground[sites[0]] != before.ground[sites[0]]
   @log.record(@experiment, 0)
   @begin_trial()
 }
