@@ -27,7 +27,7 @@ A lecture plays by itself until you take over. It waits to be asked if your devi
 
 ### The pen's question
 
-- If the picture is a drawing and a disturbance is in place, the pen asks first, since its new run would leave nothing to take back. It asks in no other state, and so not on a stamp or an undisturbed haze.
+- If the picture is a drawing and a disturbance is in place, the pen asks first, since its new run would leave nothing to take back. It asks in no other state, and so not on a stamped picture or an undisturbed haze.
 - The question ends the stroke and cancels any trip. A no changes nothing else, and a yes inks the spot that was pressed.
 - If a key disturbs a drawing while the pen is down, the pen asks as soon as it moves.
 
@@ -66,7 +66,7 @@ A lecture plays by itself until you take over. It waits to be asked if your devi
 
 - It asks for a drawing only on a Blank that the pen hasn't changed.
 - If the last disturbance in place was made at step 0, it says that the start is disturbed, unless time has run since and no cell is damaged. Then it says that all the particles are back. Trimming a wall isn't a disturbance here either.
-- If a later disturbance has damaged over 85% of the cells, it advises taking back and turning around sooner.
+- If it was made at another step, and over 85% of the cells are damaged, it advises taking back and turning around sooner.
 
 ### Limits
 
@@ -84,7 +84,7 @@ Each cell has room for one particle in each of six headings. In a step, every pa
 
 Opening the page, stamping or drawing begins a *run*, which is *untouched* while it has no disturbance. A *trip* is the gas running to a disturbance's step, to take it back.
 
-The proofs say what each action does by itself. **How the page's controls set off those actions is only tested,** and that includes taking over from the lecturer. Any tool but the lens takes over first, which holds the lever and may reset the turning point, even where a rule below says that the tool changes neither.
+The proofs say what each action does by itself. **How the page's controls set off those actions is only tested,** apart from the pen's question, and that includes taking over from the lecturer. Any tool but the lens takes over first, which holds the lever and may reset the turning point, even where a rule below says that the tool changes neither.
 
 **An untouched run reverses bit for bit, by stepping backward.**
 
@@ -95,7 +95,7 @@ The proofs say what each action does by itself. **How the page's controls set of
 - The lecturer only begins a run by stamping, and leaves the gas alone when speaking, pausing or setting the lever (lecture.stet).
 - Except on a trip, the lever springs back whenever time reaches the start. It springs back nowhere else but at the turning point, on either side (world.stet).
 - Moving the handle toward Hold never starts time, speeds it up or turns it around. Any other move sets the lever to the handle's notch (world.stet).
-- *Only tested:* that the page knows where a held handle was, that the lever moves time at all, how fast and which way, that it does stop at the turning point, and the order of the lecture.
+- *Only tested:* that the slider goes by that rule and knows where a held handle was, that the lever moves time at all, how fast and which way, that it does stop at the turning point, and the order of the lecture.
 - *Neither proved nor tested:* that the page saves no frame. Its code saves none, but no claim would stop bench.stet from keeping a copy of the gas and swapping it in.
 
 **Collisions keep the number of particles, their momentum, and each one's ink.**
@@ -137,7 +137,7 @@ The proofs say what each action does by itself. **How the page's controls set of
 **The pen never makes damage to a drawing permanent unless someone has just said yes to a question** (app.stet).
 
 - That holds wherever the page uses the pen, by mouse, finger or keyboard.
-- *Only tested:* what the question says, that a yes does draw, that the press can't answer its own question, and that the pen asks in no other state. So is that a picture counts as a drawing once the pen has changed it.
+- *Only tested:* what the question says, that a yes does draw and a no loses nothing, that the press can't answer its own question, and that the pen asks in no other state. So is that a picture counts as a drawing once the pen has changed it.
 
 **A row's damage is the true count, and the row never changes** (trials.stet).
 

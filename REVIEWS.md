@@ -1,5 +1,7 @@
 # Reviews
 
+The three bugs below have since been fixed. Of the questions for the owner, the pen now asks before it makes a drawing's damage permanent, and the caption advises Take back after a late nudge. The owner has decided that the rest stay as built.
+
 ## 2027-01-08, of 4780d77
 
 I found two bugs, both where a typed turning point meets another control. I found none in the gas, the marks, taking back or the trials.
