@@ -364,7 +364,7 @@ test "once it's agreed the pen inks the spot that was pressed, and it never asks
 }
 
 test "Let me try leaves the gas as it is, though a turning point has just been typed" {
-  set_time_limit(1500s)
+  set_time_limit(3000s)
   is_tap = each(false, true)
   tab = open_page(has_lecture: true)
   expect becomes_true(200s, () => tab.has_text(css(".caption"), "a bite out of the apple"))

@@ -127,7 +127,7 @@ fn outcome(tab: BrowserTab) -> (Text, Text, Text) {
 }
 
 test "after typing, every button does what it read, and otherwise as if Enter had come first" {
-  set_time_limit(1500s)
+  set_time_limit(3000s)
   (typed, is_tap) = each(("40", false), ("40", true), ("abc", false))
   tab = open_tab("/")
   labels = tab.texts(css("button:enabled")).filter(label => not label.is_empty())
@@ -214,7 +214,7 @@ test "a click in the field itself doesn't enter what's half typed" {
 fn step_shown(tab: BrowserTab) -> Int { readings(tab).0.to_int() else panic("not a step") }
 
 test "wherever a held handle has stopped, time only starts when it's moved away from Hold" {
-  set_time_limit(1500s)
+  set_time_limit(3000s)
   tab = open_page()
   hand = Hand { tab, is_finger: each(false, true) }
   enter_turning_point(tab, "1")

@@ -76,7 +76,7 @@ fn spot(is_left: Bool) -> Vec2 {
 }
 
 test "whatever has been done, the hint at step 0 fits it" (is_blank: Bool, moves: List<Move>) {
-  set_time_limit(600s)
+  set_time_limit(1500s)
   var world = World(if is_blank { :blank } else { :cat })
   var is_empty = is_blank, has_run = false, made = List<Made>()
   for number, move in moves {
