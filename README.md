@@ -75,6 +75,11 @@ A lecture plays by itself until you take over. It waits to be asked if your devi
 - The turning point is 80 at first, and after a reload. There the butterfly's shape is gone, but its colors still lie in broad patches, and the entropy is 88%. It's 98% at step 360, but a nudge that late spoils the whole picture.
 - A nudge takes the nearest cell, and the first particle there that can turn, though the lens lets you aim at another.
 - A wall hides the marks under it, yet the figure and the trials count those cells.
+- A wall that's wholly erased at another step can give a row with damage, but 0 nudges and 0 walls.
+- After a nudge in the past, "Return to the turning point" doesn't say which side.
+- A tool's tip can cover the inks, and take the first click.
+- In a high-contrast theme, the lever's handle and the inks can't be made out.
+- With a touch screen, the page scrolls sideways at 320 pixels wide.
 
 ## The rules
 
