@@ -1,12 +1,15 @@
 import math { tau }
 import test_tabs { BrowserTab, css, open_tab, wait }
-import ./looking {
-  click_at, color_at, color_near, colors_across, disturbances, drag_across, open_page, point_at,
-  run_for,
-}
 import ./cell
 import ./lattice
 import ./pictures { Picture }
+import ./page/looking {
+  caption, color_at, color_near, colors_across, damage, disturbances, figure, figures, fingerprint,
+  first_fingerprint, readings, step_shown,
+}
+import ./page/working {
+  click_at, drag_across, open_page, point_at, run_backward, run_for, run_forward,
+}
 
 with test_tabs
 
@@ -15,12 +18,6 @@ fn shows_butterfly(tab: BrowserTab) -> Bool {
     and color_near(tab, 195, 80).is_cyan()
     and color_near(tab, 80, 173).is_pink()
     and color_near(tab, 160, 180).is_dark()
-}
-
-// At its fastest, the lever reaches the next stop within this time.
-fn pull_lever(tab: BrowserTab, notch: Str) {
-  tab.type("Time lever", notch)
-  wait(4s)
 }
 
 test "the butterfly dissolves into a haze, and comes back when the lever is reversed" {
@@ -42,7 +39,7 @@ test "the butterfly dissolves into a haze, and comes back when the lever is reve
 test "a nudge is ringed, and the butterfly comes back with a bite that has a burning edge" {
   set_time_limit(480s)
   tab = open_page()
-  pull_lever(tab, "3")
+  run_forward(tab)
   click_at(tab, 250, 60)
   tab.hover("Backward")
   run_for(tab, 2s)
@@ -195,8 +192,8 @@ fn open_damaged_box() -> BrowserTab {
   tab.click("Blank")
   tab.click("Nudge")
   click_at(tab, 160, 187)
-  pull_lever(tab, "3")
-  wait(3s)  // The nudge's ring would hide some cells, so let it fade.
+  run_forward(tab)
+  wait(6s)  // The nudge's ring would hide some cells, so let it fade.
   tab
 }
 
@@ -211,7 +208,7 @@ fn expected_damage() -> List<Bool> {
   List.filled_by(lattice.size, site => nudged.cells[site] != undisturbed.cells[site])
 }
 
-fn center_of(site: Int) -> (F64, F64) {
+fn center_of_site(site: Int) -> (F64, F64) {
   (F64(2 * site % 641) / 2.0, F64(2 * site / 641) * 200.0 / 231.0)
 }
 
@@ -224,7 +221,7 @@ test "cell by cell, the box marks just those that differ from the undisturbed ru
   sites = List.filled_by(150, k => 641 * 90 + 85 + k)
     + List.filled_by(150, k => 641 * 105 + 405 + k)
     + List.filled_by(100, k => lens_site - 321 * k)
-  centers = sites.map(center_of)
+  centers = sites.map(center_of_site)
   run_for(tab, 0s)
   with_marks = centers.map(((x, y)) => color_at(tab, x, y))
   tab.click("Mark the damage")
@@ -254,7 +251,7 @@ test "on the front, the lens marks just the cells that differ from the undisturb
     run_for(tab, 0s)
     var seen = List<Bool>()
     for site in 0..lattice.size {
-      (x, y) = center_of(site)
+      (x, y) = center_of_site(site)
       (across, down) = ((x - lens_x) * 8.0, (y - lens_y) * 8.0)
       if across * across + down * down > 30.0 * 30.0 { continue }
       is_marked = color_at(tab, lens_x + across, lens_y + down).r > 140
@@ -274,40 +271,40 @@ fn curve(tab: BrowserTab, name: Str) -> List<Text> {
 test "the figures and the chart follow a clean round trip, and then a nudged one" {
   set_time_limit(480s)
   tab = open_page()
-  at_start = tab.texts(css("dd"))
+  (at_start, stamped) = (figures(tab), first_fingerprint(tab))
   particles = Picture.butterfly.stamped().particles().with_commas()
-  expect at_start[..3] == ["0", particles, "0"] and at_start[3] == at_start[4]
+  expect readings(tab) == ("0", "0", stamped) and figure(tab, "Particles") == particles
   expect tab.texts(css("figcaption span")) == ["Entropy 26%", "Damage 0%"]
 
-  pull_lever(tab, "3")
-  figures = tab.texts(css("dd"))
-  expect figures[..4] == ["80", particles, "0", at_start[3]] and figures[4] != at_start[4]
+  run_forward(tab)
+  expect (step_shown(tab), figure(tab, "Particles"), damage(tab)) == (80, particles, "0")
+  expect first_fingerprint(tab) == stamped and fingerprint(tab) != stamped
 
-  pull_lever(tab, "-3")
-  expect tab.texts(css("dd")) == at_start
+  run_backward(tab)
+  expect figures(tab) == at_start
   expect tab.is_visible("All {particles} particles are back where they began, bit for bit.")
   hill = curve(tab, "entropy")
   expect hill[0] == "0,295" and hill.has("500,48") and hill.last() == "1000,295"
 
-  pull_lever(tab, "3")
+  run_forward(tab)
   click_at(tab, 250, 60)
-  expect tab.texts(css("dd"))[..3] == ["80", particles, "1"]
+  expect (step_shown(tab), figure(tab, "Particles"), damage(tab)) == (80, particles, "1")
 
-  pull_lever(tab, "-3")
-  expect tab.texts(css("dd"))[4] != at_start[4]
+  run_backward(tab)
+  expect fingerprint(tab) != stamped
   expect tab.is_visible("Damage 18%") and curve(tab, "damage").last() == "1000,330"
 }
 
 test "the lecture plays by itself until someone takes over, and can be played again" {
   set_time_limit(480s)
   tab = open_page(has_lecture: true)
-  expect shows_butterfly(tab) and tab.has_text(css(".caption"), "Here is a butterfly")
+  expect shows_butterfly(tab) and caption(tab).contains("Here is a butterfly")
   run_for(tab, 15s)
-  expect not shows_butterfly(tab) and tab.has_text(css(".caption"), "an even haze")
+  expect not shows_butterfly(tab) and caption(tab).contains("an even haze")
 
   click_at(tab, 100, 100)
   wait(5s)
-  expect tab.texts(css("dd"))[0] == "360" and tab.has_text(css(".caption"), "You've disturbed")
+  expect step_shown(tab) == 360 and caption(tab).contains("You've disturbed")
 
   tab.click("Play the lecture")
   run_for(tab, 0s)
@@ -340,7 +337,7 @@ test "the keys work the lever, and nudge a particle" {
   }
 
   tab.press("n")
-  expect tab.texts(css("dd"))[2] == "1"
+  expect damage(tab) == "1"
   tab.press("m")
   expect not tab.is_checked("Mark the damage")
 }

@@ -1,19 +1,18 @@
-import test_tabs { BrowserTab, css, open_blank_tab, open_tab, wait }
-import ./looking { disturbances, readings }
+import test_tabs { BrowserTab, css, open_tab, wait }
+import ./page/looking { disturbances, fingerprint, first_fingerprint, readings, step_shown }
+import ./page/working { open_window }
 
 with test_tabs
 
-fn open_drawing() -> BrowserTab {
+fn open_with_drawn_dot() -> BrowserTab {
   tab = open_tab("/")
   tab.click("Blank")
   tab.press_in(css("canvas"), "enter")
   tab
 }
 
-fn fingerprint(tab: BrowserTab) -> Text { tab.texts(css("dd"))[4] }
-
 test "a stray click on a stamp doesn't erase a drawing" {
-  tab = open_drawing()
+  tab = open_with_drawn_dot()
   drawn = fingerprint(tab)
   tab.click("Blank")
   expect fingerprint(tab) == drawn
@@ -21,19 +20,19 @@ test "a stray click on a stamp doesn't erase a drawing" {
 
 test "no button or shortcut loses a drawing unless its owner agrees, and nor does a reload" {
   set_time_limit(480s)
-  tab = open_drawing()
-  drawn = tab.texts(css("dd"))[3]
+  tab = open_with_drawn_dot()
+  drawn = first_fingerprint(tab)
   tab.press("n")  // Some buttons are disabled until there's been a disturbance.
   for label in tab.texts(css("button")).filter(text => not text.is_empty()) {
     tab.click(label)
     tab.press("escape")
-    expect (label, tab.texts(css("dd"))[3]) == (label, drawn)
+    expect (label, first_fingerprint(tab)) == (label, drawn)
   }
 
   for key in "abcdefghijklmnopqrstuvwxyz".chars {
     tab.press("{key}")
     tab.press("escape")
-    expect (key, tab.texts(css("dd"))[3]) == (key, drawn)
+    expect (key, first_fingerprint(tab)) == (key, drawn)
   }
 
   tab.reload()
@@ -41,7 +40,7 @@ test "no button or shortcut loses a drawing unless its owner agrees, and nor doe
 }
 
 test "a drawing is erased once its owner agrees, and nothing more is asked" {
-  tab = open_drawing()
+  tab = open_with_drawn_dot()
   tab.click(each("Butterfly", "Play the lecture"))
   tab.click("Erase it")
   erased = fingerprint(tab)
@@ -56,10 +55,7 @@ const one_nudge = "1 disturbance in place. Last: a nudge at step 0"
 
 test "however a press that asks is made or ended, it answers nothing, and the box still works" {
   set_time_limit(480s)
-  tab = open_blank_tab()
-  tab.add_touch_screen()
-  tab.resize(1280, 760)
-  tab.visit("/")
+  tab = open_window(1280, 760, has_touch_screen: true)
   tab.click("Blank")
   for key in ["enter", "n", "enter"] { tab.press_in(css("canvas"), key) }
   nudged = readings(tab)
@@ -92,7 +88,7 @@ test "however a press that asks is made or ended, it answers nothing, and the bo
 test "the keys ask too, and keep their aim through a no, for the yes that follows" {
   set_time_limit(120s)
   key = each("enter", "space", "shift+right")
-  tab = open_drawing()
+  tab = open_with_drawn_dot()
   for move in ["n", "up", "up"] { tab.press(move) }
   nudged = readings(tab)
   tab.press(key)
@@ -107,7 +103,7 @@ test "the keys ask too, and keep their aim through a no, for the yes that follow
 
 test "a nudge in the middle of the pen's stroke is asked about, and the stroke ends there" {
   set_time_limit(120s)
-  tab = open_drawing()
+  tab = open_with_drawn_dot()
   tab.point_at(css("canvas"), 20, 20)
   tab.pointer_down()
   tab.press("n")
@@ -123,7 +119,7 @@ test "a nudge in the middle of the pen's stroke is asked about, and the stroke e
 
 test "a press that asks cancels a trip, though it's declined" {
   set_time_limit(120s)
-  tab = open_drawing()
+  tab = open_with_drawn_dot()
   for key in ["n", ".", "z"] { tab.press(key) }
   expect tab.value("Time lever") == "-3"
   tab.press("enter")
@@ -134,10 +130,10 @@ test "a press that asks cancels a trip, though it's declined" {
 
 test "the pen doesn't ask on an undisturbed haze, or once the last disturbance is taken back" {
   set_time_limit(120s)
-  tab = open_drawing()
+  tab = open_with_drawn_dot()
   for key in each([".", "."], ["n", "z"]) { tab.press(key) }
   before = fingerprint(tab)
   tab.click("Cyan")
   tab.press_in(css("canvas"), "enter")
-  expect not tab.is_visible("Draw anyway") and readings(tab).0 == "0" and fingerprint(tab) != before
+  expect not tab.is_visible("Draw anyway") and step_shown(tab) == 0 and fingerprint(tab) != before
 }

@@ -1,57 +1,36 @@
 // Whole lessons at the page, with the figures that the owner gave for them.
 import test_tabs { BrowserTab, becomes_true, css, wait }
-import ./looking {
-  Hand, click_at, color_near, colors_across, disturbances, drag_across, open_page, point_at,
-  readings, run_for, trial_rows,
+import ./page/looking {
+  caption, color_near, colors_across, damage, disturbances, figure, fingerprint, first_fingerprint,
+  readings, step_shown, trial_rows,
+}
+import ./page/working {
+  Hand, build_the_wall, click_at, drag_across, enter_turning_point, erase_across, open_at_step_80,
+  open_page, point_at, run_backward, run_for, run_forward, run_trial, take_back, wait_for_lecturer,
+  wait_for_stop,
 }
 
 with test_tabs
-
-fn wait_for_lever(tab: BrowserTab) {
-  expect becomes_true(20s, () => tab.value("Time lever") == "0")
-}
-
-fn run_forward(tab: BrowserTab) {
-  tab.type("Time lever", "3")
-  wait_for_lever(tab)
-}
-
-fn run_backward(tab: BrowserTab) {
-  tab.type("Time lever", "-3")
-  wait_for_lever(tab)
-}
-
-fn take_back(tab: BrowserTab) {
-  tab.click("Take back")
-  wait_for_lever(tab)
-}
-
-// Runs out to the turning point, nudges the middle of the box, and runs back.
-fn run_trial(tab: BrowserTab) {
-  run_forward(tab)
-  tab.press("n")
-  run_backward(tab)
-}
 
 test "a trial gets one row, and once it's taken back the picture returns bit for bit" {
   set_time_limit(1500s)
   tab = open_page()
   tab.type("Turning point", "2001")
   run_trial(tab)
-  expect readings(tab).1 == "12,584" and trial_rows(tab) == ["1 Butterfly 1 0 80 12,584"]
+  expect damage(tab) == "12,584" and trial_rows(tab) == ["1 Butterfly 1 0 80 12,584"]
   run_forward(tab)
   run_backward(tab)
 
   tab.click("Take back")
   wait(3s)
-  expect 1 < (readings(tab).1.replace(",", "").to_int() else 0) < 12_584
+  expect 1 < (damage(tab).replace(",", "").to_int() else 0) < 12_584
   expect tab.is_disabled("Take back")
-  wait_for_lever(tab)
+  wait_for_stop(tab)
   expect readings(tab) == ("80", "0", "c49bcd0d")
-  expect tab.has_text(css(".caption"), "your turning point")
+  expect caption(tab).contains("your turning point")
 
   run_backward(tab)
-  expect readings(tab) == ("0", "0", "8e1677e2") and tab.has_text(css(".caption"), "bit for bit")
+  expect readings(tab) == ("0", "0", "8e1677e2") and caption(tab).contains("bit for bit")
   expect trial_rows(tab) == ["1 Butterfly 1 0 80 12,584"]
 }
 
@@ -106,7 +85,7 @@ test "a trip from the past runs through the start, and adds no row" {
   run_backward(tab)
   expect readings(tab) == ("-30", "25,941", "9189c6a7")
   tab.press("n")
-  expect readings(tab).2 == "0c9e843f"
+  expect fingerprint(tab) == "0c9e843f"
   tab.click("Take back")
   expect readings(tab) == ("-30", "25,941", "9189c6a7")
 
@@ -135,14 +114,14 @@ test "two walls that cross are taken back in turn, and the drawing comes back wh
   tab.pointer_up()
   expect disturbances(tab) == "2 disturbances in place. Last: a wall at step 80"
   run_backward(tab)
-  expect trial_rows(tab) == ["1 Drawing 0 2 80 {readings(tab).1}"]
+  expect trial_rows(tab) == ["1 Drawing 0 2 80 {damage(tab)}"]
 
   take_back(tab)
   for _ in 0..8 { tab.press(",") }
   expect readings(tab) == with_one_wall
   take_back(tab)
   run_backward(tab)
-  expect readings(tab) == drawn and tab.texts(css("dd"))[3] == drawn.2
+  expect readings(tab) == drawn and first_fingerprint(tab) == drawn.2
 }
 
 test "Hold cancels a trip, and the nudge can still be taken back" {
@@ -191,29 +170,12 @@ test "a nudge at the start gets its row on the return, and leaves the turning po
 test "the whole lecture adds no row, and Take back takes over from the lecturer" {
   set_time_limit(6000s)
   tab = open_page(has_lecture: true)
-  expect becomes_true(200s, () => tab.has_text(css(".caption"), "try it yourself"))
+  wait_for_lecturer(tab, "try it yourself")
   expect trial_rows(tab).is_empty()
 
   take_back(tab)
-  expect (readings(tab).0, readings(tab).1) == ("200", "0") and tab.is_visible("Play the lecture")
+  expect (step_shown(tab), damage(tab)) == (200, "0") and tab.is_visible("Play the lecture")
   expect trial_rows(tab).is_empty()
-}
-
-fn open_at_step_80() -> BrowserTab {
-  tab = open_page()
-  run_forward(tab)
-  expect readings(tab) == ("80", "0", "c49bcd0d")
-  tab
-}
-
-fn build_the_wall(tab: BrowserTab) {
-  tab.click("Wall")
-  drag_across(tab, 100, 200, 97)
-}
-
-fn erase_across(tab: BrowserTab, left: F64, right: F64) {
-  tab.click("Eraser")
-  drag_across(tab, left, right, 97)
 }
 
 fn shows_any_of_the_wall(tab: BrowserTab) -> Bool {
@@ -228,7 +190,7 @@ test "a wall that's erased whole leaves the run untouched" {
   expect shows_any_of_the_wall(tab)
   erase_across(tab, 100, 200)
   expect not shows_any_of_the_wall(tab) and disturbances(tab) == "0 disturbances in place"
-  expect tab.is_disabled("Take back") and readings(tab).2 == "c49bcd0d"
+  expect tab.is_disabled("Take back") and fingerprint(tab) == "c49bcd0d"
 
   run_backward(tab)
   expect readings(tab) == ("0", "0", "8e1677e2") and trial_rows(tab).is_empty()
@@ -243,7 +205,7 @@ test "a wall with a gap is still one wall" {
   expect disturbances(tab) == "1 disturbance in place. Last: a wall at step 80"
 
   run_backward(tab)
-  expect readings(tab).2 == "e97de5c9" and trial_rows(tab) == ["1 Butterfly 0 1 80 30,055"]
+  expect fingerprint(tab) == "e97de5c9" and trial_rows(tab) == ["1 Butterfly 0 1 80 30,055"]
 }
 
 test "Take back removes what's left of a wall that was shortened" {
@@ -262,7 +224,7 @@ test "once a wall is erased, the nudge before it is the last disturbance" {
   set_time_limit(1500s)
   tab = open_at_step_80()
   tab.press("n")
-  expect readings(tab).2 == "523e0adb"
+  expect fingerprint(tab) == "523e0adb"
   build_the_wall(tab)
   erase_across(tab, 100, 200)
   expect disturbances(tab) == "1 disturbance in place. Last: a nudge at step 80"
@@ -300,7 +262,7 @@ test "the eraser takes over from the lecturer, and rubs out the lecturer's wall"
   set_time_limit(1500s)
   tab = open_page(has_lecture: true)
   tab.click("Eraser")
-  expect becomes_true(200s, () => tab.has_text(css(".caption"), "put up a wall"))
+  wait_for_lecturer(tab, "put up a wall")
   expect disturbances(tab) == "1 disturbance in place. Last: a wall at step 56"
 
   point_at(tab, 76, 96)
@@ -310,9 +272,7 @@ test "the eraser takes over from the lecturer, and rubs out the lecturer's wall"
   expect disturbances(tab) == "0 disturbances in place" and tab.is_visible("Play the lecture")
 }
 
-fn caption(tab: BrowserTab) -> Text { tab.texts(css(".caption"))[0] }
-
-fn open_drawing() -> BrowserTab {
+fn open_with_drawn_line() -> BrowserTab {
   tab = open_page()
   tab.click("Blank")
   drag_across(tab, 100, 200, 97)
@@ -321,7 +281,7 @@ fn open_drawing() -> BrowserTab {
 
 test "a stray click of the pen asks first, and once that's declined the drawing can be had whole" {
   set_time_limit(1500s)
-  tab = open_drawing()
+  tab = open_with_drawn_line()
   drawn = readings(tab)
   expect caption(tab).starts_with("The picture is only ink")
   run_trial(tab)
@@ -342,14 +302,14 @@ test "a stray click of the pen asks first, and once that's declined the drawing 
 
 test "once it's agreed the pen inks the spot that was pressed, and it never asks about a stamp" {
   set_time_limit(1500s)
-  tab = open_drawing()
+  tab = open_with_drawn_line()
   run_trial(tab)
   click_at(tab, 30, 30)
   tab.click("Draw anyway")
   point_at(tab, 60, 30)
   run_for(tab, 0s)
   expect color_near(tab, 30, 30).g > 100 and color_near(tab, 45, 30).is_dark()
-  expect (readings(tab).0, readings(tab).1) == ("0", "0")
+  expect (step_shown(tab), damage(tab)) == (0, "0")
   expect disturbances(tab) == "0 disturbances in place"
 
   inked = readings(tab)
@@ -367,7 +327,7 @@ test "Let me try leaves the gas as it is, though a turning point has just been t
   set_time_limit(3000s)
   is_tap = each(false, true)
   tab = open_page(has_lecture: true)
-  expect becomes_true(200s, () => tab.has_text(css(".caption"), "a bite out of the apple"))
+  wait_for_lecturer(tab, "a bite out of the apple")
   tab.type("Turning point", "40")
   if is_tap { tab.tap("Let me try") } else { tab.click("Let me try") }
   for pause in [0s, 10s] {
@@ -386,7 +346,7 @@ test "a nudge becomes the turning point, though another has just been typed" {
   expect tab.value("Turning point") == "80" and readings(tab) == ("80", "1", "523e0adb")
 
   run_backward(tab)
-  expect readings(tab).1 == "12,584"
+  expect damage(tab) == "12,584"
   run_forward(tab)
   expect readings(tab) == ("80", "1", "523e0adb")
   tab.click("Cat")
@@ -396,7 +356,7 @@ test "a nudge becomes the turning point, though another has just been typed" {
 fn hold_until_stop(hand: Hand, notch: Int, step: Str) {
   hand.grab(0)
   hand.move_to(notch)
-  expect becomes_true(20s, () => readings(hand.tab).0 == step)
+  expect becomes_true(20s, () => figure(hand.tab, "Step") == step)
   wait(1s)
 }
 
@@ -426,7 +386,7 @@ test "a handle that's slid from its stop through the middle runs time back, and 
   hold_until_stop(hand, 3, "80")
   for notch in [2, 1, 0] {
     slide_through(hand, [notch])
-    expect readings(tab).0 == "80"
+    expect step_shown(tab) == 80
   }
 
   slide_through(hand, [-1, -2, -3])
@@ -434,7 +394,7 @@ test "a handle that's slid from its stop through the middle runs time back, and 
   hand.let_go()
   expect readings(tab) == ("0", "0", "8e1677e2") and tab.value("Time lever") == "0"
   tab.click("Backward")
-  expect becomes_true(5s, () => readings(tab).0.starts_with("-"))
+  expect becomes_true(5s, () => step_shown(tab) < 0)
 }
 
 test "all are said to be back after a round trip with a wall at the start, but not with a nudge" {
@@ -451,15 +411,14 @@ test "all are said to be back after a round trip with a wall at the start, but n
     expect readings(tab) == ("0", "0", "8e1677e2")
     expect caption(tab) == "All 110,111 particles are back where they began, bit for bit."
   } else {
-    expect readings(tab).1 == "1" and not caption(tab).contains("are back")
+    expect damage(tab) == "1" and not caption(tab).contains("are back")
   }
 }
 
 test "after a late nudge the caption advises Take back, and that restores the picture" {
   set_time_limit(1500s)
   tab = open_page()
-  tab.type("Turning point", "200")
-  tab.press("enter")
+  enter_turning_point(tab, "200")
   run_forward(tab)
   expect readings(tab) == ("200", "0", "c0a2c9c8")
   tab.press_in("Hold", "n")

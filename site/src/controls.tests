@@ -1,14 +1,10 @@
-import test_tabs { BrowserTab, becomes_true, css, open_blank_tab, open_tab, wait }
-import ./looking { Hand, disturbances, open_page, readings }
+import test_tabs { BrowserTab, becomes_true, css, open_tab, wait }
+import ./page/looking { caption, disturbances, readings, step_shown }
+import ./page/working { Hand, enter_turning_point, open_page, open_window }
 
 with test_tabs
 
 const refusal = "Type a whole number from 1 to 2,000."
-
-fn enter_turning_point(tab: BrowserTab, typed: Str) {
-  tab.type("Turning point", typed)
-  tab.press("enter")
-}
 
 test "a turning point that's refused changes nothing, and one that's taken ends the lecture" {
   set_time_limit(120s)
@@ -43,7 +39,7 @@ test "the step buttons and their keys take over from the lecturer, and go one st
   tab = open_tab("/")
   tab.click("Step forward")
   expect readings(tab) == ("1", "0", "2003f053") and tab.is_visible("Play the lecture")
-  expect tab.has_text(css(".caption"), "Time is standing still")
+  expect caption(tab).contains("Time is standing still")
   tab.click("Step back")
   tab.press(",")
   expect readings(tab) == ("-1", "0", "422f7086")
@@ -70,7 +66,7 @@ test "Take back undoes one at a time, and is disabled on the way and when none i
   expect tab.is_disabled("Take back") and tab.is_visible("Let me try")
 
   for key in ["n", "n", ".", "z"] { tab.press(key) }
-  expect tab.is_disabled("Take back") and tab.has_text(css(".caption"), "running to step 0")
+  expect tab.is_disabled("Take back") and caption(tab).contains("running to step 0")
 
   // None of these cancels the trip.
   tab.press("z")
@@ -85,20 +81,17 @@ test "Take back undoes one at a time, and is disabled on the way and when none i
   tab.key_repeat("enter")
   tab.key_up("enter")
   expect disturbances(tab) == "1 disturbance in place. Last: a nudge at step 0"
-  expect tab.has_text(css(".caption"), "You've disturbed the start itself")
+  expect caption(tab).contains("You've disturbed the start itself")
 
   tab.press("z")
   expect readings(tab) == ("0", "0", "8e1677e2") and tab.is_disabled("Take back")
-  expect tab.has_text(css(".caption"), "bit for bit")
+  expect caption(tab).contains("bit for bit")
 }
 
 test "all five tools are in sight, on a laptop and on a phone" {
   set_time_limit(480s)
   (width, is_phone) = each((1280, false), (360, true))
-  tab = open_blank_tab()
-  if is_phone { tab.add_touch_screen() }
-  tab.resize(width, 760)
-  tab.visit("/")
+  tab = open_window(width, 760, has_touch_screen: is_phone)
   labels = tab.texts(css("[aria-label=Tool] button"))
   expect labels == ["Nudge", "Wall", "Eraser", "Pen", "Lens"]
   expect tab.attribute("Eraser", "data-tip") == "Click or drag to rub out a wall"
@@ -120,7 +113,7 @@ fn open_with_typing(typed: Str) -> BrowserTab {
   tab
 }
 
-fn outcome(tab: BrowserTab) -> (Text, Text, Text) {
+fn read_and_close(tab: BrowserTab) -> (Text, Text, Text) {
   seen = (tab.screen(), tab.value("Turning point"), tab.value("Time lever"))
   tab.close()
   seen
@@ -137,13 +130,13 @@ test "after typing, every button does what it read, and otherwise as if Enter ha
   for label in labels + ["Cyan", "Mark the damage"] {
     unentered = open_with_typing(typed)
     if is_tap { unentered.tap(label) } else { unentered.click(label) }
-    seen = outcome(unentered)
+    seen = read_and_close(unentered)
 
     // If Enter has stopped the lecturer, that leaves Let me try with nothing more to do.
     entered = open_with_typing(typed)
     entered.press("enter")
     if entered.is_visible(label) { entered.click(label) }
-    expect (label, seen) == (label, outcome(entered))
+    expect (label, seen) == (label, read_and_close(entered))
   }
 }
 
@@ -176,10 +169,7 @@ fn make(tab: BrowserTab, gesture: Gesture, target: Str) {
 // The gas is at step 2, with a wall to erase in the middle of the box, and 01 has been typed. The
 // field drops that 0 once it's entered.
 fn open_to_use(tool: Tool) -> BrowserTab {
-  tab = open_blank_tab()
-  tab.add_touch_screen()
-  tab.resize(1280, 1100)
-  tab.visit("/")
+  tab = open_window(1280, 1100, has_touch_screen: true)
   tab.click("Wall")
   for key in ["up", "up", "up", "enter", ".", "."] { tab.press_in(css("canvas"), key) }
   tab.click(tool.label)
@@ -195,12 +185,12 @@ test "after typing, a press on anything but a button does as if Enter had come f
   for (target, tool) in Tool.all.map(tool => (css("canvas"), tool)) + elsewhere {
     unentered = open_to_use(tool)
     make(unentered, gesture, target)
-    seen = outcome(unentered)
+    seen = read_and_close(unentered)
 
     entered = open_to_use(tool)
     entered.press("enter")
     make(entered, gesture, target)
-    expect (target, tool, seen) == (target, tool, outcome(entered))
+    expect (target, tool, seen) == (target, tool, read_and_close(entered))
   }
 }
 
@@ -210,8 +200,6 @@ test "a click in the field itself doesn't enter what's half typed" {
   tab.click("Turning point")
   expect tab.value("Turning point") == "2001" and not tab.is_visible(refusal)
 }
-
-fn step_shown(tab: BrowserTab) -> Int { readings(tab).0.to_int() else panic("not a step") }
 
 test "wherever a held handle has stopped, time only starts when it's moved away from Hold" {
   set_time_limit(3000s)

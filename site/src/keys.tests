@@ -1,5 +1,6 @@
 import test_tabs { BrowserTab, css, open_tab, wait }
-import ./looking { Color, colors_across, disturbances, drag_across, open_page, run_for }
+import ./page/looking { Color, caption, colors_across, disturbances, figures, step_shown }
+import ./page/working { drag_across, open_page, run_for }
 
 with test_tabs
 
@@ -15,7 +16,7 @@ test "a key that's held down doesn't carry the lever through the start" {
     wait(100ms)
   }
 
-  expect tab.texts(css("dd"))[0] == "0" and tab.has_text(css(".caption"), "bit for bit")
+  expect step_shown(tab) == 0 and caption(tab).contains("bit for bit")
 }
 
 test "a held key does no more than a press, on any control that moves or nudges the gas" {
@@ -48,16 +49,16 @@ test "the keyboard reaches the box, and can build a wall in it" {
   tab.press_in("Butterfly", "shift+tab")
   expect tab.is_focused(css("canvas"))
   tab.press("shift+right")
-  expect tab.has_text(css(".caption"), "You've disturbed")
+  expect caption(tab).contains("You've disturbed")
 }
 
 // The figures, and a line of pixels, once a tool has been used.
-fn outcome(tool: bench.Tool, use_it: fn(BrowserTab)) -> (List<Text>, List<Color>) {
+fn look_after_using(tool: bench.Tool, use_it: fn(BrowserTab)) -> (List<Text>, List<Color>) {
   tab = open_page()
   tab.click(tool.label)
   use_it(tab)
   run_for(tab, 0s)
-  seen = (tab.texts(css("dd")), colors_across(tab, 148, 172, 100))
+  seen = (figures(tab), colors_across(tab, 148, 172, 100))
   tab.close()
   seen
 }
@@ -65,14 +66,14 @@ fn outcome(tool: bench.Tool, use_it: fn(BrowserTab)) -> (List<Text>, List<Color>
 test "every tool does the same by the keys as by the pointer" {
   set_time_limit(480s)
   tool = bench.Tool.all[each(0..bench.Tool.all.size)]
-  by_keys = outcome(tool, tab => {
+  by_keys = look_after_using(tool, tab => {
     tab.press_in("Butterfly", "shift+tab")
     for key in ["left", "left", "enter", "shift+right", "shift+right", "shift+right"] {
       tab.press(key)
     }
   })
 
-  expect by_keys == outcome(tool, tab => drag_across(tab, 158, 161, 100))
+  expect by_keys == look_after_using(tool, tab => drag_across(tab, 158, 161, 100))
 }
 
 test "the arrow keys aim each way, and stop at the edges of the box" {

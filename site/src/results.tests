@@ -1,5 +1,6 @@
 import test_tabs { BrowserTab, css, open_tab }
-import ./looking { trial_rows }
+import ./page/looking { trial_rows }
+import ./page/working { enter_turning_point }
 
 with test_tabs
 
@@ -30,7 +31,7 @@ test "the rows can be downloaded" {
   expect file.text().lines()[1..] == ["1,Butterfly,1,0,0,1"]
 }
 
-fn center_of(tab: BrowserTab, point: Str) -> (Text?, Text?) {
+fn center_of_point(tab: BrowserTab, point: Str) -> (Text?, Text?) {
   (tab.attribute(css(point), "cx"), tab.attribute(css(point), "cy"))
 }
 
@@ -42,8 +43,8 @@ test "the plot has a point for each row, where its axes say, and the newest stan
   expect trial_rows(tab) == ["1 Butterfly 1 0 1 2", "2 Butterfly 1 0 0 1"]
   expect tab.texts(css(".across text")) == ["0", "1", "Steps from the start"]
   expect tab.texts(css(".up text")) == ["0", "1", "2", "Damaged cells"]
-  expect center_of(tab, "section circle:not(.newest)") == (some("264"), some("10"))
-  expect center_of(tab, ".newest") == (some("62"), some("61"))
+  expect center_of_point(tab, "section circle:not(.newest)") == (some("264"), some("10"))
+  expect center_of_point(tab, ".newest") == (some("62"), some("61"))
 }
 
 test "with a full table, the box keeps its size beside the plot, and the page fits a phone" {
@@ -55,8 +56,7 @@ test "with a full table, the box keeps its size beside the plot, and the page fi
     for key in ["n", ".", ","] { tab.press(key) }
   }
 
-  tab.type("Turning point", "abc")
-  tab.press("enter")
+  enter_turning_point(tab, "abc")
   box = tab.bounding_box(css("canvas"))
   expect trial_rows(tab).size == 20 and box == at_first and (box.width, box.height) == (928, 580)
   aside = tab.bounding_box(css("aside"))
