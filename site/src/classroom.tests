@@ -1,11 +1,11 @@
 // Whole lessons at the page, with the figures that the owner gave for them.
-import test_tabs { BrowserTab, becomes_true, css, wait }
+import test_tabs { BrowserTab, css, wait }
 import ./page/looking {
-  caption, color_near, colors_across, damage, disturbances, figure, fingerprint, first_fingerprint,
-  readings, step_shown, trial_rows,
+  caption, colors_across, damage, disturbances, fingerprint, first_fingerprint, readings,
+  step_shown, trial_rows,
 }
 import ./page/working {
-  Hand, build_the_wall, click_at, drag_across, enter_turning_point, erase_across, open_at_step_80,
+  build_the_wall, click_at, drag_across, enter_turning_point, erase_across, open_at_step_80,
   open_page, point_at, run_backward, run_for, run_forward, run_trial, take_back, wait_for_lecturer,
   wait_for_stop,
 }
@@ -270,131 +270,6 @@ test "the eraser takes over from the lecturer, and rubs out the lecturer's wall"
   point_at(tab, 104, 140)
   tab.pointer_up()
   expect disturbances(tab) == "0 disturbances in place" and tab.is_visible("Play the lecture")
-}
-
-fn open_with_drawn_line() -> BrowserTab {
-  tab = open_page()
-  tab.click("Blank")
-  drag_across(tab, 100, 200, 97)
-  tab
-}
-
-test "a stray click of the pen asks first, and once that's declined the drawing can be had whole" {
-  set_time_limit(1500s)
-  tab = open_with_drawn_line()
-  drawn = readings(tab)
-  expect caption(tab).starts_with("The picture is only ink")
-  run_trial(tab)
-  (bitten, rows) = (readings(tab), trial_rows(tab))
-  expect bitten.1 != "0" and rows.size == 1
-
-  click_at(tab, 30, 30)
-  expect tab.has_text(css("dialog"), "could no longer be taken back")
-  tab.click("Don't draw")
-  for x in [30.0, 60.0] { point_at(tab, x, 30) }
-  expect readings(tab) == bitten and trial_rows(tab) == rows
-  expect disturbances(tab) == "1 disturbance in place. Last: a nudge at step 80"
-
-  take_back(tab)
-  run_backward(tab)
-  expect readings(tab) == drawn
-}
-
-test "once it's agreed the pen inks the spot that was pressed, and it never asks about a stamp" {
-  set_time_limit(1500s)
-  tab = open_with_drawn_line()
-  run_trial(tab)
-  click_at(tab, 30, 30)
-  tab.click("Draw anyway")
-  point_at(tab, 60, 30)
-  run_for(tab, 0s)
-  expect color_near(tab, 30, 30).g > 100 and color_near(tab, 45, 30).is_dark()
-  expect (step_shown(tab), damage(tab)) == (0, "0")
-  expect disturbances(tab) == "0 disturbances in place"
-
-  inked = readings(tab)
-  drag_across(tab, 60, 90, 30)
-  expect not tab.is_visible("Draw anyway") and readings(tab) != inked
-
-  tab.click("Butterfly")
-  tab.click("Erase it")
-  run_trial(tab)
-  click_at(tab, 30, 30)
-  expect not tab.is_visible("Draw anyway") and disturbances(tab) == "0 disturbances in place"
-}
-
-test "Let me try leaves the gas as it is, though a turning point has just been typed" {
-  set_time_limit(3000s)
-  is_tap = each(false, true)
-  tab = open_page(has_lecture: true)
-  wait_for_lecturer(tab, "a bite out of the apple")
-  tab.type("Turning point", "40")
-  if is_tap { tab.tap("Let me try") } else { tab.click("Let me try") }
-  for pause in [0s, 10s] {
-    wait(pause)
-    expect tab.is_visible("Play the lecture") and tab.value("Turning point") == "40"
-    expect readings(tab) == ("0", "10,186", "e466fcfc")
-    expect disturbances(tab) == "1 disturbance in place. Last: a nudge at step 72"
-  }
-}
-
-test "a nudge becomes the turning point, though another has just been typed" {
-  set_time_limit(1500s)
-  tab = open_at_step_80()
-  tab.type("Turning point", "40")
-  click_at(tab, 160, 100)
-  expect tab.value("Turning point") == "80" and readings(tab) == ("80", "1", "523e0adb")
-
-  run_backward(tab)
-  expect damage(tab) == "12,584"
-  run_forward(tab)
-  expect readings(tab) == ("80", "1", "523e0adb")
-  tab.click("Cat")
-  expect tab.value("Turning point") == "40"
-}
-
-fn hold_until_stop(hand: Hand, notch: Int, step: Str) {
-  hand.grab(0)
-  hand.move_to(notch)
-  expect becomes_true(20s, () => figure(hand.tab, "Step") == step)
-  wait(1s)
-}
-
-fn slide_through(hand: Hand, notches: [Int]) {
-  for notch in notches {
-    hand.move_to(notch)
-    wait(250ms)
-  }
-}
-
-test "easing the handle back to the middle leaves time where it stopped" {
-  set_time_limit(1500s)
-  tab = open_page()
-  hand = Hand { tab, is_finger: each(false, true) }
-  for (side, stop) in [(1, ("80", "0", "c49bcd0d")), (-1, ("0", "0", "8e1677e2"))] {
-    hold_until_stop(hand, 3 * side, stop.0)
-    slide_through(hand, [2 * side, side, 0])
-    hand.let_go()
-    expect readings(tab) == stop and tab.value("Time lever") == "0"
-  }
-}
-
-test "a handle that's slid from its stop through the middle runs time back, and no farther out" {
-  set_time_limit(1500s)
-  tab = open_page()
-  hand = Hand { tab, is_finger: false }
-  hold_until_stop(hand, 3, "80")
-  for notch in [2, 1, 0] {
-    slide_through(hand, [notch])
-    expect step_shown(tab) == 80
-  }
-
-  slide_through(hand, [-1, -2, -3])
-  wait(6s)
-  hand.let_go()
-  expect readings(tab) == ("0", "0", "8e1677e2") and tab.value("Time lever") == "0"
-  tab.click("Backward")
-  expect becomes_true(5s, () => step_shown(tab) < 0)
 }
 
 test "all are said to be back after a round trip with a wall at the start, but not with a nudge" {

@@ -1,6 +1,13 @@
+// The questions that guard a drawing: before it's erased, and before the pen draws on its damage.
 import test_tabs { BrowserTab, css, open_tab, wait }
-import ./page/looking { disturbances, fingerprint, first_fingerprint, readings, step_shown }
-import ./page/working { open_window }
+import ./looking {
+  caption, color_near, damage, disturbances, fingerprint, first_fingerprint, readings, step_shown,
+  trial_rows,
+}
+import ./working {
+  click_at, drag_across, open_page, open_window, point_at, run_backward, run_for, run_trial,
+  take_back,
+}
 
 with test_tabs
 
@@ -8,6 +15,13 @@ fn open_with_drawn_dot() -> BrowserTab {
   tab = open_tab("/")
   tab.click("Blank")
   tab.press_in(css("canvas"), "enter")
+  tab
+}
+
+fn open_with_drawn_line() -> BrowserTab {
+  tab = open_page()
+  tab.click("Blank")
+  drag_across(tab, 100, 200, 97)
   tab
 }
 
@@ -49,6 +63,50 @@ test "a drawing is erased once its owner agrees, and nothing more is asked" {
 
   tab.reload()
   expect tab.browser_messages().is_empty() and fingerprint(tab) == erased
+}
+
+test "a stray click of the pen asks first, and once that's declined the drawing can be had whole" {
+  set_time_limit(1500s)
+  tab = open_with_drawn_line()
+  drawn = readings(tab)
+  expect caption(tab).starts_with("The picture is only ink")
+  run_trial(tab)
+  (bitten, rows) = (readings(tab), trial_rows(tab))
+  expect bitten.1 != "0" and rows.size == 1
+
+  click_at(tab, 30, 30)
+  expect tab.has_text(css("dialog"), "could no longer be taken back")
+  tab.click("Don't draw")
+  for x in [30.0, 60.0] { point_at(tab, x, 30) }
+  expect readings(tab) == bitten and trial_rows(tab) == rows
+  expect disturbances(tab) == "1 disturbance in place. Last: a nudge at step 80"
+
+  take_back(tab)
+  run_backward(tab)
+  expect readings(tab) == drawn
+}
+
+test "once it's agreed the pen inks the spot that was pressed, and it never asks about a stamp" {
+  set_time_limit(1500s)
+  tab = open_with_drawn_line()
+  run_trial(tab)
+  click_at(tab, 30, 30)
+  tab.click("Draw anyway")
+  point_at(tab, 60, 30)
+  run_for(tab, 0s)
+  expect color_near(tab, 30, 30).g > 100 and color_near(tab, 45, 30).is_dark()
+  expect (step_shown(tab), damage(tab)) == (0, "0")
+  expect disturbances(tab) == "0 disturbances in place"
+
+  inked = readings(tab)
+  drag_across(tab, 60, 90, 30)
+  expect not tab.is_visible("Draw anyway") and readings(tab) != inked
+
+  tab.click("Butterfly")
+  tab.click("Erase it")
+  run_trial(tab)
+  click_at(tab, 30, 30)
+  expect not tab.is_visible("Draw anyway") and disturbances(tab) == "0 disturbances in place"
 }
 
 const one_nudge = "1 disturbance in place. Last: a nudge at step 0"
