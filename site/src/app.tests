@@ -4,21 +4,14 @@ import ./cell
 import ./lattice
 import ./pictures { Picture }
 import ./page/looking {
-  caption, color_at, color_near, colors_across, damage, disturbances, figure, figures, fingerprint,
-  first_fingerprint, readings, step_shown,
+  color_at, color_near, colors_across, damage, disturbances, figure, figures, fingerprint,
+  first_fingerprint, readings, shows_butterfly, step_shown,
 }
 import ./page/working {
   click_at, drag_across, open_page, point_at, run_backward, run_for, run_forward,
 }
 
 with test_tabs
-
-fn shows_butterfly(tab: BrowserTab) -> Bool {
-  color_near(tab, 160, 120).is_lemon()
-    and color_near(tab, 195, 80).is_cyan()
-    and color_near(tab, 80, 173).is_pink()
-    and color_near(tab, 160, 180).is_dark()
-}
 
 test "the butterfly dissolves into a haze, and comes back when the lever is reversed" {
   set_time_limit(480s)
@@ -295,22 +288,6 @@ test "the figures and the chart follow a clean round trip, and then a nudged one
   expect tab.is_visible("Damage 18%") and curve(tab, "damage").last() == "1000,330"
 }
 
-test "the lecture plays by itself until someone takes over, and can be played again" {
-  set_time_limit(480s)
-  tab = open_page(has_lecture: true)
-  expect shows_butterfly(tab) and caption(tab).contains("Here is a butterfly")
-  run_for(tab, 15s)
-  expect not shows_butterfly(tab) and caption(tab).contains("an even haze")
-
-  click_at(tab, 100, 100)
-  wait(5s)
-  expect step_shown(tab) == 360 and caption(tab).contains("You've disturbed")
-
-  tab.click("Play the lecture")
-  run_for(tab, 0s)
-  expect shows_butterfly(tab) and tab.is_visible("Let me try")
-}
-
 test "the gas still remembers after the browser takes its GPU away" {
   set_time_limit(480s)
   tab = open_page()
@@ -340,15 +317,4 @@ test "the keys work the lever, and nudge a particle" {
   expect damage(tab) == "1"
   tab.press("m")
   expect not tab.is_checked("Mark the damage")
-}
-
-test "the box keeps its shape, and the page fits the window" {
-  set_time_limit(480s)
-  tab = open_page()
-  for (width, height) in [(360, 740), (1024, 700), (1920, 800)] {
-    tab.resize(width, height)
-    box = tab.bounding_box(css("canvas"))
-    expect box.width > F64(width) / 2 and (box.width / box.height - 1.6).abs() < 0.01
-    expect not tab.overflows_horizontally(css("html"))
-  }
 }

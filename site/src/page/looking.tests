@@ -80,3 +80,10 @@ pub fn Color.is_fire(self) -> Bool { @r > 220 and @r > @g + 50 and @g > @b }
 pub fn Color.is_charred(self) -> Bool { @r > @g and max(@r, @b) < 90 }
 
 pub fn Color.is_wall(self) -> Bool { 168 < @r < 178 and 177 < @g < 187 and 198 < @b < 208 }
+
+pub fn shows_butterfly(tab: BrowserTab) -> Bool {
+  color_near(tab, 160, 120).is_lemon()
+    and color_near(tab, 195, 80).is_cyan()
+    and color_near(tab, 80, 173).is_pink()
+    and color_near(tab, 160, 180).is_dark()
+}
