@@ -3,9 +3,9 @@ import shading { vec2 }
 import widgets/shortcuts { Command, Listener, Sheet }
 import ./bench
 
-type Shortcut = backward | hold | forward | step_back | step_forward | nudge | take_back | marks
+pub type Shortcut = backward | hold | forward | step_back | step_forward | nudge | take_back | marks
 
-const commands: List<Command<Shortcut>> = [
+pub const commands: List<Command<Shortcut>> = [
   Command { id: :backward, label: "Lever back a notch", keys: "j" },
   Command { id: :hold, label: "Hold still", keys: "k" },
   Command { id: :forward, label: "Lever forward a notch", keys: "l" },

@@ -1,15 +1,11 @@
+// What the GPU draws in the box: pictures, walls, the lens and the marks of damage.
 import math { tau }
-import test_tabs { BrowserTab, css, open_tab, wait }
-import ./cell
-import ./lattice
-import ./pictures { Picture }
-import ./page/looking {
-  color_at, color_near, colors_across, damage, disturbances, figure, figures, fingerprint,
-  first_fingerprint, readings, shows_butterfly, step_shown,
-}
-import ./page/working {
-  click_at, drag_across, open_page, point_at, run_backward, run_for, run_forward,
-}
+import test_tabs { BrowserTab, css, wait }
+import ../cell
+import ../lattice
+import ../pictures { Picture }
+import ./looking { color_at, color_near, colors_across, disturbances, shows_butterfly }
+import ./working { click_at, drag_across, open_page, point_at, run_for, run_forward }
 
 with test_tabs
 
@@ -254,67 +250,4 @@ test "on the front, the lens marks just the cells that differ from the undisturb
 
     expect 5 < seen.count(is_marked => is_marked) < seen.size - 5
   }
-}
-
-fn curve(tab: BrowserTab, name: Str) -> List<Text> {
-  points = tab.attribute(css("g.{name} polyline"), "points") else ""
-  points.split(' ').list().map(point => "{point}")
-}
-
-test "the figures and the chart follow a clean round trip, and then a nudged one" {
-  set_time_limit(480s)
-  tab = open_page()
-  (at_start, stamped) = (figures(tab), first_fingerprint(tab))
-  particles = Picture.butterfly.stamped().particles().with_commas()
-  expect readings(tab) == ("0", "0", stamped) and figure(tab, "Particles") == particles
-  expect tab.texts(css("figcaption span")) == ["Entropy 26%", "Damage 0%"]
-
-  run_forward(tab)
-  expect (step_shown(tab), figure(tab, "Particles"), damage(tab)) == (80, particles, "0")
-  expect first_fingerprint(tab) == stamped and fingerprint(tab) != stamped
-
-  run_backward(tab)
-  expect figures(tab) == at_start
-  expect tab.is_visible("All {particles} particles are back where they began, bit for bit.")
-  hill = curve(tab, "entropy")
-  expect hill[0] == "0,295" and hill.has("500,48") and hill.last() == "1000,295"
-
-  run_forward(tab)
-  click_at(tab, 250, 60)
-  expect (step_shown(tab), figure(tab, "Particles"), damage(tab)) == (80, particles, "1")
-
-  run_backward(tab)
-  expect fingerprint(tab) != stamped
-  expect tab.is_visible("Damage 18%") and curve(tab, "damage").last() == "1000,330"
-}
-
-test "the gas still remembers after the browser takes its GPU away" {
-  set_time_limit(480s)
-  tab = open_page()
-  tab.click("Forward")
-  wait(2s)
-  tab.lose_gpu(missing_for: 1s)
-  wait(3s)
-  tab.type("Time lever", "-3")
-  run_for(tab, 4s)
-  expect shows_butterfly(tab)
-}
-
-test "a browser with no GPU is told why the box is empty" {
-  tab = open_tab("/")
-  wait(100ms)
-  expect tab.is_visible("This page needs WebGPU.")
-}
-
-test "the keys work the lever, and nudge a particle" {
-  tab = open_tab("/")
-  for (key, notch) in [("l", "1"), ("k", "0"), ("j", "-1"), ("j", "-2"), ("j", "-3"), ("j", "-3")] {
-    tab.press(key)
-    expect tab.value("Time lever") == notch
-  }
-
-  tab.press("n")
-  expect damage(tab) == "1"
-  tab.press("m")
-  expect not tab.is_checked("Mark the damage")
 }

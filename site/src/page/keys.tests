@@ -1,8 +1,24 @@
+// The shortcuts, and the keys that stand in for the pointer.
 import test_tabs { BrowserTab, css, open_tab, wait }
-import ./page/looking { Color, caption, colors_across, disturbances, figures, step_shown }
-import ./page/working { drag_across, open_page, run_for }
+import ../bench
+import ../keys { commands }
+import ./looking { Color, caption, colors_across, damage, disturbances, figures, step_shown }
+import ./working { drag_across, open_page, run_for }
 
 with test_tabs
+
+test "the keys work the lever, and nudge a particle" {
+  tab = open_tab("/")
+  for (key, notch) in [("l", "1"), ("k", "0"), ("j", "-1"), ("j", "-2"), ("j", "-3"), ("j", "-3")] {
+    tab.press(key)
+    expect tab.value("Time lever") == notch
+  }
+
+  tab.press("n")
+  expect damage(tab) == "1"
+  tab.press("m")
+  expect not tab.is_checked("Mark the damage")
+}
 
 test "a key that's held down doesn't carry the lever through the start" {
   set_time_limit(480s)
