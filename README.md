@@ -166,4 +166,6 @@ It's all in site/src. The gas moves on the CPU, by the very code that's proved, 
 | The shaders | scene, snapshot, damage, lens and rings |
 | The page | app, bench, controls, readouts, results, plot and keys |
 
+A test's time limit is only there to end a hang, so it leaves room for a machine that's several times slower than a slow one. There are three. A test gets 5 minutes if it takes more than a few seconds, 30 if it runs the page with a GPU or goes through a long list of moves, and 2 hours if it sits through the lecture or tries every move of the handle.
+
 The page uses Stet's look, icons, dialog, tooltips, shortcuts and extra/data_table. Stet has no part for plots here, so that's SVG. The page leaves out extra/undo, which keeps whole earlier values, and those would be saved frames. It also leaves out extra/zoomable, which would enlarge the canvas's pixels and take over dragging. The lens draws the cells afresh, and dragging is for walls and the pen.

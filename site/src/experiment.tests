@@ -74,7 +74,7 @@ data Meddling { time: Nearby, offset: Nearby, kind: Kind, detour: Nearby }
 
 // They're all close together, so walls overlap and cells are nudged twice.
 test "each take-back gives the gas that was saved just before" (meddlings: [Meddling; 4]) {
-  set_time_limit(240s)
+  set_time_limit(5m)
   var experiment = stirred(0), saved = List<Gas>()
   for meddling in meddlings {
     experiment.run_to(meddling.time)
@@ -106,7 +106,7 @@ data Stroke { time: Soon, offset: Nearby, kind: Kind }
 test "any mix of strokes is counted as a plain model says, and can all be taken back" (
   strokes: [Stroke; 8],
 ) {
-  set_time_limit(240s)
+  set_time_limit(5m)
   bare = Gas.new(1)
   var start = copy bare, builders = Map<Site, Int?>()
   for site in row_from(middle - 15) {

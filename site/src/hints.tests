@@ -76,7 +76,7 @@ fn spot(is_left: Bool) -> Vec2 {
 }
 
 test "whatever has been done, the hint at step 0 fits it" (is_blank: Bool, moves: List<Move>) {
-  set_time_limit(1500s)
+  set_time_limit(30m)
   var world = World(if is_blank { :blank } else { :cat })
   var is_empty = is_blank, has_run = false, made = List<Made>()
   for number, move in moves {
@@ -136,7 +136,7 @@ test "whatever has been done, the hint at step 0 fits it" (is_blank: Bool, moves
 }
 
 test "however much of a drawing is damaged, the hint advises nothing that would lose it" {
-  set_time_limit(240s)
+  set_time_limit(5m)
   var world = World(:blank, turning_point: each(1, 40, 260))
   world.draw_line(vec2(100, 97), vec2(200, 97), :lime)
   run_to_stop(edit world, 3)

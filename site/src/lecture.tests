@@ -23,7 +23,7 @@ fn damage_at(lines: [(Text, Int)], phrase: Str) -> Int {
 }
 
 test "what the lecturer says about the damage is so" {
-  set_time_limit(240s)
+  set_time_limit(5m)
   lines = damage_by_line()
   expect damage_at(lines, "bit for bit") == 0
   expect damage_at(lines, "we nudge one particle") == 1
@@ -35,7 +35,7 @@ test "what the lecturer says about the damage is so" {
 }
 
 test "the butterfly that the lecturer says has come back has really made the trip" {
-  set_time_limit(120s)
+  set_time_limit(5m)
   var world = World(:blank)
   var lecture = Lecture.begin(edit world)
   while not lecture.words.contains("bit for bit") {

@@ -123,7 +123,7 @@ test "no ink gets past a wall, at any slope" {
 type Tenths = Int where 0 <= it <= 3200
 
 test "no two open cells are neighbors across a wall" (ends: [Tenths; 2], is_level: Bool) {
-  set_time_limit(240s)
+  set_time_limit(5m)
   (near, far) = (F32(ends[0]) / 3200, F32(ends[1]) / 3200)
   from = (if is_level { vec2(0, near) } else { vec2(near, 0) }) * plane.extent
   to = (if is_level { vec2(1, far) } else { vec2(far, 1) }) * plane.extent
@@ -192,7 +192,7 @@ fn expect_to_run_on_and_replay(lever: Lever, frames: Frames, disturb: fn(edit Wo
 }
 
 test "time runs on from any disturbance, and a replay stops at it" (lever: Lever, frames: Frames) {
-  set_time_limit(240s)
+  set_time_limit(5m)
   expect_to_run_on_and_replay(lever, frames, (edit world) => world.nudge(vec2(100, 60)))
   expect_to_run_on_and_replay(
     lever,

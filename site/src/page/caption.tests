@@ -8,7 +8,7 @@ import ./working {
 with test_tabs
 
 test "all are said to be back after a round trip with a wall at the start, but not with a nudge" {
-  set_time_limit(1500s)
+  set_time_limit(30m)
   is_wall = each(true, false)
   tab = open_page()
   if is_wall { build_the_wall(tab) } else { tab.press("n") }
@@ -26,7 +26,7 @@ test "all are said to be back after a round trip with a wall at the start, but n
 }
 
 test "after a late nudge the caption advises Take back, and that restores the picture" {
-  set_time_limit(1500s)
+  set_time_limit(30m)
   tab = open_page()
   enter_turning_point(tab, "200")
   run_forward(tab)

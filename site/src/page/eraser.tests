@@ -14,7 +14,7 @@ fn shows_any_of_the_wall(tab: BrowserTab) -> Bool {
 }
 
 test "a wall that's erased whole leaves the run untouched" {
-  set_time_limit(1500s)
+  set_time_limit(30m)
   tab = open_at_step_80()
   build_the_wall(tab)
   expect shows_any_of_the_wall(tab)
@@ -27,7 +27,7 @@ test "a wall that's erased whole leaves the run untouched" {
 }
 
 test "a wall with a gap is still one wall" {
-  set_time_limit(1500s)
+  set_time_limit(30m)
   tab = open_at_step_80()
   build_the_wall(tab)
   tab.click("Eraser")
@@ -39,7 +39,7 @@ test "a wall with a gap is still one wall" {
 }
 
 test "Take back removes what's left of a wall that was shortened" {
-  set_time_limit(1500s)
+  set_time_limit(30m)
   tab = open_at_step_80()
   build_the_wall(tab)
   erase_across(tab, 150.5, 210)
@@ -51,7 +51,7 @@ test "Take back removes what's left of a wall that was shortened" {
 }
 
 test "once a wall is erased, the nudge before it is the last disturbance" {
-  set_time_limit(1500s)
+  set_time_limit(30m)
   tab = open_at_step_80()
   tab.press("n")
   expect fingerprint(tab) == "523e0adb"
@@ -64,7 +64,7 @@ test "once a wall is erased, the nudge before it is the last disturbance" {
 }
 
 test "a wall that's erased and built again does just what it would have done" {
-  set_time_limit(1500s)
+  set_time_limit(30m)
   tab = open_at_step_80()
   build_the_wall(tab)
   erase_across(tab, 100, 200)
@@ -76,7 +76,7 @@ test "a wall that's erased and built again does just what it would have done" {
 }
 
 test "the eraser does nothing to the open gas or the rim" {
-  set_time_limit(1500s)
+  set_time_limit(30m)
   tab = open_page()
   for _ in 0..40 { tab.press(".") }
   expect readings(tab) == ("40", "0", "62e3703a")

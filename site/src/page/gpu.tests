@@ -12,7 +12,7 @@ test "a browser with no GPU is told why the box is empty" {
 }
 
 test "the gas still remembers after the browser takes its GPU away" {
-  set_time_limit(480s)
+  set_time_limit(30m)
   tab = open_page()
   tab.click("Forward")
   wait(2s)

@@ -20,7 +20,7 @@ fn slide_through(hand: Hand, notches: [Int]) {
 }
 
 test "easing the handle back to the middle leaves time where it stopped" {
-  set_time_limit(1500s)
+  set_time_limit(30m)
   tab = open_page()
   hand = Hand { tab, is_finger: each(false, true) }
   for (side, stop) in [(1, ("80", "0", "c49bcd0d")), (-1, ("0", "0", "8e1677e2"))] {
@@ -32,7 +32,7 @@ test "easing the handle back to the middle leaves time where it stopped" {
 }
 
 test "a handle that's slid from its stop through the middle runs time back, and no farther out" {
-  set_time_limit(1500s)
+  set_time_limit(30m)
   tab = open_page()
   hand = Hand { tab, is_finger: false }
   hold_until_stop(hand, 3, "80")
@@ -50,7 +50,7 @@ test "a handle that's slid from its stop through the middle runs time back, and 
 }
 
 test "wherever a held handle has stopped, time only starts when it's moved away from Hold" {
-  set_time_limit(3000s)
+  set_time_limit(2h)
   tab = open_page()
   hand = Hand { tab, is_finger: each(false, true) }
   enter_turning_point(tab, "1")
@@ -74,7 +74,7 @@ test "wherever a held handle has stopped, time only starts when it's moved away 
 }
 
 test "easing off before the stop slows time, and a push after easing off starts it again" {
-  set_time_limit(1500s)
+  set_time_limit(30m)
   tab = open_page()
   hand = Hand { tab, is_finger: each(false, true) }
   enter_turning_point(tab, "20")
@@ -99,7 +99,7 @@ test "easing off before the stop slows time, and a push after easing off starts 
 }
 
 test "a handle that's let go at a stop springs back, wherever the pointer is, and pushes afresh" {
-  set_time_limit(1500s)
+  set_time_limit(30m)
   tab = open_page()
   enter_turning_point(tab, "1")
   hand = Hand { tab, is_finger: false }
@@ -122,7 +122,7 @@ test "a handle that's let go at a stop springs back, wherever the pointer is, an
 }
 
 test "the arrow keys push the lever from where it has sprung back to" {
-  set_time_limit(1500s)
+  set_time_limit(30m)
   tab = open_page()
   enter_turning_point(tab, "1")
   tab.focus("Time lever")

@@ -21,7 +21,7 @@ test "the keys work the lever, and nudge a particle" {
 }
 
 test "a key that's held down doesn't carry the lever through the start" {
-  set_time_limit(480s)
+  set_time_limit(30m)
   tab = open_page()
   tab.click("Forward")
   wait(500ms)
@@ -80,7 +80,7 @@ fn look_after_using(tool: bench.Tool, use_it: fn(BrowserTab)) -> (List<Text>, Li
 }
 
 test "every tool does the same by the keys as by the pointer" {
-  set_time_limit(480s)
+  set_time_limit(30m)
   tool = bench.Tool.all[each(0..bench.Tool.all.size)]
   by_keys = look_after_using(tool, tab => {
     tab.press_in("Butterfly", "shift+tab")
@@ -107,7 +107,7 @@ test "the arrow keys aim each way, and stop at the edges of the box" {
 }
 
 test "a wall that's dragged by the keys is one disturbance for as long as Shift is held" {
-  set_time_limit(120s)
+  set_time_limit(5m)
   tab = open_tab("/")
   expect disturbances(tab) == "0 disturbances in place"
   tab.click("Wall")
@@ -126,7 +126,7 @@ test "a wall that's dragged by the keys is one disturbance for as long as Shift 
 }
 
 test "the keys erase too, and that's one erasure for as long as Shift is held" {
-  set_time_limit(120s)
+  set_time_limit(5m)
   tab = open_tab("/")
   tab.click("Wall")
   tab.focus(css("canvas"))

@@ -6,7 +6,7 @@ import ./working { enter_turning_point, open_page, open_window }
 with test_tabs
 
 test "the box keeps its shape, and the page fits the window" {
-  set_time_limit(480s)
+  set_time_limit(30m)
   tab = open_page()
   for (width, height) in [(360, 740), (1024, 700), (1920, 800)] {
     tab.resize(width, height)
@@ -17,7 +17,7 @@ test "the box keeps its shape, and the page fits the window" {
 }
 
 test "all five tools are in sight, on a laptop and on a phone" {
-  set_time_limit(480s)
+  set_time_limit(5m)
   (width, is_phone) = each((1280, false), (360, true))
   tab = open_window(width, 760, has_touch_screen: is_phone)
   labels = tab.texts(css("[aria-label=Tool] button"))
@@ -35,7 +35,7 @@ test "all five tools are in sight, on a laptop and on a phone" {
 }
 
 test "with a full table, the box keeps its size beside the plot, and the page fits a phone" {
-  set_time_limit(480s)
+  set_time_limit(5m)
   tab = open_tab("/")
   tab.resize(1280, 760)
   at_first = tab.bounding_box(css("canvas"))

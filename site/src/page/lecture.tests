@@ -8,7 +8,7 @@ import ./working { click_at, open_page, point_at, run_for, take_back, wait_for_l
 with test_tabs
 
 test "the lecture plays by itself until someone takes over, and can be played again" {
-  set_time_limit(480s)
+  set_time_limit(30m)
   tab = open_page(has_lecture: true)
   expect shows_butterfly(tab) and caption(tab).contains("Here is a butterfly")
   run_for(tab, 15s)
@@ -24,7 +24,7 @@ test "the lecture plays by itself until someone takes over, and can be played ag
 }
 
 test "the step buttons and their keys take over from the lecturer, and go one step each" {
-  set_time_limit(120s)
+  set_time_limit(5m)
   tab = open_tab("/")
   tab.click("Step forward")
   expect readings(tab) == ("1", "0", "2003f053") and tab.is_visible("Play the lecture")
@@ -38,7 +38,7 @@ test "the step buttons and their keys take over from the lecturer, and go one st
 }
 
 test "the whole lecture adds no row, and Take back takes over from the lecturer" {
-  set_time_limit(6000s)
+  set_time_limit(2h)
   tab = open_page(has_lecture: true)
   wait_for_lecturer(tab, "try it yourself")
   expect trial_rows(tab).is_empty()
@@ -49,7 +49,7 @@ test "the whole lecture adds no row, and Take back takes over from the lecturer"
 }
 
 test "the eraser takes over from the lecturer, and rubs out the lecturer's wall" {
-  set_time_limit(1500s)
+  set_time_limit(2h)
   tab = open_page(has_lecture: true)
   tab.click("Eraser")
   wait_for_lecturer(tab, "put up a wall")

@@ -10,7 +10,7 @@ import ./working { click_at, drag_across, open_page, point_at, run_for, run_forw
 with test_tabs
 
 test "the butterfly dissolves into a haze, and comes back when the lever is reversed" {
-  set_time_limit(480s)
+  set_time_limit(30m)
   tab = open_page()
   expect shows_butterfly(tab)
   body = color_near(tab, 160, 120)
@@ -26,7 +26,7 @@ test "the butterfly dissolves into a haze, and comes back when the lever is reve
 }
 
 test "a nudge is ringed, and the butterfly comes back with a bite that has a burning edge" {
-  set_time_limit(480s)
+  set_time_limit(30m)
   tab = open_page()
   run_forward(tab)
   click_at(tab, 250, 60)
@@ -48,7 +48,7 @@ test "a nudge is ringed, and the butterfly comes back with a bite that has a bur
 }
 
 test "a wall is drawn where it's dragged, and damages the gas beside it" {
-  set_time_limit(480s)
+  set_time_limit(30m)
   tab = open_page()
   tab.click("Forward")
   wait(3s)
@@ -64,7 +64,7 @@ test "a wall is drawn where it's dragged, and damages the gas beside it" {
 }
 
 test "a finger rubs a gap in a wall while time runs, and time runs on" {
-  set_time_limit(480s)
+  set_time_limit(30m)
   tab = open_page()
   tab.click("Wall")
   drag_across(tab, 40, 120, 60)
@@ -83,7 +83,7 @@ test "a finger rubs a gap in a wall while time runs, and time runs on" {
 }
 
 test "a line that's drawn with the pen dissolves and comes back too" {
-  set_time_limit(480s)
+  set_time_limit(30m)
   tab = open_page()
   tab.click("Cyan")
   drag_across(tab, 10, 40, 150)
@@ -97,7 +97,7 @@ test "a line that's drawn with the pen dissolves and comes back too" {
 }
 
 test "a second finger doesn't drag the pen away from the first" {
-  set_time_limit(480s)
+  set_time_limit(30m)
   tab = open_page()
   tab.click("Cyan")
   tab.finger_down(css("canvas"), 30, 220)
@@ -108,7 +108,7 @@ test "a second finger doesn't drag the pen away from the first" {
 }
 
 test "each stamp puts its own picture in the box" {
-  set_time_limit(480s)
+  set_time_limit(30m)
   tab = open_page()
   for (name, x, y) in [("Apple", 38.0, 72.0), ("Planet", 168.0, 130.0), ("Cat", 226.0, 38.0)] {
     tab.click(name)
@@ -132,7 +132,7 @@ fn lens_shows_particle(tab: BrowserTab, column: Int, heading: Int, phase: F64) -
 }
 
 test "the lens shows just the particles that are there, each on the right of its path" {
-  set_time_limit(480s)
+  set_time_limit(30m)
   tab = open_page()
   tab.click("Lens")
   click_at(tab, 160, 187)
@@ -147,7 +147,7 @@ test "the lens shows just the particles that are there, each on the right of its
 }
 
 test "between steps, each particle is drawn partway along its heading" {
-  set_time_limit(480s)
+  set_time_limit(30m)
   tab = open_page()
   tab.type("Time lever", "1")
   wait(100ms)
@@ -164,7 +164,7 @@ test "between steps, each particle is drawn partway along its heading" {
 }
 
 test "under the lens, a nudge marks its own cell and none of the six around it" {
-  set_time_limit(480s)
+  set_time_limit(30m)
   tab = open_page()
   click_at(tab, 160, 187)
   run_for(tab, 0s)
@@ -202,7 +202,7 @@ fn center_of_site(site: Int) -> (F64, F64) {
 }
 
 test "cell by cell, the box marks just those that differ from the undisturbed run" {
-  set_time_limit(480s)
+  set_time_limit(30m)
   (tab, is_damaged) = (open_damaged_box(), expected_damage())
   tab.hover("Backward")
 
@@ -232,7 +232,7 @@ test "cell by cell, the box marks just those that differ from the undisturbed ru
 }
 
 test "on the front, the lens marks just the cells that differ from the undisturbed run" {
-  set_time_limit(480s)
+  set_time_limit(30m)
   (tab, is_damaged) = (open_damaged_box(), expected_damage())
   tab.click("Lens")
   for (lens_x, lens_y) in [(107.0, 165.0), (160.0, 132.0), (208.0, 158.0)] {

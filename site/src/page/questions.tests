@@ -33,7 +33,7 @@ test "a stray click on a stamp doesn't erase a drawing" {
 }
 
 test "no button or shortcut loses a drawing unless its owner agrees, and nor does a reload" {
-  set_time_limit(480s)
+  set_time_limit(5m)
   tab = open_with_drawn_dot()
   drawn = first_fingerprint(tab)
   tab.press("n")  // Some buttons are disabled until there's been a disturbance.
@@ -66,7 +66,7 @@ test "a drawing is erased once its owner agrees, and nothing more is asked" {
 }
 
 test "a stray click of the pen asks first, and once that's declined the drawing can be had whole" {
-  set_time_limit(1500s)
+  set_time_limit(30m)
   tab = open_with_drawn_line()
   drawn = readings(tab)
   expect caption(tab).starts_with("The picture is only ink")
@@ -87,7 +87,7 @@ test "a stray click of the pen asks first, and once that's declined the drawing 
 }
 
 test "once it's agreed the pen inks the spot that was pressed, and it never asks about a stamp" {
-  set_time_limit(1500s)
+  set_time_limit(30m)
   tab = open_with_drawn_line()
   run_trial(tab)
   click_at(tab, 30, 30)
@@ -112,7 +112,7 @@ test "once it's agreed the pen inks the spot that was pressed, and it never asks
 const one_nudge = "1 disturbance in place. Last: a nudge at step 0"
 
 test "however a press that asks is made or ended, it answers nothing, and the box still works" {
-  set_time_limit(480s)
+  set_time_limit(5m)
   tab = open_window(1280, 760, has_touch_screen: true)
   tab.click("Blank")
   for key in ["enter", "n", "enter"] { tab.press_in(css("canvas"), key) }
@@ -144,7 +144,7 @@ test "however a press that asks is made or ended, it answers nothing, and the bo
 }
 
 test "the keys ask too, and keep their aim through a no, for the yes that follows" {
-  set_time_limit(120s)
+  set_time_limit(5m)
   key = each("enter", "space", "shift+right")
   tab = open_with_drawn_dot()
   for move in ["n", "up", "up"] { tab.press(move) }
@@ -160,7 +160,7 @@ test "the keys ask too, and keep their aim through a no, for the yes that follow
 }
 
 test "a nudge in the middle of the pen's stroke is asked about, and the stroke ends there" {
-  set_time_limit(120s)
+  set_time_limit(5m)
   tab = open_with_drawn_dot()
   tab.point_at(css("canvas"), 20, 20)
   tab.pointer_down()
@@ -176,7 +176,7 @@ test "a nudge in the middle of the pen's stroke is asked about, and the stroke e
 }
 
 test "a press that asks cancels a trip, though it's declined" {
-  set_time_limit(120s)
+  set_time_limit(5m)
   tab = open_with_drawn_dot()
   for key in ["n", ".", "z"] { tab.press(key) }
   expect tab.value("Time lever") == "-3"
@@ -187,7 +187,7 @@ test "a press that asks cancels a trip, though it's declined" {
 }
 
 test "the pen doesn't ask on an undisturbed haze, or once the last disturbance is taken back" {
-  set_time_limit(120s)
+  set_time_limit(5m)
   tab = open_with_drawn_dot()
   for key in each([".", "."], ["n", "z"]) { tab.press(key) }
   before = fingerprint(tab)

@@ -12,7 +12,7 @@ fn curve(tab: BrowserTab, name: Str) -> List<Text> {
 }
 
 test "the figures and the chart follow a clean round trip, and then a nudged one" {
-  set_time_limit(480s)
+  set_time_limit(30m)
   tab = open_page()
   (at_start, stamped) = (figures(tab), first_fingerprint(tab))
   particles = Picture.butterfly.stamped().particles().with_commas()

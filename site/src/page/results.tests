@@ -6,7 +6,7 @@ import ./working { click_at, open_page, run_backward, run_forward, run_trial, ta
 with test_tabs
 
 test "rows are kept through a stamp and the lecture, until Clear or a reload restarts them" {
-  set_time_limit(120s)
+  set_time_limit(5m)
   tab = open_tab("/")
   tab.press("n")
   expect trial_rows(tab).is_empty() and tab.is_disabled("Clear")
@@ -23,7 +23,7 @@ test "rows are kept through a stamp and the lecture, until Clear or a reload res
 }
 
 test "a nudge at the start gets its row on the return, and leaves the turning point alone" {
-  set_time_limit(1500s)
+  set_time_limit(30m)
   tab = open_page()
   tab.press("n")
   wait(500ms)
@@ -44,7 +44,7 @@ test "a nudge at the start gets its row on the return, and leaves the turning po
 }
 
 test "the rows can be downloaded" {
-  set_time_limit(120s)
+  set_time_limit(5m)
   tab = open_tab("/")
   for key in ["n", ".", ","] { tab.press(key) }
   tab.click("Download CSV")
@@ -58,7 +58,7 @@ fn center_of_point(tab: BrowserTab, point: Str) -> (Text?, Text?) {
 }
 
 test "the plot has a point for each row, where its axes say, and the newest stands out" {
-  set_time_limit(120s)
+  set_time_limit(5m)
   tab = open_tab("/")
   expect tab.count(css("section circle")) == 0
   for key in [",", "n", ".", "z", ",", "z", ".", "n", ".", ","] { tab.press(key) }
@@ -70,7 +70,7 @@ test "the plot has a point for each row, where its axes say, and the newest stan
 }
 
 test "the later the nudge, the larger the bite, in the table, the plot and the CSV" {
-  set_time_limit(1500s)
+  set_time_limit(30m)
   tab = open_page()
   for steps in ["20", "40", "160"] {
     tab.type("Turning point", steps)

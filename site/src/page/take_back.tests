@@ -11,7 +11,7 @@ import ./working {
 with test_tabs
 
 test "Take back undoes one at a time, and is disabled on the way and when none is left" {
-  set_time_limit(120s)
+  set_time_limit(5m)
   tab = open_tab("/")
   tab.press("z")
   expect tab.is_disabled("Take back") and tab.is_visible("Let me try")
@@ -40,7 +40,7 @@ test "Take back undoes one at a time, and is disabled on the way and when none i
 }
 
 test "a trial gets one row, and once it's taken back the picture returns bit for bit" {
-  set_time_limit(1500s)
+  set_time_limit(30m)
   tab = open_page()
   tab.type("Turning point", "2001")
   run_trial(tab)
@@ -62,7 +62,7 @@ test "a trial gets one row, and once it's taken back the picture returns bit for
 }
 
 test "two nudges are taken back in turn, with a trial in between" {
-  set_time_limit(1500s)
+  set_time_limit(30m)
   tab = open_page()
   run_forward(tab)
   tab.press("n")
@@ -80,7 +80,7 @@ test "two nudges are taken back in turn, with a trial in between" {
 }
 
 test "a trip from the past runs through the start, and adds no row" {
-  set_time_limit(1500s)
+  set_time_limit(30m)
   tab = open_page()
   run_trial(tab)
   tab.type("Turning point", "30")
@@ -96,7 +96,7 @@ test "a trip from the past runs through the start, and adds no row" {
 }
 
 test "two walls that cross are taken back in turn, and the drawing comes back whole" {
-  set_time_limit(1500s)
+  set_time_limit(30m)
   tab = open_page()
   tab.click("Pen")
   drag_across(tab, 40, 120, 100)
@@ -127,7 +127,7 @@ test "two walls that cross are taken back in turn, and the drawing comes back wh
 }
 
 test "Hold cancels a trip, and the nudge can still be taken back" {
-  set_time_limit(1500s)
+  set_time_limit(30m)
   tab = open_page()
   run_trial(tab)
 

@@ -12,7 +12,7 @@ with test_tabs
 const refusal = "Type a whole number from 1 to 2,000."
 
 test "a turning point that's refused changes nothing, and one that's taken ends the lecture" {
-  set_time_limit(120s)
+  set_time_limit(5m)
   tab = open_tab("/")
   for typed in ["0", "2001", "-5", "4.5", "abc", ""] {
     enter_turning_point(tab, typed)
@@ -27,7 +27,7 @@ test "a turning point that's refused changes nothing, and one that's taken ends 
 }
 
 test "a stamp, the lecture and the pen all go back to the last turning point that was typed" {
-  set_time_limit(120s)
+  set_time_limit(5m)
   tab = open_tab("/")
   enter_turning_point(tab, "160")
   for label in ["Apple", "Play the lecture", "Let me try", "Blank"] {
@@ -40,7 +40,7 @@ test "a stamp, the lecture and the pen all go back to the last turning point tha
 }
 
 test "a nudge moves the turning point until the next stamp, unless that number is then typed" {
-  set_time_limit(120s)
+  set_time_limit(5m)
   is_typed = each(true, false)
   tab = open_tab("/")
   for key in [",", ",", "n"] { tab.press(key) }
@@ -64,14 +64,14 @@ fn read_and_close(tab: BrowserTab) -> (Text, Text, Text) {
 }
 
 test "a click in the field itself doesn't enter what's half typed" {
-  set_time_limit(120s)
+  set_time_limit(5m)
   tab = open_with_typing("2001")
   tab.click("Turning point")
   expect tab.value("Turning point") == "2001" and not tab.is_visible(refusal)
 }
 
 test "after typing, every button does what it read, and otherwise as if Enter had come first" {
-  set_time_limit(3000s)
+  set_time_limit(30m)
   (typed, is_tap) = each(("40", false), ("40", true), ("abc", false))
   tab = open_tab("/")
   labels = tab.texts(css("button:enabled")).filter(label => not label.is_empty())
@@ -92,7 +92,7 @@ test "after typing, every button does what it read, and otherwise as if Enter ha
 }
 
 test "a press of Let me try that's abandoned doesn't keep the keys from playing the lecture" {
-  set_time_limit(480s)
+  set_time_limit(5m)
   tab = open_with_typing("40")
   tab.hover("Let me try")
   tab.pointer_down()
@@ -103,7 +103,7 @@ test "a press of Let me try that's abandoned doesn't keep the keys from playing 
 }
 
 test "Let me try leaves the gas as it is, though a turning point has just been typed" {
-  set_time_limit(3000s)
+  set_time_limit(2h)
   is_tap = each(false, true)
   tab = open_page(has_lecture: true)
   wait_for_lecturer(tab, "a bite out of the apple")
@@ -145,7 +145,7 @@ fn open_to_use(tool: Tool) -> BrowserTab {
 
 // The box and the lever act before the field loses the focus, and a dragged finger never takes it.
 test "after typing, a press on anything but a button does as if Enter had come first" {
-  set_time_limit(1500s)
+  set_time_limit(30m)
   gesture = Gesture.all[each(0..Gesture.all.size)]
   elsewhere: List<(Text, Tool)> = [("Time lever", :nudge), (css(".caption"), :nudge)]
   for (target, tool) in Tool.all.map(tool => (css("canvas"), tool)) + elsewhere {
@@ -161,7 +161,7 @@ test "after typing, a press on anything but a button does as if Enter had come f
 }
 
 test "after typing, a press on the lecturer's lever is a push, as it is after Enter" {
-  set_time_limit(1500s)
+  set_time_limit(30m)
   (notch, is_finger) = (each(1, 2), each(false, true))
   tab = open_page(has_lecture: true)
   expect becomes_true(10s, () => tab.value("Time lever") == "2")
@@ -173,7 +173,7 @@ test "after typing, a press on the lecturer's lever is a push, as it is after En
 }
 
 test "a nudge becomes the turning point, though another has just been typed" {
-  set_time_limit(1500s)
+  set_time_limit(30m)
   tab = open_at_step_80()
   tab.type("Turning point", "40")
   click_at(tab, 160, 100)

@@ -1,7 +1,7 @@
 // Helpers that open the page and work its controls. Places in the box are measured in cells.
 //
-// A tab from `open_tab` or `open_window` has no GPU, so time only moves there by single steps.
-// Those are much quicker than `open_page`, so use them wherever they'll do.
+// Time only runs in a tab from `open_page`, which has a GPU. That makes it slow, so use `open_tab`
+// or `open_window` wherever single steps will do. README.md says which time limit a test takes.
 import test_tabs { BrowserTab, becomes_true, css, open_blank_tab, wait }
 import ./looking { caption, pixels_per_cell, readings }
 
