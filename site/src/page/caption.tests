@@ -1,8 +1,10 @@
 // What the caption says at step 0. hints.tests tries the same words on many more runs.
 import test_tabs
-import ./looking { caption, damage, readings }
+import test_tabs
+import ./looking { caption, damage, disturbances, fingerprint, readings }
 import ./working {
-  build_the_wall, enter_turning_point, open_page, run_backward, run_forward, take_back,
+  build_the_wall, click_at, drag_across, enter_turning_point, open_page, run_backward, run_forward,
+  take_back,
 }
 
 with test_tabs
@@ -40,4 +42,26 @@ test "after a late nudge the caption advises Take back, and that restores the pi
   expect readings(tab) == ("200", "0", "c0a2c9c8")
   run_backward(tab)
   expect readings(tab) == ("0", "0", "8e1677e2")
+}
+
+test "the start is said to be disturbed again by a nudge or a wall, but not by trimming" {
+  set_time_limit(30m)
+  all_back = "All 110,111 particles are back where they began, bit for bit."
+  tab = open_page()
+  build_the_wall(tab)
+  for key in [".", ","] { tab.press(key) }
+  expect caption(tab) == all_back
+
+  tab.click("Eraser")
+  click_at(tab, 150.5, 97)
+  expect caption(tab) == all_back and disturbances(tab).starts_with("1 disturbance in place")
+  tab.press("n")
+  expect caption(tab).starts_with("You've disturbed the start itself")
+  tab.press("z")
+  expect caption(tab) == all_back and fingerprint(tab) == "8e1677e2"
+
+  tab.click("Wall")
+  drag_across(tab, 100, 200, 150)
+  expect caption(tab).starts_with("You've disturbed the start itself")
+  expect disturbances(tab).starts_with("2 disturbances in place")
 }

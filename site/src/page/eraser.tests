@@ -87,3 +87,22 @@ test "the eraser does nothing to the open gas or the rim" {
   run_forward(tab)
   expect readings(tab) == ("80", "0", "c49bcd0d")
 }
+
+test "a wall that's erased at another step isn't counted until the erasure is taken back" {
+  set_time_limit(30m)
+  tab = open_at_step_80()
+  build_the_wall(tab)
+  for _ in 0..40 { tab.press(",") }
+  expect readings(tab) == ("40", "10,774", "f93ff866")
+  erase_across(tab, 100, 200)
+  expect disturbances(tab) == "1 disturbance in place. Last: an erasure at step 40"
+  run_backward(tab)
+  expect fingerprint(tab) == "dd2ef355"
+
+  take_back(tab)
+  expect readings(tab) == ("40", "10,774", "f93ff866")
+  expect disturbances(tab) == "1 disturbance in place. Last: a wall at step 80"
+  run_backward(tab)
+  expect fingerprint(tab) == "0e450f1a"
+  expect trial_rows(tab) == ["1 Butterfly 0 0 80 30,088", "2 Butterfly 0 1 80 30,057"]
+}

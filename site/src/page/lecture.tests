@@ -3,7 +3,9 @@ import test_tabs { open_tab, wait }
 import ./looking {
   caption, damage, disturbances, readings, shows_butterfly, step_shown, trial_rows,
 }
-import ./working { click_at, open_page, point_at, run_for, take_back, wait_for_lecturer }
+import ./working {
+  click_at, open_page, point_at, run_backward, run_for, take_back, wait_for_lecturer,
+}
 
 with test_tabs
 
@@ -60,4 +62,20 @@ test "the eraser takes over from the lecturer, and rubs out the lecturer's wall"
   point_at(tab, 104, 140)
   tab.pointer_up()
   expect disturbances(tab) == "0 disturbances in place" and tab.is_visible("Play the lecture")
+}
+
+test "once someone has taken over, the lecturer's nudge gets its row and can be taken back" {
+  set_time_limit(2h)
+  tab = open_page(has_lecture: true)
+  wait_for_lecturer(tab, "One particle has taken a bite out of the apple")
+  tab.click("Let me try")
+  expect tab.value("Turning point") == "72" and trial_rows(tab).is_empty()
+  for key in [".", ","] { tab.press(key) }
+  expect trial_rows(tab) == ["1 Apple 1 0 72 10,186"]
+
+  take_back(tab)
+  expect readings(tab) == ("72", "0", "bb293ba1")
+  run_backward(tab)
+  expect readings(tab) == ("0", "0", "786df5e8")
+  expect caption(tab) == "All 110,077 particles are back where they began, bit for bit."
 }

@@ -5,8 +5,8 @@ import ./looking {
   trial_rows,
 }
 import ./working {
-  click_at, drag_across, open_page, open_window, point_at, run_backward, run_for, run_trial,
-  take_back,
+  click_at, drag_across, open_page, open_window, point_at, run_backward, run_for, run_forward,
+  run_trial, take_back, wait_for_stop,
 }
 
 with test_tabs
@@ -194,4 +194,32 @@ test "the pen doesn't ask on an undisturbed haze, or once the last disturbance i
   tab.click("Cyan")
   tab.press_in(css("canvas"), "enter")
   expect not tab.is_visible("Draw anyway") and step_shown(tab) == 0 and fingerprint(tab) != before
+}
+
+test "declining the pen leaves the lever running" {
+  set_time_limit(30m)
+  tab = open_with_drawn_line()
+  tab.press("n")
+  tab.click("Forward")
+  wait(1s)
+  click_at(tab, 30, 30)
+  tab.click("Don't draw")
+  expect tab.value("Time lever") == "2"
+  wait_for_stop(tab)
+  expect readings(tab) == ("80", "13,396", "e6d0d347") and disturbances(tab) == one_nudge
+}
+
+test "the shortcuts do nothing while the pen asks" {
+  set_time_limit(30m)
+  tab = open_with_drawn_line()
+  run_forward(tab)
+  expect readings(tab) == ("80", "0", "fab127f0")
+  tab.click("Wall")
+  drag_across(tab, 100, 200, 120)
+  tab.click("Pen")
+  click_at(tab, 30, 30)
+  expect tab.is_visible("Draw anyway")
+  for key in ["z", "n", ".", "escape"] { tab.press(key) }
+  expect readings(tab) == ("80", "0", "fab127f0")
+  expect disturbances(tab) == "1 disturbance in place. Last: a wall at step 80"
 }

@@ -2,7 +2,7 @@
 import test_tabs { BrowserTab, css }
 import ../pictures { Picture }
 import ./looking { damage, figure, figures, fingerprint, first_fingerprint, readings, step_shown }
-import ./working { click_at, open_page, run_backward, run_forward }
+import ./working { click_at, open_page, run_backward, run_forward, run_trial, take_back }
 
 with test_tabs
 
@@ -36,4 +36,19 @@ test "the figures and the chart follow a clean round trip, and then a nudged one
   run_backward(tab)
   expect fingerprint(tab) != stamped
   expect tab.is_visible("Damage 18%") and curve(tab, "damage").last() == "1000,330"
+}
+
+test "the chart goes on through a take-back, and draws a second hill like the first" {
+  set_time_limit(30m)
+  tab = open_page()
+  run_trial(tab)
+  expect tab.texts(css("figcaption span")) == ["Entropy 34%", "Damage 17%"]
+  take_back(tab)
+  run_backward(tab)
+  expect tab.texts(css("figcaption span")) == ["Entropy 26%", "Damage 0%"]
+
+  // A point's second number is its distance from the top.
+  hills = curve(tab, "entropy")
+  expect hills.has("250,48") and hills.has("750,48")
+  expect hills.all(point => (point.cut(',').1?.to_int() else 0) >= 48)
 }

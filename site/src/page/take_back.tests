@@ -147,3 +147,19 @@ test "Hold cancels a trip, and the nudge can still be taken back" {
   tab.click("Take back")
   expect readings(tab) == ("80", "0", "c49bcd0d")
 }
+
+test "a nudge in the past gets its row on the way forward, and is taken back there" {
+  set_time_limit(30m)
+  tab = open_page()
+  run_backward(tab)
+  expect readings(tab) == ("-80", "0", "117cb0e0")
+  tab.press("n")
+  run_forward(tab)
+  expect readings(tab) == ("0", "13,533", "ddeba3bb")
+  expect trial_rows(tab) == ["1 Butterfly 1 0 80 13,533"]
+
+  take_back(tab)
+  expect readings(tab) == ("-80", "0", "117cb0e0")
+  run_forward(tab)
+  expect readings(tab) == ("0", "0", "8e1677e2") and trial_rows(tab).size == 1
+}

@@ -186,3 +186,12 @@ test "a nudge becomes the turning point, though another has just been typed" {
   tab.click("Cat")
   expect tab.value("Turning point") == "40"
 }
+
+test "a click in the box has what's typed refused, and still nudges" {
+  set_time_limit(30m)
+  tab = open_at_step_80()
+  tab.type("Turning point", "abc")
+  click_at(tab, 160, 100)
+  expect tab.is_visible(refusal) and tab.value("Turning point") == "80"
+  expect readings(tab) == ("80", "1", "523e0adb")
+}
