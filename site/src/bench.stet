@@ -152,7 +152,7 @@ fn put_tool_down(place: Vec2) {
 pub fn move_to(place: Vec2) {
   from = @pointer else place
   if @is_pressed and @tool == :wall { @apparatus.build_wall(from, place) }
-  if @is_pressed and @tool == :eraser { @apparatus.erase(from, place) }
+  if @is_pressed and @tool == :eraser { @apparatus.use_eraser(from, place) }
   if @is_pressed and @tool == :pen { draw(from, place) }
   @pointer = place
 }

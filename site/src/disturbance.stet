@@ -1,5 +1,5 @@
 // A nudge, a wall or an erasure, with just enough remembered to undo it.
-import ./cell { count }
+import ./cell { Ground, count }
 import ./gas { Gas, Spot }
 import ./lattice { Site, size }
 
@@ -7,6 +7,13 @@ pub table Kind | phrase: Str {
   nudge        | "a nudge"
   wall         | "a wall"
   erasure      | "an erasure"
+}
+
+// A wall and an erasure are made alike, by a stroke, and differ only in the ground that they leave.
+pub type StrokeKind = Kind where it != :nudge
+
+pub fn would_change(kind: StrokeKind, gas: Gas, site: Site) -> Bool {
+  if kind == :wall { gas.ground[site] != :wall } else { gas.has_built_wall(site) }
 }
 
 // `steps_taken` is the experiment's own count, as it stood when this was made or last grew.
@@ -54,46 +61,28 @@ pub fn Disturbance.nudge(edit self, edit gas: Gas, site: Site) -> Bool {
   true
 }
 
-pub fn Disturbance.build_wall(edit self, edit gas: Gas, sites: [Site]) {
-  proved require @kind == :wall and gas == @after
+// Makes a wall or an erasure cover these sites too.
+pub fn Disturbance.extend(edit self, edit gas: Gas, sites: [Site]) {
+  proved require @kind != :nudge and gas == @after
   claim gas == @after and (@kind, @time, @before) == old (@kind, @time, @before)
-  claim is_walled_at(old gas, gas, sites)
+  claim is_stroked_at(old gas, gas, @kind, sites)
 
   for site in sites {
-    if gas.ground[site] == :wall { continue }
+    if not would_change(@kind, gas, site) { continue }
     @replaced[site] = gas.at(site)
-    gas.build_wall(site)
+    if @kind == :wall { gas.build_wall(site) } else { gas.open(site) }
     @after = proof_only(gas)
   }
 }
 
-// These sites have become walls, and every particle and all the other ground is as it was.
-pub spec fn is_walled_at(before: Gas, after: Gas, sites: [Site]) -> Bool {
-  after.cells == before.cells and every site in 0..size {
-    after.ground[site] == (if sites.has(site) { :wall } else { before.ground[site] })
-  }
-}
-
-pub fn Disturbance.erase(edit self, edit gas: Gas, sites: [Site]) {
-  proved require @kind == :erasure and gas == @after
-  claim gas == @after and (@kind, @time, @before) == old (@kind, @time, @before)
-  claim is_opened_at(old gas, gas, sites)
-
-  for site in sites {
-    if not gas.has_built_wall(site) { continue }
-    @replaced[site] = gas.at(site)
-    gas.open(site)
-    @after = proof_only(gas)
-  }
-}
-
-// These sites have their bare ground, and every particle and all the other ground is as it was.
-pub spec fn is_opened_at(before: Gas, after: Gas, sites: [Site]) -> Bool {
+// These sites have become walls, or for an erasure have their bare ground. Every particle and all
+// the other ground is as it was.
+pub spec fn is_stroked_at(before: Gas, after: Gas, kind: Kind, sites: [Site]) -> Bool {
   after.cells == before.cells
     and after.bare_ground == before.bare_ground
     and every site in 0..size {
-      after.ground[site]
-        == (if sites.has(site) { before.bare_ground[site] } else { before.ground[site] })
+      stroked = if kind == :wall { Ground.wall } else { before.bare_ground[site] }
+      after.ground[site] == (if sites.has(site) { stroked } else { before.ground[site] })
     }
 }
 

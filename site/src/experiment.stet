@@ -1,7 +1,9 @@
 // An experiment runs two boxes side by side: the one that people see and may disturb, and a twin
 // that nobody touches. Each keeps only its present state, so the past has to be worked out.
 import ./cell { Arrow, Slot, count, opposite }
-import ./disturbance { Disturbance, Kind, count_standing_walls, is_opened_at, is_walled_at }
+import ./disturbance {
+  Disturbance, Kind, StrokeKind, count_standing_walls, is_stroked_at, would_change,
+}
 import ./gas { Gas, step_reverses }
 import ./lattice { Site, size, total_inked }
 
@@ -123,27 +125,47 @@ pub spec fn is_one_nudge(before: Gas, after: Gas, site: Site) -> Bool {
     and after.ground == before.ground
 }
 
-// Returns false, and does nothing, if these sites are all walls already. More of the stroke that
-// built the last wall is part of that disturbance, unless time has moved or another came between.
-pub fn Experiment.build_wall(edit self, sites: [Site], is_same_stroke: Bool = false) -> Bool {
+// Makes a wall or an erasure at these sites. Returns false, and does nothing, if that would change
+// none of them.
+pub fn Experiment.stroke(
+  edit self,
+  kind: StrokeKind,
+  sites: [Site],
+  is_same_stroke: Bool = false,
+) -> Bool {
   claim @start == old @start and @time == old @time
-  claim is_walled_at(old @gas, @gas, sites)
+  claim is_stroked_at(old @gas, @gas, kind, sites)
   claim result == (@gas != old @gas)
   claim if not result {
     identical(self, old self)
-  } else if is_same_stroke and old @is_at_last(:wall) {
-    has_longer_stroke(old self, self, :wall)
+  } else if is_same_stroke and old @can_extend_last(kind) {
+    has_longer_stroke(old self, self, kind)
   } else {
-    has_one_more(old self, self, :wall)
+    has_one_more(old self, self, kind)
   }
 
-  if sites.all(site => @gas.ground[site] == :wall) { return false }
-  growing = if is_same_stroke and @is_at_last(:wall) { @disturbances.pop() } else { none }
-  var wall = growing else Disturbance(:wall, @time, @gas)
-  wall.build_wall(edit @gas, sites)
-  wall.steps_taken = @steps_taken
-  @disturbances.push(wall)
+  if not sites.any(site => would_change(kind, @gas, site)) { return false }
+  growing = if is_same_stroke and @can_extend_last(kind) { @disturbances.pop() } else { none }
+  var made = growing else Disturbance(kind, @time, @gas)
+  made.extend(edit @gas, sites)
+  made.steps_taken = @steps_taken
+  @disturbances.push(made)
   true
+}
+
+// More of a stroke joins the last disturbance only if that's of its kind, and was made at this
+// step.
+pub fn Experiment.can_extend_last(self, kind: Kind) -> Bool {
+  @disturbances.last() is some(last) and last.kind == kind and last.time == @time
+}
+
+// There are no more disturbances, and the last still goes back to the gas before its stroke began.
+pub spec fn has_longer_stroke(before: Experiment, after: Experiment, kind: Kind) -> Bool {
+  (some(short), some(long)) =
+    (before.disturbances.last(), after.disturbances.last()) else return false
+  identical(after.disturbances, before.disturbances[..before.disturbances.size - 1] + [long])
+    and (long.kind, long.time) == (kind, after.time)
+    and long.before == short.before
 }
 
 // Takes these sites out of any walls that no particle has bounced off yet. That leaves no trace, so
@@ -232,43 +254,6 @@ fn Experiment.trim_at(edit self, site: Site) {
   @gas.open(site)
   prove @gas == @disturbances[@disturbances.size - 1].after
   if @disturbances[builder].is_empty() { _ = @disturbances.remove(builder) }
-}
-
-// Opens the walls at these sites by an erasure, which grows over a stroke as a wall does. Returns
-// false, and does nothing, if there's none to open.
-pub fn Experiment.erase(edit self, sites: [Site], is_same_stroke: Bool = false) -> Bool {
-  claim @start == old @start and @time == old @time
-  claim is_opened_at(old @gas, @gas, sites)
-  claim result == (@gas != old @gas)
-  claim if not result {
-    identical(self, old self)
-  } else if is_same_stroke and old @is_at_last(:erasure) {
-    has_longer_stroke(old self, self, :erasure)
-  } else {
-    has_one_more(old self, self, :erasure)
-  }
-
-  if not sites.any(site => @gas.has_built_wall(site)) { return false }
-  growing = if is_same_stroke and @is_at_last(:erasure) { @disturbances.pop() } else { none }
-  var erasure = growing else Disturbance(:erasure, @time, @gas)
-  erasure.erase(edit @gas, sites)
-  erasure.steps_taken = @steps_taken
-  @disturbances.push(erasure)
-  true
-}
-
-// Whether the last disturbance is of this kind, and was made at this step.
-pub fn Experiment.is_at_last(self, kind: Kind) -> Bool {
-  @disturbances.last() is some(last) and last.kind == kind and last.time == @time
-}
-
-// There are no more disturbances, and the last still goes back to the gas before its stroke began.
-pub spec fn has_longer_stroke(before: Experiment, after: Experiment, kind: Kind) -> Bool {
-  (some(short), some(long)) =
-    (before.disturbances.last(), after.disturbances.last()) else return false
-  identical(after.disturbances, before.disturbances[..before.disturbances.size - 1] + [long])
-    and after.is_at_last(kind)
-    and long.before == short.before
 }
 
 // Undoes the last disturbance, at the step where it was made.

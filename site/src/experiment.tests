@@ -55,7 +55,7 @@ test "running forward again gathers the damage back into the cell that was nudge
 
 test "a wall does no damage until particles bounce off it" {
   var experiment = stirred(10)
-  expect experiment.build_wall(row_from(middle))
+  expect experiment.stroke(:wall, row_from(middle))
   expect experiment.is_touched() and experiment.damaged_cells() == 0
 
   experiment.run_to(0)
@@ -65,7 +65,7 @@ test "a wall does no damage until particles bounce off it" {
 test "a nudge with nothing to turn, or a wall where there is one, isn't a touch" {
   var experiment = stirred(0)
   expect not experiment.nudge(0)
-  expect not experiment.build_wall([0])
+  expect not experiment.stroke(:wall, [0])
   expect not experiment.is_touched()
 }
 
@@ -81,8 +81,8 @@ test "each take-back gives the gas that was saved just before" (meddlings: [Medd
     before = copy experiment.gas
     is_made = match meddling.kind {
       :nudge => experiment.nudge(middle + meddling.offset)
-      :wall => experiment.build_wall(row_from(middle + meddling.offset))
-      :erasure => experiment.erase(row_from(middle + 3 * meddling.offset))
+      :wall => experiment.stroke(:wall, row_from(middle + meddling.offset))
+      :erasure => experiment.stroke(:erasure, row_from(middle + 3 * meddling.offset))
     }
 
     if is_made { saved.push(before) }
@@ -121,12 +121,12 @@ test "any mix of strokes is counted as a plain model says, and can all be taken 
     match stroke.kind {
       :nudge => if not builders.has(sites[0]) { _ = experiment.nudge(sites[0]) }
       :wall => {
-        _ = experiment.build_wall(sites)
+        _ = experiment.stroke(:wall, sites)
         for site in sites { _ = builders.get_or_insert(site, number) }
       }
       :erasure => {
         experiment.trim_walls(sites)
-        _ = experiment.erase(sites)
+        _ = experiment.stroke(:erasure, sites)
         for site in sites { builders.swap_remove(site) }
       }
     }

@@ -88,7 +88,7 @@ test "whatever has been done, the hint at step 0 fits it" (is_blank: Bool, moves
         world.draw_line(vec2(160, 150), vec2(160, 150), if number % 2 == 0 { :lime } else { :pink })
       :nudge => world.nudge(vec2(160, 100))
       :wall(place) => world.build_wall(spot(place), spot(place))
-      :erase(place) => world.erase(spot(place), spot(place))
+      :erase(place) => world.use_eraser(spot(place), spot(place))
       :take_back => if world.can_take_back() { world.take_back() }
       :outing | :wander => world.step(:forward)
     }
@@ -151,7 +151,7 @@ test "an inherited wall that's erased at the start has all back, once time has r
   var world = World(:cat)
   world.build_wall(vec2(50, 60), vec2(90, 60))
   world.draw_line(vec2(20, 100), vec2(40, 100), :lime)
-  world.erase(vec2(50, 60), vec2(90, 60))
+  world.use_eraser(vec2(50, 60), vec2(90, 60))
   expect hint(world).starts_with("You've disturbed the start itself.")
   for lever in [3, -3] { run_to_stop(edit world, lever) }
   expect hint(world).ends_with("bit for bit.")

@@ -48,8 +48,8 @@ test "a wall is counted while it has a cell left, and again when its erasure is 
     trials.walk(edit world, 1)
     world.finish_stroke()
     match change {
-      "left" => world.erase(left, middle)
-      "right" => world.erase(middle, right)
+      "left" => world.use_eraser(left, middle)
+      "right" => world.use_eraser(middle, right)
       "rebuild" => world.build_wall(left, right)
       else => world.take_back()
     }

@@ -52,7 +52,15 @@ pub type World {
   // Only the pen begins a new experiment, and only a nudge, a wall or the eraser can disturb one.
   // The last three that are let off can only take a disturbance back, as their own claims say.
   claim every method except [draw_line] { @experiment.start == old @experiment.start }
-  claim every method except [draw_line, nudge, build_wall, erase, take_back, advance, end_trip] {
+  claim every method except [
+    draw_line,
+    nudge,
+    build_wall,
+    use_eraser,
+    take_back,
+    advance,
+    end_trip,
+  ] {
     identical(@experiment.disturbances, old @experiment.disturbances)
   }
   // The ground under the walls is never lost, even to a new drawing.
@@ -322,7 +330,7 @@ pub fn World.build_wall(edit self, from: Vec2, to: Vec2) {
   claim if @experiment.gas == before.gas and old @destination is none { identical(self, old self) }
 
   claim if @experiment.gas != before.gas {
-    if old @is_mid_stroke and before.is_at_last(:wall) {
+    if old @is_mid_stroke and before.can_extend_last(:wall) {
       has_longer_stroke(before, @experiment, :wall)
     } else {
       has_one_more(before, @experiment, :wall)
@@ -331,14 +339,15 @@ pub fn World.build_wall(edit self, from: Vec2, to: Vec2) {
 
   @cancel_trip()
   sites = sites_along(from, to, wall_radius)
-  if not @experiment.build_wall(sites, is_same_stroke: @is_mid_stroke) { return }
+  if not @experiment.stroke(:wall, sites, is_same_stroke: @is_mid_stroke) { return }
   @is_mid_stroke = true
   @log.record(@experiment, 0)
   @begin_trial()
 }
 
-// Erases along one piece of a stroke, which lasts until `finish_stroke`.
-pub fn World.erase(edit self, from: Vec2, to: Vec2) {
+// Rubs along one piece of a stroke, which lasts until `finish_stroke`. It trims what walls it can,
+// and opens the rest by an erasure.
+pub fn World.use_eraser(edit self, from: Vec2, to: Vec2) {
   spec before = old @experiment.gas
   spec stroke = sites_along(from, to, pen_radius)
 
@@ -373,9 +382,8 @@ pub fn World.erase(edit self, from: Vec2, to: Vec2) {
   sites = sites_along(from, to, eraser_radius).filter(site => @experiment.gas.has_built_wall(site))
   if sites.is_empty() { return }
 
-  // Only what can't be trimmed away takes an erasure.
   @experiment.trim_walls(sites)
-  if @experiment.erase(sites, is_same_stroke: @is_mid_stroke) { @is_mid_stroke = true }
+  if @experiment.stroke(:erasure, sites, is_same_stroke: @is_mid_stroke) { @is_mid_stroke = true }
   prove @experiment.gas.ground[sites[0]] != before.ground[sites[0]]
   @log.record(@experiment, 0)
   @begin_trial()

@@ -301,7 +301,7 @@ test "the lever, a step or a tool cancels a trip, even if the tool changes nothi
     1 => world.step(:forward)
     2 => world.nudge(outside)
     3 => world.build_wall(outside, outside)
-    4 => world.erase(outside, outside)
+    4 => world.use_eraser(outside, outside)
     else => world.draw_line(outside, outside, :lime)
   }
 
@@ -339,7 +339,7 @@ fn World.drag_wall(edit self, left: F32, right: F32, y: F32) {
 }
 
 fn World.drag_eraser(edit self, left: F32, right: F32, y: F32) {
-  @erase(vec2(left, y), vec2(right, y))
+  @use_eraser(vec2(left, y), vec2(right, y))
   @finish_stroke()
 }
 
@@ -388,7 +388,7 @@ test "a stroke is one erasure for each step at which it opened a cell" {
   world.drag_wall(50, 150, 60)
   for pieces in [[F32(50), 60], [F32(60), 50], [F32(70), 80]] {
     world.step(:forward)
-    for x in pieces { world.erase(vec2(x, 60), vec2(x + 10, 60)) }
+    for x in pieces { world.use_eraser(vec2(x, 60), vec2(x + 10, 60)) }
   }
 
   world.finish_stroke()
@@ -402,7 +402,7 @@ test "the eraser leaves the rim whole, and a stroke that opens nothing isn't a d
   before = copy world.experiment.gas
   corners = [vec2(0, 0), vec2(plane.extent.x, 0), plane.extent, vec2(0, plane.extent.y)]
   for from in corners {
-    for to in corners { world.erase(from, to) }
+    for to in corners { world.use_eraser(from, to) }
   }
 
   world.drag_eraser(-90, -50, 900)
@@ -463,8 +463,8 @@ test "a stroke that trims a new wall and then opens an old one makes an erasure 
   world.step(:forward)
   world.drag_wall(50, 60, 90)
   world.drag_eraser(150, 150, 60)
-  world.erase(vec2(50, 90), vec2(60, 90))
-  world.erase(vec2(60, 90), vec2(60, 60))
+  world.use_eraser(vec2(50, 90), vec2(60, 90))
+  world.use_eraser(vec2(60, 90), vec2(60, 60))
   expect world.history() == "wall 0, erasure 1, erasure 1"
 }
 
