@@ -21,7 +21,7 @@ pub fn would_change(kind: StrokeKind, gas: Gas, site: Site) -> Bool {
 pub type Disturbance {
   pub readonly kind: Kind,
   pub readonly time: Int,
-  pub steps_taken: Int = 0,
+  pub readonly steps_taken: Int,
   replaced: Map<Site, Spot> = Map(),
   pub readonly before: ProofOnly<Gas>,
   pub readonly after: ProofOnly<Gas>,
@@ -38,8 +38,8 @@ pub type Disturbance {
     or every site, _ in @replaced { (@after.ground[site] == :wall) == (@kind == :wall) }
 
 // One that hasn't changed anything yet.
-pub fn Disturbance.new(kind: Kind, time: Int, gas: Gas) -> Disturbance {
-  Disturbance { kind, time, before: proof_only(gas), after: proof_only(gas) }
+pub fn Disturbance.new(kind: Kind, time: Int, steps_taken: Int, gas: Gas) -> Disturbance {
+  Disturbance { kind, time, steps_taken, before: proof_only(gas), after: proof_only(gas) }
 }
 
 pub fn Disturbance.has_changed(self, site: Site) -> Bool { @replaced.has(site) }
@@ -62,11 +62,12 @@ pub fn Disturbance.nudge(edit self, edit gas: Gas, site: Site) -> Bool {
 }
 
 // Makes a wall or an erasure cover these sites too.
-pub fn Disturbance.extend(edit self, edit gas: Gas, sites: [Site]) {
+pub fn Disturbance.extend(edit self, edit gas: Gas, sites: [Site], steps_taken: Int) {
   proved require @kind != :nudge and gas == @after
   claim gas == @after and (@kind, @time, @before) == old (@kind, @time, @before)
   claim is_stroked_at(old gas, gas, @kind, sites)
 
+  @steps_taken = steps_taken
   for site in sites {
     if not would_change(@kind, gas, site) { continue }
     @replaced[site] = gas.at(site)

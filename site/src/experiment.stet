@@ -13,7 +13,7 @@ pub type Experiment {
   pub readonly gas: Gas,
   pub readonly undisturbed: Gas,
   pub readonly time: Int = 0,
-  steps_taken: Int = 0,
+  pub readonly steps_taken: Int = 0,
   pub readonly disturbances: List<Disturbance> = [],
   pub readonly start: ProofOnly<Gas>,
 }
@@ -104,9 +104,8 @@ pub fn Experiment.nudge(edit self, site: Site) -> Bool {
     every other in 0..size { @is_damaged(other) == (other == site) }
   }
 
-  var nudge = Disturbance(:nudge, @time, @gas)
+  var nudge = Disturbance(:nudge, @time, @steps_taken, @gas)
   if not nudge.nudge(edit @gas, site) { return false }
-  nudge.steps_taken = @steps_taken
   @disturbances.push(nudge)
   true
 }
@@ -146,9 +145,8 @@ pub fn Experiment.stroke(
 
   if not sites.any(site => would_change(kind, @gas, site)) { return false }
   growing = if is_same_stroke and @can_extend_last(kind) { @disturbances.pop() } else { none }
-  var made = growing else Disturbance(kind, @time, @gas)
-  made.extend(edit @gas, sites)
-  made.steps_taken = @steps_taken
+  var made = growing else Disturbance(kind, @time, @steps_taken, @gas)
+  made.extend(edit @gas, sites, @steps_taken)
   @disturbances.push(made)
   true
 }

@@ -34,12 +34,13 @@ fn away_from_start(world: World) -> Text {
 fn at_start(world: World) -> Text {
   now = world.log.latest()
   particles = now.particles.with_commas()
+  has_run = world.experiment.steps_taken > 0
   has_come_back = world.experiment.has_run_since_disturbed() and now.damaged_cells == 0
   if world.disturbed_at() == 0 and not has_come_back {
     "You've disturbed the start itself. Run time either way to watch the damage grow."
-  } else if now.traveled == 0 and world.picture == :blank and not world.is_hand_drawn {
+  } else if not has_run and world.picture == :blank and not world.is_hand_drawn {
     "Draw something with the pen, and then run time forward."
-  } else if now.traveled == 0 {
+  } else if not has_run {
     "The picture is only ink on {particles} particles. Run time forward to let them go."
   } else if now.damaged_cells == 0 {
     "All {particles} particles are back where they began, bit for bit."

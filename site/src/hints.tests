@@ -156,3 +156,14 @@ test "an inherited wall that's erased at the start has all back, once time has r
   for lever in [3, -3] { run_to_stop(edit world, lever) }
   expect hint(world).ends_with("bit for bit.")
 }
+
+test "a wall that grows after an outing disturbs the start afresh" {
+  var world = World(:cat)
+  world.build_wall(vec2(50, 60), vec2(60, 60))
+  world.step(:forward)
+  world.step(:backward)
+  expect hint(world).ends_with("bit for bit.")
+  world.build_wall(vec2(60, 60), vec2(70, 60))
+  expect world.experiment.disturbances.size == 1
+  expect hint(world).starts_with("You've disturbed the start itself.")
+}

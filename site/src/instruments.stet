@@ -12,20 +12,20 @@ const slot_values = 16
 // The logbook forgets what's more than this many steps old.
 const logged_steps = 720
 
-// `traveled` counts all the steps that have been taken, forward and backward alike.
+// `steps_taken` is the experiment's own count, as it stood when this was read.
 pub data Reading {
-  traveled: Int,
+  steps_taken: Int,
   particles: Int,
   damaged_cells: Int,
   mixing: F64,
   fingerprint: u32,
 }
 
-fn Reading.new(experiment: Experiment, traveled: Int) -> Reading {
+fn Reading.new(experiment: Experiment) -> Reading {
   claim result.is_true_of(experiment)
 
   Reading {
-    traveled,
+    steps_taken: experiment.steps_taken,
     particles: experiment.gas.particles(),
     damaged_cells: experiment.damaged_cells(),
     mixing: mixing(experiment.gas.cells),
@@ -35,7 +35,8 @@ fn Reading.new(experiment: Experiment, traveled: Int) -> Reading {
 
 pub spec fn Reading.is_true_of(self, experiment: Experiment) -> Bool {
   (cells, undisturbed) = (experiment.gas.cells, experiment.undisturbed.cells)
-  @particles == cells.sum(cell.count)
+  @steps_taken == experiment.steps_taken
+    and @particles == cells.sum(cell.count)
     and @damaged_cells
       == range_list(0, lattice.size).count(site => cells[site] != undisturbed[site])
     and @fingerprint == fingerprint(cells)
@@ -48,19 +49,19 @@ pub type Logbook { pub readonly first: Reading, pub readonly recent: List<Readin
 pub fn Logbook.new(experiment: Experiment) -> Logbook {
   claim result.latest().is_true_of(experiment)
 
-  first = Reading(experiment, 0)
+  first = Reading(experiment)
   Logbook { first, recent: [first] }
 }
 
 pub fn Logbook.latest(self) -> Reading { @recent.last() else @first }
 
-// Takes a reading, so many steps after the last one.
-pub fn Logbook.record(edit self, experiment: Experiment, steps: Int) {
+// Takes a reading, which replaces the last one if no step has been taken since.
+pub fn Logbook.record(edit self, experiment: Experiment) {
   claim @latest().is_true_of(experiment)
 
-  traveled = @latest().traveled + steps
-  @recent.retain(reading => traveled - logged_steps <= reading.traveled < traveled)
-  @recent.push(Reading(experiment, traveled))
+  now = experiment.steps_taken
+  @recent.retain(reading => now - logged_steps <= reading.steps_taken < now)
+  @recent.push(Reading(experiment))
 }
 
 // A checksum that any change to a single cell is sure to alter.

@@ -12,14 +12,19 @@ test "one nudge changes the fingerprint, and replaces the reading for that step"
   var experiment = Experiment(Gas.new(1))
   var log = Logbook(experiment), site = 1000
   while not experiment.nudge(site) { site += 1 }
-  log.record(experiment, 0)
+  log.record(experiment)
   expect log.recent.size == 1 and log.latest().damaged_cells == 1
   expect log.latest().fingerprint != log.first.fingerprint
 }
 
 test "the logbook forgets old readings" {
-  experiment = Experiment(Gas.new(1))
+  set_time_limit(5m)
+  var experiment = Experiment(Gas.new(1))
   var log = Logbook(experiment)
-  for _ in 0..4 { log.record(experiment, 300) }
-  expect log.recent.map(reading => reading.traveled) == [600, 900, 1200]
+  for _ in 0..4 {
+    for _ in 0..300 { experiment.step(:forward) }
+    log.record(experiment)
+  }
+
+  expect log.recent.map(reading => reading.steps_taken) == [600, 900, 1200]
 }

@@ -44,5 +44,5 @@ test "the butterfly that the lecturer says has come back has really made the tri
   }
 
   expect world.experiment.gas == Picture.butterfly.stamped()
-  expect world.experiment.time == 0 and world.log.latest().traveled == 2 * 360
+  expect world.experiment.time == 0 and world.log.latest().steps_taken == 2 * 360
 }

@@ -68,11 +68,11 @@ view Curve(points: [(Int, Int)], ...g) {
 
 // The chart has room for one usual round trip, and squeezes a longer journey to fit.
 fn plot(readings: [Reading], share: fn(Reading) -> F64) -> List<(Int, Int)> {
-  left = readings.first()?.traveled else 0
-  span = max((readings.last()?.traveled else 0) - left, 2 * usual_turning_point)
+  left = readings.first()?.steps_taken else 0
+  span = max((readings.last()?.steps_taken else 0) - left, 2 * usual_turning_point)
   readings.map(reading => {
     height = (share(reading) * F64(chart_height)).to_int_clamped(0, chart_height)
-    ((reading.traveled - left) * chart_width / span, chart_height - height)
+    ((reading.steps_taken - left) * chart_width / span, chart_height - height)
   })
 }
 

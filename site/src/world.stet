@@ -189,7 +189,7 @@ pub fn World.step(edit self, arrow: Arrow) {
 
   @set_lever(0)
   @experiment.step(arrow)
-  @log.record(@experiment, 1)
+  @log.record(@experiment)
   @clock = F64(@experiment.time)
 }
 
@@ -205,7 +205,7 @@ fn World.catch_up(edit self) {
     @experiment.step(if behind > 0 { :forward } else { :backward })
   }
 
-  if behind != 0 { @log.record(@experiment, behind.abs()) }
+  if behind != 0 { @log.record(@experiment) }
 }
 
 // Time slows down near the start, since a picture comes into focus in just its last few steps.
@@ -255,7 +255,7 @@ fn World.end_trip(edit self) {
   @set_lever(0)
   @finish_stroke()
   @experiment.take_back()
-  @log.record(@experiment, 0)
+  @log.record(@experiment)
   @begin_trial()
 }
 
@@ -304,7 +304,7 @@ pub fn World.nudge(edit self, place: Vec2) {
     if not @experiment.nudge(site) { continue }
     prove in_reach.has(site) and can_nudge(before.gas, site)
     @rings.push(Ring { center: place_of(site) })
-    @log.record(@experiment, 0)
+    @log.record(@experiment)
     @begin_trial()
     return
   }
@@ -341,7 +341,7 @@ pub fn World.build_wall(edit self, from: Vec2, to: Vec2) {
   sites = sites_along(from, to, wall_radius)
   if not @experiment.stroke(:wall, sites, is_same_stroke: @is_mid_stroke) { return }
   @is_mid_stroke = true
-  @log.record(@experiment, 0)
+  @log.record(@experiment)
   @begin_trial()
 }
 
@@ -385,7 +385,7 @@ pub fn World.use_eraser(edit self, from: Vec2, to: Vec2) {
   @experiment.trim_walls(sites)
   if @experiment.stroke(:erasure, sites, is_same_stroke: @is_mid_stroke) { @is_mid_stroke = true }
   prove @experiment.gas.ground[sites[0]] != before.ground[sites[0]]
-  @log.record(@experiment, 0)
+  @log.record(@experiment)
   @begin_trial()
 }
 

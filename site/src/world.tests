@@ -271,11 +271,11 @@ test "a trip runs through the lever's stops, and ends with the gas as it was bef
   }
 
   world.choose_turning_point(5)
-  traveled = world.log.latest().traveled
+  steps_taken = world.log.latest().steps_taken
   world.take_back_and_wait()
   expect world.experiment.gas == before and not world.experiment.is_touched()
   expect world.clock == F64(nudged_at) and world.destination is none
-  expect world.log.latest().traveled - traveled == (from - nudged_at).abs()
+  expect world.log.latest().steps_taken - steps_taken == (from - nudged_at).abs()
   expect world.turning_point == (if nudged_at == 0 { 5 } else { nudged_at })
 }
 
