@@ -7,6 +7,8 @@ import ./disturbance {
 import ./gas { Gas, step_reverses }
 import ./lattice { Site, size, total_inked }
 
+part trimming
+
 // `steps_taken` counts forward and backward steps alike.
 // `start` exists only in the proofs. A build leaves it out, so no code could restore it.
 pub type Experiment {
@@ -164,94 +166,6 @@ pub spec fn has_longer_stroke(before: Experiment, after: Experiment, kind: Kind)
   identical(after.disturbances, before.disturbances[..before.disturbances.size - 1] + [long])
     and (long.kind, long.time) == (kind, after.time)
     and long.before == short.before
-}
-
-// Takes these sites out of any walls that no particle has bounced off yet. That leaves no trace, so
-// it isn't a disturbance, and a wall that loses its last cell is gone.
-pub fn Experiment.trim_walls(edit self, sites: [Site]) {
-  claim @start == old @start and @time == old @time
-  claim is_trimmed_within(old @gas, @gas, sites)
-  claim are_trimmed_within(old @disturbances, @disturbances, sites)
-
-  for site in sites {
-    invariant are_trimmed_within(old @disturbances, @disturbances, sites)
-
-    @trim_at(site)
-  }
-}
-
-// Some of these sites may have been opened, and nothing else has changed.
-pub spec fn is_trimmed_within(before: Gas, after: Gas, sites: [Site]) -> Bool {
-  after.cells == before.cells
-    and after.bare_ground == before.bare_ground
-    and every site in 0..size {
-      after.ground[site] == before.ground[site] or (sites.has(site) and after.ground[site] != :wall)
-    }
-}
-
-// None is new, and each still goes back to the gas before it was made, apart from the trimming.
-pub spec fn are_trimmed_within(before: [Disturbance], after: [Disturbance], sites: [Site]) -> Bool {
-  after.size <= before.size and every made in after {
-    any was in before { is_trim_of(was, made, sites) }
-  }
-}
-
-pub spec fn is_trim_of(was: Disturbance, made: Disturbance, sites: [Site]) -> Bool {
-  made.kind == was.kind
-    and made.time == was.time
-    and is_trimmed_within(was.before, made.before, sites)
-}
-
-fn Experiment.trim_at(edit self, site: Site) {
-  claim @start == old @start and @time == old @time
-  claim is_trimmed_within(old @gas, @gas, [site])
-  claim are_trimmed_within(old @disturbances, @disturbances, [site])
-
-  // The gas has been stepped with any wall that's older than a disturbance at another step.
-  builder =
-    @disturbances.find_last_where(made => made.time != @time or made.has_changed(site)) else return
-  if @disturbances[builder].time != @time or @disturbances[builder].kind != :wall { return }
-
-  // No time has passed since the wall was built, so each disturbance began where the last ended.
-  spec untrimmed = @disturbances
-  prove every at in builder..untrimmed.size { untrimmed[at].time == @time }
-  prove every at in builder + 1..untrimmed.size { untrimmed[at].before == untrimmed[at - 1].after }
-  prove @gas == untrimmed[untrimmed.size - 1].after
-  prove untrimmed[builder].before.ground[site] != :wall
-  prove untrimmed[builder].before.opened(site) == untrimmed[builder].before
-  for since in builder..@disturbances.size {
-    invariant every at, made in @disturbances {
-      if builder <= at < since {
-        made.is_without_wall_at(untrimmed[at], site)
-      } else {
-        identical(made, untrimmed[at])
-      }
-    }
-
-    @disturbances[since].forget_wall_at(site)
-  }
-
-  prove every at, made in @disturbances { is_trim_of(untrimmed[at], made, [site]) }
-  prove are_trimmed_within(untrimmed, @disturbances, [site])
-
-  // They've all lost the same cell, so they still join up, and the wall begins where it did.
-  prove every at in builder + 1..@disturbances.size {
-    @disturbances[at].before == @disturbances[at - 1].after
-  }
-
-  prove every at in 0..=builder { @disturbances[at].before == untrimmed[at].before }
-  prove every at in 0..=builder {
-    course(@start, @disturbances[..at], untrimmed[at].time)
-      == course(@start, untrimmed[..at], untrimmed[at].time)
-  }
-
-  prove every at, next in @disturbances {
-    next.before == course(@start, @disturbances[..at], next.time)
-  }
-
-  @gas.open(site)
-  prove @gas == @disturbances[@disturbances.size - 1].after
-  if @disturbances[builder].is_empty() { _ = @disturbances.remove(builder) }
 }
 
 // Undoes the last disturbance, at the step where it was made.
