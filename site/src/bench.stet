@@ -10,7 +10,8 @@ import ./lecture { Lecture }
 import ./pictures { Picture }
 import ./plane
 import ./trials { Trials }
-import ./world { Lever, TurningPoint, World }
+import ./turning_point { TypedSteps }
+import ./world { Lever, World }
 
 pub table Tool | label: Str | tip: Str {
   nudge        | "Nudge"    | "Click to turn one particle"
@@ -86,11 +87,7 @@ pub action begin_lecture() {
 
 // The lecturer steps aside as soon as someone else reaches for the apparatus.
 pub fn take_over() {
-  if @lecture.take() is none { return }
-  @apparatus.set_lever(0)
-  if not @apparatus.experiment.is_touched() {
-    @apparatus.turning_point = @apparatus.chosen_turning_point
-  }
+  if @lecture.take() is not none { @apparatus.take_from_lecturer() }
 }
 
 pub fn set_lever(lever: Lever) {
@@ -117,7 +114,7 @@ pub fn take_back() {
   @apparatus.take_back()
 }
 
-pub fn choose_turning_point(steps: TurningPoint) {
+pub fn choose_turning_point(steps: TypedSteps) {
   take_over()
   @apparatus.choose_turning_point(steps)
 }
@@ -127,7 +124,7 @@ pub action stamp(picture: Picture) {
 
   if not await may_replace_gas() { return }
   take_over()
-  @apparatus = World(picture, turning_point: @apparatus.chosen_turning_point)
+  @apparatus = World(picture, turning_point: @apparatus.turning_point.typed)
   if picture == :blank { @tool = :pen }
 }
 

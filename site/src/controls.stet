@@ -3,7 +3,8 @@ import icons { Icon }
 import ./bench { Tool }
 import ./ink { Ink }
 import ./pictures { Picture }
-import ./world { Lever, notch_after_slide, parse_turning_point }
+import ./turning_point { parse_turning_point }
+import ./world { Lever, notch_after_slide }
 
 // A held key would push time through the lever's stops, or go on taking back.
 fn ignore_repeat(event: KeyEvent) {
@@ -81,7 +82,7 @@ pub fn enter_typing() {
 }
 
 pub view TurningPointField() {
-  live steps = bench.apparatus.turning_point.abs()
+  live steps = bench.apparatus.turning_point.steps
 
   task forget_refusal {
     restart on @steps

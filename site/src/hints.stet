@@ -24,7 +24,7 @@ fn away_from_start(world: World) -> Text {
   way = if world.clock > 0 { "backward" } else { "forward" }
   if world.experiment.is_touched() {
     "You've disturbed the gas. Run time {way}, and see how much of the picture returns."
-  } else if world.is_turning_point(world.experiment.time) {
+  } else if world.turning_point.is_at(world.experiment.time) {
     "This is your turning point. Nudge a particle, build a wall, or leave it be. Then run time {way}."
   } else {
     "Time is standing still. Nudge a particle, build a wall, or leave it be. Then run time {way}."
@@ -54,7 +54,7 @@ fn at_start(world: World) -> Text {
 // Another turning point may have been typed since the gas was disturbed.
 fn source_of_damage(world: World) -> Text {
   match world.disturbed_at() {
-    some(step) if not world.is_turning_point(step) => "step {step.with_commas()}"
+    some(step) if not world.turning_point.is_at(step) => "step {step.with_commas()}"
     else => "the turning point"
   }
 }

@@ -27,8 +27,7 @@ test "the hints follow a clean round trip, and then a nudged one" {
 }
 
 test "a late nudge loses the whole picture, and the hint says why" {
-  var world = World(:cat)
-  world.turning_point = 260
+  var world = World(:cat, turning_point: 260)
   run_to_stop(edit world, 3)
   world.nudge(vec2(160, 100))
   run_to_stop(edit world, -3)

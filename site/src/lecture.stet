@@ -31,15 +31,12 @@ fn Lecture.follow(edit self, cue: Cue, edit world: World) {
   match cue {
     :say(words) => @words = words
     :pause(seconds) => @pause_left = seconds
-    :stamp(picture) => world = World(picture, turning_point: world.chosen_turning_point)
+    :stamp(picture) => world = World(picture, turning_point: world.turning_point.typed)
     :nudge(place) => world.nudge(place)
     :build_wall(from, to) => {
       world.build_wall(from, to)
       world.finish_stroke()
     }
-    :run(lever, until) => {
-      world.set_lever(lever)
-      if until != 0 { world.turning_point = until }
-    }
+    :run(lever, until) => world.run_until(lever, until)
   }
 }

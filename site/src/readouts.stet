@@ -1,7 +1,7 @@
 // The figures and the chart beside the box.
 import ./bench
 import ./instruments { Reading }
-import ./world { usual_turning_point }
+import ./turning_point { usual_turning_point }
 
 const chart_width = 1000
 const chart_height = 400

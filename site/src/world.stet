@@ -11,17 +11,12 @@ import ./lattice { Site }
 import ./pictures { Picture }
 import ./plane { place_of, sites_along }
 import ./rings { Ring }
+import ./turning_point { TurningPoint, TypedSteps, usual_turning_point }
 
 // The lever's notches. Those below 0 run time backward.
 pub type Lever = Int where -3 <= it <= 3
 
 const steps_per_second: [F64; 4] = [0, 3, 14, 60]
-
-// By this step a picture is haze, yet a nudge won't have time to spoil all of it on the way back.
-pub const usual_turning_point = 80
-
-// What can be typed as a turning point. A disturbance may still move it farther out.
-pub type TurningPoint = Int where 1 <= it <= 2000
 
 const nudge_reach = 3
 const pen_radius = 5
@@ -41,8 +36,7 @@ pub type World {
   pub readonly rings: List<Ring> = [],
   is_mid_stroke: Bool = false,
   pub readonly is_new_trial: Bool = false,
-  pub readonly chosen_turning_point: TurningPoint,
-  pub turning_point: Int,
+  pub readonly turning_point: TurningPoint,
   pub readonly lever: Lever = 0,
   pub readonly destination: Int? = none,
 }
@@ -77,7 +71,7 @@ pub type World {
   ] { @destination is none }
   // The last number typed outlasts whatever else moves the turning point.
   claim every method except [choose_turning_point] {
-    @chosen_turning_point == old @chosen_turning_point
+    @turning_point.typed == old @turning_point.typed
   }
   // A tool that leaves the gas as it was leaves the run as it was. Those let off aren't tools.
   claim every method except [advance, step, catch_up, begin_trial, take_back, end_trip] {
@@ -86,41 +80,43 @@ pub type World {
     }
   }
 
-pub fn World.new(picture: Picture, turning_point: TurningPoint = usual_turning_point) -> World {
+pub fn World.new(picture: Picture, turning_point: TypedSteps = usual_turning_point) -> World {
   claim result.experiment.start == picture.stamped()
   claim result.experiment.time == 0 and not result.experiment.is_touched()
-  claim result.turning_point == turning_point and result.chosen_turning_point == turning_point
+  claim result.turning_point.steps == turning_point and result.turning_point.typed == turning_point
 
   starting_from(picture.stamped(), picture, turning_point)
 }
 
-fn starting_from(gas: Gas, picture: Picture, turning_point: TurningPoint) -> World {
+fn starting_from(gas: Gas, picture: Picture, typed: TypedSteps) -> World {
   experiment = Experiment(gas)
   log = Logbook(experiment)
-  World { picture, experiment, log, chosen_turning_point: turning_point, turning_point }
+  World { picture, experiment, log, turning_point: TurningPoint(typed) }
 }
 
-// The page writes 2,000 with a comma, so one is allowed, but only in its proper place.
-pub fn parse_turning_point(typed: Str) -> TurningPoint? {
-  text = typed.trim()
-  steps = try text.replace(",", "").to_int()
-  if text.has(',') and text != steps.with_commas() { return none }
-  TurningPoint.of(steps)
-}
-
-pub fn World.choose_turning_point(edit self, steps: TurningPoint) {
-  (@chosen_turning_point, @turning_point) = (steps, steps)
+pub fn World.choose_turning_point(edit self, steps: TypedSteps) {
+  @turning_point = TurningPoint(steps)
 }
 
 // The step of the last disturbance that's still in place.
 pub fn World.disturbed_at(self) -> Int? { @experiment.disturbances.last()?.time }
 
-pub fn World.is_turning_point(self, step: Int) -> Bool { step.abs() == @turning_point.abs() }
-
 // How far the particles are through their next hop, from 0.0 to 1.0.
 pub fn World.phase(self) -> F32 { F32(@clock - @clock.floor()) }
 
 pub fn World.set_lever(edit self, lever: Lever) { (@lever, @destination) = (lever, none) }
+
+// The lecturer names the step at which the lever is to spring back.
+pub fn World.run_until(edit self, lever: Lever, step: Int) {
+  @set_lever(lever)
+  @turning_point.move_to(step)
+}
+
+// The lecturer's turning point is only kept if there's a disturbance there to go back to.
+pub fn World.take_from_lecturer(edit self) {
+  @set_lever(0)
+  if not @experiment.is_touched() { @turning_point.reset() }
+}
 
 // The lever's notch once its handle has been moved. A handle that's held stays out when the lever
 // springs back, so the two may have parted.
@@ -160,7 +156,7 @@ pub fn World.advance(edit self, seconds: F64) {
 
   // It springs back nowhere else, except at the turning point on either side.
   claim if not is_trip {
-    @lever == old @lever or @clock == 0 or @clock.abs() == F64(@turning_point.abs())
+    @lever == old @lever or @clock == 0 or @clock.abs() == F64(@turning_point.steps)
   }
 
   // A trip waits at neither.
@@ -225,7 +221,7 @@ fn World.stop_before(self, next: F64) -> F64? {
   if @clock < 0 <= next or next <= 0 < @clock { return 0.0 }
 
   // This goes by steps, since on the way into the past the gas is up to a step ahead of the clock.
-  turn = F64(@turning_point.abs())
+  turn = F64(@turning_point.steps)
   if not (@clock.floor().abs() < turn <= next.floor().abs()) { return none }
   if next > 0 { turn } else { -turn }
 }
@@ -264,7 +260,8 @@ spec fn has_taken_back(before: World, after: World) -> Bool {
   has_one_fewer(before.experiment, after.experiment)
     and after.lever == 0
     and after.destination is none
-    and after.turning_point == (if step == 0 { before.turning_point } else { step })
+    and after.turning_point.steps
+      == (if step == 0 { before.turning_point.steps } else { step.abs() })
 }
 
 pub fn World.cancel_trip(edit self) {
@@ -374,8 +371,8 @@ pub fn World.use_eraser(edit self, from: Vec2, to: Vec2) {
     identical(self, World { ..old self, lever: @lever, destination: none })
   } else {
     @is_new_trial
-      and @turning_point
-        == (if @experiment.time == 0 { old @turning_point } else { @experiment.time })
+      and @turning_point.steps
+        == (if @experiment.time == 0 { old @turning_point.steps } else { @experiment.time.abs() })
   }
 
   @cancel_trip()
@@ -396,7 +393,7 @@ fn World.begin_trial(edit self) {
   @is_new_trial = true
 
   // A replay will stop just as the damage has gathered back into the place where it began.
-  if @experiment.time != 0 { @turning_point = @experiment.time }
+  @turning_point.move_to(@experiment.time)
 }
 
 // Whether time, which was at step `from`, has just arrived at the start with a result to record.
@@ -421,6 +418,6 @@ pub fn World.draw_line(edit self, from: Vec2, to: Vec2, ink: Ink) {
   gas.tint_all(sites_along(from, to, pen_radius), ink.slot())
   if gas == @experiment.gas { return }
 
-  self = starting_from(gas, @picture, @chosen_turning_point)
+  self = starting_from(gas, @picture, @turning_point.typed)
   @is_hand_drawn = true
 }

@@ -8,7 +8,7 @@ fn World.run(edit self, lever: Lever, seconds: Int) {
 
 // Runs fast to the start, or away from it to some other time.
 fn World.run_to(edit self, time: Int) {
-  if time != 0 { @turning_point = time }
+  @turning_point.move_to(time)
   @run(if time > @experiment.time { 3 } else { -3 }, 5)
 }
 
@@ -100,7 +100,7 @@ test "a wall that's only dragged over walls, or outside the box, isn't a disturb
 
   world.run(1, 1)
   world.build_wall(place, place)
-  expect world.disturbed_at() == 5 and world.turning_point == 5
+  expect world.disturbed_at() == 5 and world.turning_point.steps == 5
 }
 
 test "no ink gets past a wall, at any slope" {
@@ -201,18 +201,6 @@ test "time runs on from any disturbance, and a replay stops at it" (lever: Lever
   )
 }
 
-test "a turning point is a whole number from 1 to 2,000" {
-  for (typed, steps) in [("1", 1), (" 40 ", 40), ("2000", 2000), ("2,000", 2000)] {
-    expect parse_turning_point(typed) == steps
-  }
-
-  for typed in ["0", "2001", "2,001", "-5", "4.5", "4,5", "1e3", "4 0", "abc", "", " "] {
-    expect parse_turning_point(typed) is none
-  }
-
-  expect parse_turning_point("9".repeat(30)) is none
-}
-
 test "the lever stops at a chosen turning point, on either side" {
   (steps, side) = (each(1, 2, 17), each(1, -1))
   var world = World(:blank)
@@ -276,7 +264,7 @@ test "a trip runs through the lever's stops, and ends with the gas as it was bef
   expect world.experiment.gas == before and not world.experiment.is_touched()
   expect world.clock == F64(nudged_at) and world.destination is none
   expect world.log.latest().steps_taken - steps_taken == (from - nudged_at).abs()
-  expect world.turning_point == (if nudged_at == 0 { 5 } else { nudged_at })
+  expect world.turning_point.steps == (if nudged_at == 0 { 5 } else { nudged_at.abs() })
 }
 
 test "a trip keeps pace with the fastest notch" {
@@ -355,7 +343,7 @@ test "a wall that particles have bounced off is opened by an erasure, which is t
   walled = copy world.experiment.gas
   world.choose_turning_point(7)
   world.drag_eraser(each(50, 70), 90, 60)
-  expect world.history() == "wall 9, erasure 4" and world.turning_point == 4
+  expect world.history() == "wall 9, erasure 4" and world.turning_point.steps == 4
   expect world.experiment.gas.cells == walled.cells and world.experiment.gas.ground != walled.ground
 
   world.run_to(0)
@@ -407,7 +395,7 @@ test "the eraser leaves the rim whole, and a stroke that opens nothing isn't a d
 
   world.drag_eraser(-90, -50, 900)
   expect world.experiment.gas == before and not world.experiment.is_touched()
-  expect world.turning_point == 80 and not world.is_new_trial
+  expect world.turning_point.steps == 80 and not world.is_new_trial
 }
 
 test "a wall that's trimmed at its own step is still one wall, until none of it is left" {
@@ -421,7 +409,7 @@ test "a wall that's trimmed at its own step is still one wall, until none of it 
   world.close_trial()
   world.choose_turning_point(7)
   world.drag_eraser(70, 70, 60)
-  expect world.history() == "wall 5" and world.turning_point == 5 and world.is_new_trial
+  expect world.history() == "wall 5" and world.turning_point.steps == 5 and world.is_new_trial
 
   if each(true, false) { world.take_back() } else { world.drag_eraser(50, 90, 60) }
   expect world.experiment.gas == before and not world.experiment.is_touched()
