@@ -7,11 +7,12 @@ import ./experiment { Experiment }
 import ./hints { hint }
 import ./ink { Ink }
 import ./lecture { Lecture }
+import ./lever { Lever }
 import ./pictures { Picture }
 import ./plane
 import ./trials { Trials }
 import ./turning_point { TypedSteps }
-import ./world { Lever, World }
+import ./world { World }
 
 pub table Tool | label: Str | tip: Str {
   nudge        | "Nudge"    | "Click to turn one particle"

@@ -2,9 +2,9 @@
 import icons { Icon }
 import ./bench { Tool }
 import ./ink { Ink }
+import ./lever { Lever, notch_after_slide }
 import ./pictures { Picture }
 import ./turning_point { parse_turning_point }
-import ./world { Lever, notch_after_slide }
 
 // A held key would push time through the lever's stops, or go on taking back.
 fn ignore_repeat(event: KeyEvent) {

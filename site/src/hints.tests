@@ -1,5 +1,5 @@
 import shading { Vec2, vec2 }
-import ./world { Lever }
+import ./lever { Lever }
 
 fn run_to_stop(edit world: World, lever: Lever) {
   world.set_lever(lever)

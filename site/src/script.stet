@@ -1,7 +1,7 @@
 // What the lecturer says and does, in order. The script starts again when it ends.
 import shading { Vec2, vec2 }
+import ./lever { Lever }
 import ./pictures { Picture }
-import ./world { Lever }
 
 pub type Cue =
   | say(words: Text)

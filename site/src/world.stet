@@ -8,15 +8,11 @@ import ./gas { Gas, differ_only_in_ink, is_tinted_at }
 import ./ink { Ink }
 import ./instruments { Logbook }
 import ./lattice { Site }
+import ./lever { Lever, arrives_at, stop_between, velocity }
 import ./pictures { Picture }
 import ./plane { place_of, sites_along }
 import ./rings { Ring }
 import ./turning_point { TurningPoint, TypedSteps, usual_turning_point }
-
-// The lever's notches. Those below 0 run time backward.
-pub type Lever = Int where -3 <= it <= 3
-
-const steps_per_second: [F64; 4] = [0, 3, 14, 60]
 
 const nudge_reach = 3
 const pen_radius = 5
@@ -118,20 +114,6 @@ pub fn World.take_from_lecturer(edit self) {
   if not @experiment.is_touched() { @turning_point.reset() }
 }
 
-// The lever's notch once its handle has been moved. A handle that's held stays out when the lever
-// springs back, so the two may have parted.
-pub fn notch_after_slide(lever: Lever, from: Lever, to: Lever) -> Lever {
-  spec is_toward_hold = to * from >= 0 and to.abs() <= from.abs()
-
-  // Easing off never starts time, speeds it up or turns it around.
-  claim if is_toward_hold { result.abs() <= lever.abs() and result * lever >= 0 }
-
-  // The lever follows a push, and follows any move until it has parted from the handle.
-  claim if not is_toward_hold or lever == from { result == to }
-
-  if min(from, 0) <= to <= max(from, 0) { to.clamp(min(lever, 0), max(lever, 0)) } else { to }
-}
-
 pub fn World.advance(edit self, seconds: F64) {
   spec is_trip = old @destination is not none
 
@@ -167,7 +149,7 @@ pub fn World.advance(edit self, seconds: F64) {
   claim never uses Experiment.new
   claim never uses Gas.new
 
-  var next = @clock + @velocity() * seconds
+  var next = @clock + velocity(@lever, @clock) * seconds
   if @stop_before(next) is some(stop) { (next, @lever) = (stop, 0) }
 
   @clock = next
@@ -204,26 +186,10 @@ fn World.catch_up(edit self) {
   if behind != 0 { @log.record(@experiment) }
 }
 
-// Time slows down near the start, since a picture comes into focus in just its last few steps.
-fn World.velocity(self) -> F64 {
-  speed = min(steps_per_second[@lever.abs()], steps_per_second[1] + @clock.abs())
-  if @lever < 0 { -speed } else { speed }
-}
-
-// The lever springs back at the start, and at the turning point on the way out to either side.
-// On a trip, it only does so at the end.
+// A trip passes the lever's own stops, and only stops at its end.
 fn World.stop_before(self, next: F64) -> F64? {
-  if @destination is some(step) {
-    end = F64(step)
-    return if @clock < end <= next or next <= end < @clock { end } else { none }
-  }
-
-  if @clock < 0 <= next or next <= 0 < @clock { return 0.0 }
-
-  // This goes by steps, since on the way into the past the gas is up to a step ahead of the clock.
-  turn = F64(@turning_point.steps)
-  if not (@clock.floor().abs() < turn <= next.floor().abs()) { return none }
-  if next > 0 { turn } else { -turn }
+  end = @destination else return stop_between(@clock, next, @turning_point)
+  if arrives_at(F64(end), @clock, next) { F64(end) } else { none }
 }
 
 pub fn World.can_take_back(self) -> Bool { @experiment.is_touched() and @destination is none }
