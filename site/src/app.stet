@@ -26,6 +26,9 @@ claim never uses Experiment.new except [
   World.draw_line,
 ]
 
+// Each run after the first is made from the one before, which the trials rely on.
+claim never uses World.new except [bench.opening_world]
+
 // The pen's new run has nothing to take back, and no stamp could make a drawing again. So damage to
 // a drawing only becomes permanent if someone has agreed.
 claim before World.draw_line(drawn_on, _, _, _) {

@@ -10,7 +10,7 @@ import ./lecture { Lecture }
 import ./lever { Lever }
 import ./pictures { Picture }
 import ./plane
-import ./trials { Trials }
+import ./trials { Driver, Trials }
 import ./turning_point { TypedSteps }
 import ./world { World }
 
@@ -51,17 +51,22 @@ pub fn advance(seconds: F64) {
   claim never uses Experiment.new except [opening_world, Lecture.follow]
   claim opening_world never called
 
-  (from, is_trip) = (@apparatus.experiment.time, @apparatus.destination is not none)
+  (from, driver) = (@apparatus.experiment.time, current_driver())
   @apparatus.advance(seconds)
-  if @lecture is none and not is_trip { note_arrival(from) }
+  record_if_due(from, driver)
   if edit @lecture is some(talk) { talk.advance(edit @apparatus, seconds) }
 }
 
-fn note_arrival(from: Int) {
-  if @apparatus.has_ended_trial(from) { @results.record(edit @apparatus) }
+fn current_driver() -> Driver {
+  if @lecture is not none { return :lecturer }
+  if @apparatus.destination is not none { :trip } else { :person }
 }
 
-pub fn clear_trials() { @results = Trials() }
+fn record_if_due(from: Int, driver: Driver) {
+  if @results.is_row_due(@apparatus, from, driver) { @results.record(@apparatus) }
+}
+
+pub fn clear_trials() { @results.clear() }
 
 // A drawing is kept nowhere but in the gas, so its owner is asked before that goes.
 fn may_replace_gas() -> Bool {
@@ -104,7 +109,7 @@ pub fn step(arrow: Arrow) {
   take_over()
   from = @apparatus.experiment.time
   @apparatus.step(arrow)
-  note_arrival(from)
+  record_if_due(from, :person)
 }
 
 pub fn take_back() {
@@ -125,7 +130,7 @@ pub action stamp(picture: Picture) {
 
   if not await may_replace_gas() { return }
   take_over()
-  @apparatus = World(picture, turning_point: @apparatus.turning_point.typed)
+  @apparatus = @apparatus.restamped(picture)
   if picture == :blank { @tool = :pen }
 }
 

@@ -31,7 +31,7 @@ fn Lecture.follow(edit self, cue: Cue, edit world: World) {
   match cue {
     :say(words) => @words = words
     :pause(seconds) => @pause_left = seconds
-    :stamp(picture) => world = World(picture, turning_point: world.turning_point.typed)
+    :stamp(picture) => world = world.restamped(picture)
     :nudge(place) => world.nudge(place)
     :build_wall(from, to) => {
       world.build_wall(from, to)

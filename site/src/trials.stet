@@ -47,7 +47,12 @@ spec fn Trial.is_true_of(self, world: World) -> Bool {
 }
 
 // `count` includes the rows that have been dropped for being too old.
-pub type Trials { pub readonly rows: List<Trial> = [], pub readonly count: Int = 0 }
+// `changes_recorded` is the world's count of changes, as it stood when the last row was added.
+pub type Trials {
+  pub readonly rows: List<Trial> = [],
+  pub readonly count: Int = 0,
+  changes_recorded: Int = 0,
+}
   // The rows are the newest 20, numbered in order.
   claim @rows.size == min(@count, 20)
   claim every place, row in @rows { row.number == @count - @rows.size + place + 1 }
@@ -58,17 +63,32 @@ pub type Trials { pub readonly rows: List<Trial> = [], pub readonly count: Int =
 
 pub fn Trials.new() -> Trials { Trials {} }
 
+// Who or what is moving time.
+pub type Driver = person | lecturer | trip
+
+// Which arrivals add a row. The driver has just moved time on from step `from`.
+pub fn Trials.is_row_due(self, world: World, from: Int, driver: Driver) -> Bool {
+  has_arrived = from != 0 and world.experiment.time == 0
+  is_new = world.changes != @changes_recorded
+  driver == :person and has_arrived and world.experiment.is_touched() and is_new
+}
+
 // Adds a row for a disturbed gas that has arrived at the start.
-pub fn Trials.record(edit self, edit world: World) {
+pub fn Trials.record(edit self, world: World) {
   proved require world.experiment.time == 0 and world.experiment.is_touched()
   claim @count == old @count + 1 and @rows.last() is some(row) and row.is_true_of(world)
-  claim identical(world.experiment, old world.experiment) and not world.is_new_trial
+
+  // The same trial can't get a second row.
+  claim every from: Int { not @is_row_due(world, from, :person) }
 
   @count += 1
   @rows.push(Trial(@count, world))
   if @rows.size > kept_rows { _ = @rows.remove(0) }
-  world.close_trial()
+  @changes_recorded = world.changes
 }
+
+// A row that's been cleared doesn't come due again.
+pub fn Trials.clear(edit self) { (@rows, @count) = ([], 0) }
 
 pub fn Trials.to_csv(self) -> Text {
   var writer = csv.Writer.for_people(',')

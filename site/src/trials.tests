@@ -5,7 +5,7 @@ fn Trials.walk(edit self, edit world: World, time: Int) {
   while world.experiment.time != time {
     from = world.experiment.time
     world.step(if time > from { :forward } else { :backward })
-    if world.has_ended_trial(from) { @record(edit world) }
+    if @is_row_due(world, from, :person) { @record(world) }
   }
 }
 
@@ -30,13 +30,38 @@ test "an arrival adds a row only if a disturbance is in place, and one was made 
   for change in ["none", "nudge", "none", "nudge", "take back", "none", "take back"] {
     if change == "nudge" { world.nudge(vec2(100, 60)) }
     if change == "take back" { world.take_back() }
-    expect not world.has_ended_trial(0)
+    expect not trials.is_row_due(world, 0, :person)
     for time in [1, -1, 0] { trials.walk(edit world, time) }
     counts.push(trials.rows.size)
   }
 
   expect counts == [0, 1, 1, 2, 3, 3, 3]
   expect trials.rows.map(row => row.nudges) == [1, 2, 1]
+}
+
+test "neither the lecturer nor a trip adds a row" {
+  var world = World(:blank)
+  world.nudge(vec2(100, 60))
+  expect Driver.all.filter(driver => Trials().is_row_due(world, 1, driver)) == [:person]
+}
+
+test "a cleared row doesn't come due again, but the same trial in a new run does" {
+  var world = World(:blank), trials = Trials()
+  world.nudge(vec2(100, 60))
+  for time in [1, 0] { trials.walk(edit world, time) }
+  trials.clear()
+  for time in [1, 0] { trials.walk(edit world, time) }
+  expect trials.rows.is_empty()
+
+  if each(true, false) {
+    world = world.restamped(:blank)
+  } else {
+    world.draw_line(vec2(20, 100), vec2(40, 100), :lime)
+  }
+
+  world.nudge(vec2(100, 60))
+  for time in [1, 0] { trials.walk(edit world, time) }
+  expect trials.rows.map(row => row.number) == [1]
 }
 
 test "a wall is counted while it has a cell left, and again when its erasure is taken back" {

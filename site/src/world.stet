@@ -23,6 +23,7 @@ const wall_radius = 1.3
 
 // `clock` counts steps too, but smoothly, so that particles can be drawn partway through a hop.
 // `destination` is the step that the gas is running to, while a disturbance is being taken back.
+// `changes` counts each time that the gas is disturbed, trimmed or taken back, over all runs.
 pub type World {
   pub readonly picture: Picture,
   pub readonly is_hand_drawn: Bool = false,
@@ -31,7 +32,7 @@ pub type World {
   pub readonly clock: F64 = 0,
   pub readonly rings: List<Ring> = [],
   is_mid_stroke: Bool = false,
-  pub readonly is_new_trial: Bool = false,
+  pub readonly changes: Int = 0,
   pub readonly turning_point: TurningPoint,
   pub readonly lever: Lever = 0,
   pub readonly destination: Int? = none,
@@ -58,19 +59,24 @@ pub type World {
     @experiment.gas.bare_ground == old @experiment.gas.bare_ground
   }
   // The lever, a step and every tool cancel a trip.
-  claim every pub method except [
-    take_back,
-    advance,
-    choose_turning_point,
-    finish_stroke,
-    close_trial,
-  ] { @destination is none }
+  claim every pub method except [take_back, advance, choose_turning_point, finish_stroke] {
+    @destination is none
+  }
   // The last number typed outlasts whatever else moves the turning point.
   claim every method except [choose_turning_point] {
     @turning_point.typed == old @turning_point.typed
   }
+  // The trials go by this count to tell whether anything is new, so it never comes round again.
+  claim every method { @changes >= old @changes }
   // A tool that leaves the gas as it was leaves the run as it was. Those let off aren't tools.
-  claim every method except [advance, step, catch_up, begin_trial, take_back, end_trip] {
+  claim every method except [
+    advance,
+    step,
+    catch_up,
+    count_change_and_turn_here,
+    take_back,
+    end_trip,
+  ] {
     if @experiment.gas == old @experiment.gas {
       identical((@experiment, @log, @clock), old (@experiment, @log, @clock))
     }
@@ -81,13 +87,29 @@ pub fn World.new(picture: Picture, turning_point: TypedSteps = usual_turning_poi
   claim result.experiment.time == 0 and not result.experiment.is_touched()
   claim result.turning_point.steps == turning_point and result.turning_point.typed == turning_point
 
-  starting_from(picture.stamped(), picture, turning_point)
+  experiment = Experiment(picture.stamped())
+  World {
+    picture,
+    experiment,
+    log: Logbook(experiment),
+    turning_point: TurningPoint(turning_point),
+  }
 }
 
-fn starting_from(gas: Gas, picture: Picture, typed: TypedSteps) -> World {
+// A new run, in fresh gas.
+pub fn World.restamped(self, picture: Picture) -> World {
+  claim result.experiment.start == picture.stamped()
+  claim result.experiment.time == 0 and not result.experiment.is_touched()
+  claim result.turning_point == TurningPoint(@turning_point.typed) and result.changes == @changes
+
+  @next_run(picture.stamped(), picture)
+}
+
+// All that outlasts a run is the last number typed, and the count of changes.
+fn World.next_run(self, gas: Gas, picture: Picture) -> World {
   experiment = Experiment(gas)
-  log = Logbook(experiment)
-  World { picture, experiment, log, turning_point: TurningPoint(typed) }
+  turning_point = TurningPoint(@turning_point.typed)
+  World { picture, experiment, log: Logbook(experiment), turning_point, changes: @changes }
 }
 
 pub fn World.choose_turning_point(edit self, steps: TypedSteps) {
@@ -218,7 +240,7 @@ fn World.end_trip(edit self) {
   @finish_stroke()
   @experiment.take_back()
   @log.record(@experiment)
-  @begin_trial()
+  @count_change_and_turn_here()
 }
 
 spec fn has_taken_back(before: World, after: World) -> Bool {
@@ -268,7 +290,7 @@ pub fn World.nudge(edit self, place: Vec2) {
     prove in_reach.has(site) and can_nudge(before.gas, site)
     @rings.push(Ring { center: place_of(site) })
     @log.record(@experiment)
-    @begin_trial()
+    @count_change_and_turn_here()
     return
   }
 }
@@ -305,7 +327,7 @@ pub fn World.build_wall(edit self, from: Vec2, to: Vec2) {
   if not @experiment.stroke(:wall, sites, is_same_stroke: @is_mid_stroke) { return }
   @is_mid_stroke = true
   @log.record(@experiment)
-  @begin_trial()
+  @count_change_and_turn_here()
 }
 
 // Rubs along one piece of a stroke, which lasts until `finish_stroke`. It trims what walls it can,
@@ -336,7 +358,7 @@ pub fn World.use_eraser(edit self, from: Vec2, to: Vec2) {
   claim if @experiment.gas == before {
     identical(self, World { ..old self, lever: @lever, destination: none })
   } else {
-    @is_new_trial
+    @changes > old @changes
       and @turning_point.steps
         == (if @experiment.time == 0 { old @turning_point.steps } else { @experiment.time.abs() })
   }
@@ -349,25 +371,17 @@ pub fn World.use_eraser(edit self, from: Vec2, to: Vec2) {
   if @experiment.stroke(:erasure, sites, is_same_stroke: @is_mid_stroke) { @is_mid_stroke = true }
   prove @experiment.gas.ground[sites[0]] != before.ground[sites[0]]
   @log.record(@experiment)
-  @begin_trial()
+  @count_change_and_turn_here()
 }
 
 pub fn World.finish_stroke(edit self) { @is_mid_stroke = false }
 
-// A disturbance has just been made or taken back.
-fn World.begin_trial(edit self) {
-  @is_new_trial = true
-
-  // A replay will stop just as the damage has gathered back into the place where it began.
+// A disturbance has just been made, trimmed or taken back. The turning point comes here, so that a
+// replay will stop just as the damage has gathered back into the place where it began.
+fn World.count_change_and_turn_here(edit self) {
+  @changes += 1
   @turning_point.move_to(@experiment.time)
 }
-
-// Whether time, which was at step `from`, has just arrived at the start with a result to record.
-pub fn World.has_ended_trial(self, from: Int) -> Bool {
-  from != 0 and @experiment.time == 0 and @experiment.is_touched() and @is_new_trial
-}
-
-pub fn World.close_trial(edit self) { @is_new_trial = false }
 
 // A new drawing is a new experiment, which starts from the gas as it is now.
 pub fn World.draw_line(edit self, from: Vec2, to: Vec2, ink: Ink) {
@@ -384,6 +398,6 @@ pub fn World.draw_line(edit self, from: Vec2, to: Vec2, ink: Ink) {
   gas.tint_all(sites_along(from, to, pen_radius), ink.slot())
   if gas == @experiment.gas { return }
 
-  self = starting_from(gas, @picture, @turning_point.typed)
+  self = @next_run(gas, @picture)
   @is_hand_drawn = true
 }

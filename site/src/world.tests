@@ -395,7 +395,7 @@ test "the eraser leaves the rim whole, and a stroke that opens nothing isn't a d
 
   world.drag_eraser(-90, -50, 900)
   expect world.experiment.gas == before and not world.experiment.is_touched()
-  expect world.turning_point.steps == 80 and not world.is_new_trial
+  expect world.turning_point.steps == 80 and world.changes == 0
 }
 
 test "a wall that's trimmed at its own step is still one wall, until none of it is left" {
@@ -406,10 +406,10 @@ test "a wall that's trimmed at its own step is still one wall, until none of it 
 
   // A round trip undoes every bounce.
   for time in [0, 5] { world.run_to(time) }
-  world.close_trial()
+  changes = world.changes
   world.choose_turning_point(7)
   world.drag_eraser(70, 70, 60)
-  expect world.history() == "wall 5" and world.turning_point.steps == 5 and world.is_new_trial
+  expect world.history() == "wall 5" and world.turning_point.steps == 5 and world.changes > changes
 
   if each(true, false) { world.take_back() } else { world.drag_eraser(50, 90, 60) }
   expect world.experiment.gas == before and not world.experiment.is_touched()
