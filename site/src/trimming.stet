@@ -1,3 +1,5 @@
+// Trimming a wall at the step where it was built, which rewrites the disturbances that are in
+// place.
 part of experiment
 
 // Takes these sites out of any walls that no particle has bounced off yet. That leaves no trace, so
