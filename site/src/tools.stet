@@ -107,9 +107,7 @@ pub fn World.use_eraser(edit self, from: Vec2, to: Vec2) {
   claim if @experiment.gas == before {
     identical(self, World { ..old self, lever: @lever, destination: none })
   } else {
-    @changes > old @changes
-      and @turning_point.steps
-        == (if @experiment.time == 0 { old @turning_point.steps } else { @experiment.time.abs() })
+    has_turned_here(old self, self)
   }
 
   @cancel_trip()

@@ -31,12 +31,10 @@ fn World.end_trip(edit self) {
 }
 
 spec fn has_taken_back(before: World, after: World) -> Bool {
-  step = after.experiment.time
   has_one_fewer(before.experiment, after.experiment)
     and after.lever == 0
     and after.destination is none
-    and after.turning_point.steps
-      == (if step == 0 { before.turning_point.steps } else { step.abs() })
+    and has_turned_here(before, after)
 }
 
 pub fn World.cancel_trip(edit self) {

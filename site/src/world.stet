@@ -37,46 +37,36 @@ pub type World {
   // The figures and the hints read the logbook, so its counts are never out of date.
   claim @log.latest().is_true_of(@experiment)
   claim @destination is none or @destination == @experiment.disturbances.last()?.time
-  // Only the pen begins a new experiment, and only a nudge, a wall or the eraser can disturb one.
-  // The last three that are let off can only take a disturbance back, as their own claims say.
-  claim every method except [draw_line] { @experiment.start == old @experiment.start }
-  claim every method except [
-    draw_line,
-    nudge,
-    build_wall,
-    use_eraser,
-    take_back,
-    advance,
-    end_trip,
-  ] {
-    identical(@experiment.disturbances, old @experiment.disturbances)
-  }
   // The ground under the walls is never lost, even to a new drawing.
   claim every method {
     @experiment.gas.bare_ground == old @experiment.gas.bare_ground
   }
-  // The lever, a step and every tool cancel a trip.
-  claim every pub method except [take_back, advance, choose_turning_point, finish_stroke] {
-    @destination is none
-  }
-  // The last number typed outlasts whatever else moves the turning point.
+  // The trials go by this count to tell whether anything is new, so it never comes round again.
+  claim every method { @changes >= old @changes }
+  // Each claim below names the only methods that may do something. Claims on the other methods
+  // would need no names, but wouldn't cover one that's added later.
+  //
+  // Only typing changes the last number typed, whatever else moves the turning point.
   claim every method except [choose_turning_point] {
     @turning_point.typed == old @turning_point.typed
   }
-  // The trials go by this count to tell whether anything is new, so it never comes round again.
-  claim every method { @changes >= old @changes }
-  // A tool that leaves the gas as it was leaves the run as it was. Those let off aren't tools.
-  claim every method except [
-    advance,
-    step,
-    catch_up,
-    count_change_and_turn_here,
-    take_back,
-    end_trip,
-  ] {
+  // Only the pen begins a new run.
+  claim every method except [draw_line] { @experiment.start == old @experiment.start }
+  // Only running time and a single step can move the run on, and yet leave the gas as it was.
+  claim every pub method except [advance, step] {
     if @experiment.gas == old @experiment.gas {
       identical((@experiment, @log, @clock), old (@experiment, @log, @clock))
     }
+  }
+  // Only the four tools change the disturbances, other than by taking one back.
+  claim every pub method except [nudge, build_wall, use_eraser, draw_line] {
+    identical(@experiment.disturbances, old @experiment.disturbances) or Experiment.take_back called
+  }
+  // Only Take back does that, either at once or when running time ends its trip.
+  claim every pub method except [take_back, advance] { Experiment.take_back never called }
+  // A trip outlasts only those two, typing, and the end of a stroke. Anything else cancels it.
+  claim every pub method except [take_back, advance, choose_turning_point, finish_stroke] {
+    @destination is none
   }
 
 pub fn World.new(picture: Picture, turning_point: TypedSteps = usual_turning_point) -> World {
@@ -214,6 +204,16 @@ fn World.stop_before(self, next: F64) -> F64? {
 // A disturbance has just been made, trimmed or taken back. The turning point comes here, so that a
 // replay will stop just as the damage has gathered back into the place where it began.
 fn World.count_change_and_turn_here(edit self) {
+  claim has_turned_here(old self, self)
+
   @changes += 1
   @turning_point.move_to(@experiment.time)
+}
+
+// A change has been counted, and this step is the turning point, unless it's step 0.
+spec fn has_turned_here(before: World, after: World) -> Bool {
+  step = after.experiment.time
+  after.changes > before.changes
+    and after.turning_point.steps
+      == (if step == 0 { before.turning_point.steps } else { step.abs() })
 }
