@@ -82,8 +82,7 @@ view GasBox() {
   fn press(event: PointerEvent) {
     if event.button != 0 or @finger is not none { return }
     @finger = event.id
-    controls.enter_typing()
-    bench.press(place_of(event))
+    bench.press_box(place_of(event))
   }
 
   fn release(event: PointerEvent) {
@@ -118,7 +117,7 @@ view GasBox() {
 }
 
 view Page() {
-  <main class="dark" on.keydown={keys.press(event)} on.pointerdown={controls.enter_typing()}>
+  <main class="dark" on.keydown={keys.press(event)} on.pointerdown={bench.enter_typing()}>
     <h1>"The Gas That Remembers"</h1>
     <p class="caption" role="status">"{bench.caption}"</p>
     <div class="stage">

@@ -1,4 +1,4 @@
-// The page's state, and all that a person can do to it.
+// The state that the page's controls share, and all that a person can do to it.
 import router
 import shading { Vec2 }
 import widgets/dialog
@@ -11,8 +11,10 @@ import ./lever { Lever }
 import ./pictures { Picture }
 import ./plane
 import ./trials { Driver, Trials }
-import ./turning_point { TypedSteps }
+import ./turning_point { parse_turning_point }
 import ./world { World }
+
+part typing
 
 pub table Tool | label: Str | tip: Str {
   nudge        | "Nudge"    | "Click to turn one particle"
@@ -92,7 +94,7 @@ pub action begin_lecture() {
 }
 
 // The lecturer steps aside as soon as someone else reaches for the apparatus.
-pub fn take_over() {
+fn take_over() {
   if @lecture.take() is not none { @apparatus.take_from_lecturer() }
 }
 
@@ -120,11 +122,6 @@ pub fn take_back() {
   @apparatus.take_back()
 }
 
-pub fn choose_turning_point(steps: TypedSteps) {
-  take_over()
-  @apparatus.choose_turning_point(steps)
-}
-
 pub action stamp(picture: Picture) {
   skip if running
 
@@ -140,7 +137,7 @@ pub fn choose_tool(chosen: Tool) { @tool = chosen }
 
 pub fn choose_ink(ink: Ink) { (@tool, @pen_ink) = (:pen, ink) }
 
-pub fn press(place: Vec2) {
+fn press(place: Vec2) {
   release()
   put_tool_down(place)
 }

@@ -19,7 +19,7 @@
 .lever input::-webkit-slider-thumb { appearance: none; border: 0; box-shadow: none; width: 1.25rem; height: 2.25rem; border-radius: 6px; background: var(--handle); }
 .lever input::-moz-range-thumb { border: 0; width: 1.25rem; height: 2.25rem; border-radius: 6px; background: var(--handle); }
 
-/* A press goes by its place on the track, since entering a turning point can move the handle from under it. */
+/* A press goes by its place on the track, and not by the handle. grab_handle in typing.stet says why. */
 .lever input::-webkit-slider-thumb { pointer-events: none; }
 
 .tools { display: grid; gap: 0.6rem; justify-items: center; }

@@ -1,10 +1,10 @@
-// The controls under the box.
+// The page's buttons, its lever and its field. Each shows what's on the bench, and passes on what's
+// done to it.
 import icons { Icon }
 import ./bench { Tool }
 import ./ink { Ink }
 import ./lever { Lever, notch_after_slide }
 import ./pictures { Picture }
-import ./turning_point { parse_turning_point }
 
 // A held key would push time through the lever's stops, or go on taking back.
 fn ignore_repeat(event: KeyEvent) {
@@ -18,9 +18,7 @@ pub view TimeLever() {
   live handle = @held else @lever
 
   fn grab(event: PointerEvent) {
-    if event.button != 0 { return }
-    enter_typing()
-    @held = @lever
+    if event.button == 0 { @held = bench.grab_handle() }
   }
 
   fn slide(notch: Lever) {
@@ -69,27 +67,7 @@ pub view TakeBackButton() {
   </button>
 }
 
-// What's half typed is kept apart, so that the lecturer can't write over it.
-var draft: Text? = none
-var is_refused = false
-
-// The field's blur comes after a press elsewhere, and never if that's a dragged finger. So the page
-// calls this for every press, and a control that acts as it's pressed has to call it first.
-pub fn enter_typing() {
-  chosen = parse_turning_point(@draft.take() else return)
-  @is_refused = chosen is none
-  bench.choose_turning_point(chosen else return)
-}
-
 pub view TurningPointField() {
-  live steps = bench.apparatus.turning_point.steps
-
-  task forget_refusal {
-    restart on @steps
-
-    @is_refused = false
-  }
-
   // Retyping the number that's shown chooses it too, though the browser calls that no change.
   <div class="turning-point">
     <label>
@@ -98,16 +76,16 @@ pub view TurningPointField() {
         inputmode="numeric"
         autocomplete="off"
         aria-describedby="refusal"
-        value={@draft else "{@steps}"}
-        on.input={(@draft, @is_refused) = (value, false)}
-        on.change={enter_typing()}
-        on.keydown.enter={enter_typing()}
-        on.blur={enter_typing()}
+        value={bench.turning_point_text}
+        on.input={bench.type_turning_point(value)}
+        on.change={bench.enter_typing()}
+        on.keydown.enter={bench.enter_typing()}
+        on.blur={bench.enter_typing()}
         on.pointerdown={event.stop_propagation()}
       />
     </label>
     <small id="refusal" class="danger" role="alert">
-      if @is_refused { "Type a whole number from 1 to 2,000." }
+      if bench.is_typing_refused { "Type a whole number from 1 to 2,000." }
     </small>
   </div>
 }
@@ -172,20 +150,10 @@ pub view MarkSwitch() {
 }
 
 pub view LectureButton() {
-  // A press enters what's been typed, which can stop the lecturer before its click arrives.
-  var was_pressed_in_lecture = false
-
-  fn click(event: PointerEvent) {
-    is_by_pointer = event.click_count > 0
-    means_stop = bench.lecture is not none or (is_by_pointer and @was_pressed_in_lecture)
-    @was_pressed_in_lecture = false
-    if means_stop { bench.take_over() } else { bench.begin_lecture() }
-  }
-
   <button
     class="primary"
-    on.pointerdown={@was_pressed_in_lecture = bench.lecture is not none}
-    on.click={click(event)}
+    on.pointerdown={bench.press_lecture_button()}
+    on.click={bench.click_lecture_button(is_by_pointer: event.click_count > 0)}
   >
     if bench.lecture is none { "Play the lecture" } else { "Let me try" }
   </button>
