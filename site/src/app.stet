@@ -91,9 +91,6 @@ view GasBox() {
     bench.release()
   }
 
-  // The pen's question opens in the middle of a press. What's left of that press would take the
-  // focus from it, or click whichever answer had appeared under the finger. And the keys keep their
-  // aim while it's open.
   <canvas
     role="application"
     tabindex="0"
@@ -104,12 +101,12 @@ view GasBox() {
     on.pointermove={if @finger is none or @finger == event.id { bench.move_to(place_of(event)) }}
     on.pointerup={release(event)}
     on.pointercancel={release(event)}
-    on.mousedown={if bench.is_pen_asking { event.prevent_default() }}
-    on.touchend={if bench.is_pen_asking { event.prevent_default() }}
+    on.mousedown={bench.keep_focus_on_question(event)}
+    on.touchend={bench.keep_touch_from_answering(event)}
     on.pointerleave={if @finger is none { bench.leave() }}
     on.keydown={if @finger is none { keys.press_in_box(event) }}
     on.keyup={if @finger is none and event.key == "Shift" { bench.release() }}
-    on.blur={if @finger is none and not bench.is_pen_asking { bench.leave() }}
+    on.blur={if @finger is none { bench.leave_unless_asking() }}
   ></canvas>
   <div class="sight">
     <div class="crosshair" style.left="{@aim_percent.x}%" style.top="{@aim_percent.y}%"></div>

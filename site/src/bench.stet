@@ -14,7 +14,7 @@ import ./trials { Driver, Trials }
 import ./turning_point { parse_turning_point }
 import ./world { World }
 
-part typing
+part questions, typing
 
 pub table Tool | label: Str | tip: Str {
   nudge        | "Nudge"    | "Click to turn one particle"
@@ -36,8 +36,6 @@ var is_pressed = false
 
 // Where the keys use a tool. With no pointer in the box, that's its middle.
 pub live aim: Vec2 = @pointer else (plane.extent / 2)
-
-pub live is_pen_asking = ask_to_draw.running
 
 pub live caption: Text = @lecture?.words else hint(@apparatus)
 
@@ -69,23 +67,6 @@ fn record_if_due(from: Int, driver: Driver) {
 }
 
 pub fn clear_trials() { @results.clear() }
-
-// A drawing is kept nowhere but in the gas, so its owner is asked before that goes.
-fn may_replace_gas() -> Bool {
-  if not @apparatus.is_hand_drawn { return true }
-  await dialog.confirm(
-    "Erase your drawing?",
-    accept: "Erase it",
-    decline: "Keep it",
-    is_destructive: true,
-  )
-}
-
-task guard_drawing {
-  run while @apparatus.is_hand_drawn
-
-  await router.ask_before_leaving("Leave, and lose your drawing?")
-}
 
 pub action begin_lecture() {
   skip if running
@@ -155,31 +136,6 @@ pub fn move_to(place: Vec2) {
   if @is_pressed and @tool == :eraser { @apparatus.use_eraser(from, place) }
   if @is_pressed and @tool == :pen { draw(from, place) }
   @pointer = place
-}
-
-// Each piece of a stroke is checked, since a key can disturb the gas while the pen is down.
-fn draw(from: Vec2, to: Vec2) {
-  if @apparatus.is_hand_drawn and @apparatus.experiment.is_touched() {
-    release()
-    @apparatus.cancel_trip()
-    ask_to_draw(from, to)
-  } else {
-    @apparatus.draw_line(from, to, @pen_ink)
-  }
-}
-
-action ask_to_draw(from: Vec2, to: Vec2) {
-  skip if running
-
-  is_agreed = await dialog.confirm(
-    "Draw on your disturbed drawing?",
-    detail: "The pen begins a new run, so what's been done to the gas could no longer be taken back.",
-    accept: "Draw anyway",
-    decline: "Don't draw",
-    is_destructive: true,
-  )
-
-  if is_agreed { @apparatus.draw_line(from, to, @pen_ink) }
 }
 
 pub fn nudge_by_key() {
