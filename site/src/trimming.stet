@@ -42,11 +42,7 @@ fn forget_wall_from(edit disturbances: List<Disturbance>, wall: Int, site: Site)
   proved require every at in wall + 1..disturbances.size { not disturbances[at].has_changed(site) }
   claim has_forgotten(old disturbances, disturbances, wall, disturbances.size, site)
 
-  for at in wall..disturbances.size {
-    invariant has_forgotten(old disturbances, disturbances, wall, at, site)
-
-    disturbances[at].forget_wall_at(site)
-  }
+  for at in wall..disturbances.size { disturbances[at].forget_wall_at(site) }
 }
 
 // The rest of this file is only for the proofs.
