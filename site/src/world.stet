@@ -43,8 +43,8 @@ pub type World {
   }
   // The trials go by this count to tell whether anything is new, so it never comes round again.
   claim every method { @changes >= old @changes }
-  // Each claim below names the only methods that may do something. Claims on the other methods
-  // would need no names, but wouldn't cover one that's added later.
+  // Each claim below lists the only methods that may do something. Putting the claim on each of the
+  // others would need no list, but then it wouldn't cover a method that's added later.
   //
   // Only typing changes the last number typed, whatever else moves the turning point.
   claim every method except [choose_turning_point] {
