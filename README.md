@@ -43,7 +43,7 @@ Those proofs say what each action does by itself. **How the page's controls set 
 
 ### Where each proof stops
 
-Each heading names the modules that have its claims.
+Each heading names the modules in site/src that have its claims.
 
 **Reversing** (gas, experiment, world, lever, lecture, bench and app)
 
@@ -56,7 +56,7 @@ Each heading names the modules that have its claims.
 
 **Collisions** (cell, lattice, gas and experiment)
 
-- A step is one hop and one collision in each cell, just as [the gas's rules](#the-gas) say for the inside of the rim. Each particle keeps its ink, which never affects where it goes.
+- A step is one hop and one collision in each cell, and nothing else. Inside the rim, both go just as [the gas's rules](#the-gas) say. Each particle keeps its ink, which never affects where it goes.
 - The whole box's momentum changes only at walls, by twice that of the particles that bounce.
 - No step, nudge, wall, erasing or take-back changes how many particles there are, or how many have each ink.
 - A new box has walls on its rim and nowhere else, and no rim ever has a gap.
@@ -67,7 +67,7 @@ Each heading names the modules that have its claims.
 - The GPU is sent the gas's own particles and walls. While the marks are on, a cell is marked just where it differs from this run's twin, in heading or in ink. None is marked otherwise, or in an untouched run.
 - The first nudge damages exactly one cell. In a step, damage only reaches a cell from a neighbor, or begins at or beside one that's been walled or opened.
 - The counts of particles and damaged cells are right. They and the fingerprint, which leaves out the walls, are never out of date.
-- It's only tested that the screen shows each mark and count in its place, on 400 cells across a front and some 150 under the lens.
+- It's only tested that the screen shows each mark and count in its place, on 400 cells across a front and some 150 under the lens, and that the marks color no sound cell among the 400.
 
 **The tools** (tools, world and pictures)
 
@@ -139,7 +139,7 @@ Neither the box nor its twin keeps any earlier state. A disturbance remembers on
 
 ### The eraser
 
-- A click or a drag opens every wall cell along a stroke as wide as the pen's, whoever built it, but never the rim. An opened cell has its own ground again. A stroke that opens no cell isn't a disturbance.
+- A click or a drag opens every wall cell along a stroke as wide as the pen's, whoever built it, but never the rim. An opened cell has its own ground again. A stroke that opens no cell leaves the run as it was.
 - At the step where a wall was built, the eraser only *trims* it, unless a disturbance at another step has come between. What's left is still one wall, even in two pieces, and Take back removes that. Trimming isn't a disturbance, and can't be taken back.
 - Anywhere else, or on an inherited wall, particles have already bounced off those cells, or still do in the twin. So the stroke is a disturbance of its own, an *erasure*. Taking it back closes the cells again, and the wall's own turn comes after that.
 - A wall with no cell left isn't counted, in place or in later rows. If it went by an erasure, it counts again once that's taken back.
