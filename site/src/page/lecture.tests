@@ -12,6 +12,7 @@ with test_tabs
 test "the lecture plays by itself until someone takes over, and can be played again" {
   set_time_limit(30m)
   tab = open_page(has_lecture: true)
+  run_for(tab, 0s)
   expect shows_butterfly(tab) and caption(tab).contains("Here is a butterfly")
   run_for(tab, 15s)
   expect not shows_butterfly(tab) and caption(tab).contains("an even haze")

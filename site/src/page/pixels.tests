@@ -12,6 +12,7 @@ with test_tabs
 test "the butterfly dissolves into a haze, and comes back when the lever is reversed" {
   set_time_limit(30m)
   tab = open_page()
+  run_for(tab, 0s)
   expect shows_butterfly(tab)
   body = color_near(tab, 160, 120)
 

@@ -5,7 +5,8 @@
 import test_tabs { BrowserTab, becomes_true, css, open_blank_tab, wait }
 import ./looking { caption, pixels_per_cell, readings }
 
-// The lecture doesn't start by itself for someone who prefers less motion.
+// The lecture doesn't start by itself for someone who prefers less motion. Nothing is drawn until
+// `run_for`, so a test that reads no pixels is spared compiling the shaders.
 pub fn open_page(has_lecture: Bool = false) -> BrowserTab {
   tab = open_blank_tab()
   tab.add_gpu()
@@ -14,7 +15,7 @@ pub fn open_page(has_lecture: Bool = false) -> BrowserTab {
   tab.set_frame_rate(10)
   tab.set_gpu_drawing(false)
   tab.visit("/")
-  run_for(tab, 0s)
+  wait(200ms)  // The page finds its GPU.
   tab
 }
 
