@@ -5,13 +5,16 @@
 import test_tabs { BrowserTab, becomes_true, css, open_blank_tab, wait }
 import ./looking { caption, pixels_per_cell, readings }
 
+const window_width = 664
+const window_height = 1100
+
 // The lecture doesn't start by itself for someone who prefers less motion. Nothing is drawn until
 // `run_for`, so a test that reads no pixels is spared compiling the shaders.
 pub fn open_page(has_lecture: Bool = false) -> BrowserTab {
   tab = open_blank_tab()
   tab.add_gpu()
   tab.set_reduced_motion(not has_lecture)
-  tab.resize(664, 1100)
+  tab.resize(window_width, window_height)
   tab.set_frame_rate(10)
   tab.set_gpu_drawing(false)
   tab.visit("/")
@@ -42,8 +45,13 @@ pub fn run_for(tab: BrowserTab, time: Duration) {
   tab.set_gpu_drawing(false)
 }
 
+// Even with drawing off, Chromium takes three cores to show a page that changes on every frame.
+// Minutes of that can keep another test's page from loading in the 30 seconds that it's given, so
+// the window is a sliver meanwhile.
 pub fn wait_for_lecturer(tab: BrowserTab, words: Str) {
+  tab.resize(window_width, 1)
   expect becomes_true(200s, () => caption(tab).contains(words))
+  tab.resize(window_width, window_height)
 }
 
 pub fn wait_for_stop(tab: BrowserTab) {
