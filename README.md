@@ -207,3 +207,5 @@ A .tests file beside a module checks that module without a page, and those of ex
 | What's shown | pixels, caption, readouts, results, layout and gpu |
 
 A test's time limit is only there to end a hang, so it's several times what the test takes on a slow, busy machine. A slow test gets 5 minutes. It gets 30 if it runs the page with a GPU or goes through a long list of moves, and 2 hours if it sits through the lecture or tries every move of the handle.
+
+Chromium also has 30 seconds to load a page, which a test's time limit doesn't change. A test with a GPU can keep three cores busy, so "waited 30000 ms for load" most likely means that the tests beside it left it no time. To run fewer at once, put `STET_JOBS=2` before the command.
